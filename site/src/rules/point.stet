@@ -1,0 +1,124 @@
+// Exact points, and the few things that a straight string can do with them.
+import big { Integer }
+
+// The point x/w to the east and y/w to the south. The numbers have no limit, so nothing is rounded.
+pub type Point { pub readonly x: Integer, pub readonly y: Integer, pub readonly w: Integer }
+  claim @w.value() > 0
+
+// The points have the same two fractions, however those are written.
+pub spec fn coincide(a: Point, b: Point) -> Bool {
+  a.x.value() * b.w.value() == b.x.value() * a.w.value()
+    and a.y.value() * b.w.value() == b.y.value() * a.w.value()
+}
+
+// Twice the signed area of the triangle, times its corners' three denominators.
+pub spec fn spread(a: Point, b: Point, c: Point) -> Int {
+  spread_to(a, b, c.x.value(), c.y.value(), c.w.value())
+}
+
+spec fn spread_to(a: Point, b: Point, x: Int, y: Int, w: Int) -> Int {
+  (a.y.value() * b.w.value() - a.w.value() * b.y.value()) * x
+    + (a.w.value() * b.x.value() - a.x.value() * b.w.value()) * y
+    + (a.x.value() * b.y.value() - a.y.value() * b.x.value()) * w
+}
+
+pub spec fn are_in_line(a: Point, b: Point, c: Point) -> Bool { spread(a, b, c) == 0 }
+
+// The line through a and b has the same slope as the one through c and d.
+pub spec fn have_same_slope(a: Point, b: Point, c: Point, d: Point) -> Bool {
+  run(a, b) * rise(c, d) == run(c, d) * rise(a, b)
+}
+
+spec fn run(a: Point, b: Point) -> Int { b.x.value() * a.w.value() - a.x.value() * b.w.value() }
+spec fn rise(a: Point, b: Point) -> Int { b.y.value() * a.w.value() - a.y.value() * b.w.value() }
+
+pub fn Point.new(x: Int, y: Int, over: Int = 1) -> Point {
+  require over > 0
+  claim result.x.value() == x and result.y.value() == y and result.w.value() == over
+
+  Point { x: Integer.from_int(x), y: Integer.from_int(y), w: Integer.from_int(over) }
+}
+
+pub fn Point.is_at(self, other: Point) -> Bool {
+  claim result == coincide(self, other)
+
+  minor(@x, other.w, other.x, @w).is_zero() and minor(@y, other.w, other.y, @w).is_zero()
+}
+
+// The nearest floats. They're for drawing, and no rule reads them.
+pub fn Point.rounded(self) -> (F64, F64) {
+  x = @x.divide_to_float(@w) else panic("a point that's drawn is near the tablet")
+  y = @y.divide_to_float(@w) else panic("a point that's drawn is near the tablet")
+  (x, y)
+}
+
+// This is zero if c is on the line through a and b, and otherwise its sign says which side c is on.
+pub fn side(a: Point, b: Point, c: Point) -> Integer {
+  claim result.value() == spread(a, b, c)
+
+  by_x = minor(a.y, b.w, a.w, b.y).mul(c.x)
+  by_y = minor(a.w, b.x, a.x, b.w).mul(c.y)
+  by_w = minor(a.x, b.y, a.y, b.x).mul(c.w)
+  by_x.add(by_y).add(by_w)
+}
+
+// Where the line through a and b meets the one through c and d.
+pub fn crossing(a: Point, b: Point, c: Point, d: Point) -> Point? {
+  claim (result is none) == have_same_slope(a, b, c, d)
+  claim if result is some(point) { are_in_line(a, b, point) and are_in_line(c, d, point) }
+
+  // Each of c and d is weighted by how far the other one is from the first line.
+  (to_c, to_d) = (side(a, b, c), side(a, b, d))
+  w = minor(to_d, c.w, to_c, d.w)
+  if w.is_zero() { return none }
+  (x, y) = (minor(to_d, c.x, to_c, d.x), minor(to_d, c.y, to_c, d.y))
+  point = in_lowest_terms(x, y, w)
+  proof stays_in_line(a, b, point, x.value(), y.value(), w.value())
+  proof stays_in_line(c, d, point, x.value(), y.value(), w.value())
+  point
+}
+
+// Writing a point's fractions in another way doesn't take it off a line.
+proof fn stays_in_line(a: Point, b: Point, point: Point, x: Int, y: Int, w: Int) {
+  require w != 0 and spread_to(a, b, x, y, w) == 0
+  require point.x.value() * w == x * point.w.value() and point.y.value() * w == y * point.w.value()
+  claim are_in_line(a, b, point)
+
+  prove spread(a, b, point) * w == spread_to(a, b, x, y, w) * point.w.value()
+}
+
+// Two lines with different slopes share only one point, so `crossing` leaves none out.
+pub proof fn lines_cross_once(a: Point, b: Point, c: Point, d: Point, p: Point, q: Point) {
+  require not have_same_slope(a, b, c, d)
+  require are_in_line(a, b, p) and are_in_line(c, d, p)
+  require are_in_line(a, b, q) and are_in_line(c, d, q)
+  claim coincide(p, q)
+
+  prove run(a, b) * rise(p, q) == rise(a, b) * run(p, q)
+  prove run(c, d) * rise(p, q) == rise(c, d) * run(p, q)
+}
+
+fn minor(a: Integer, b: Integer, c: Integer, d: Integer) -> Integer {
+  claim result.value() == a.value() * b.value() - c.value() * d.value()
+
+  a.mul(b).sub(c.mul(d))
+}
+
+fn in_lowest_terms(x: Integer, y: Integer, w: Integer) -> Point {
+  require not w.is_zero()
+  claim result.x.value() * w.value() == x.value() * result.w.value()
+  claim result.y.value() * w.value() == y.value() * result.w.value()
+
+  common = w.magnitude.gcd(x.magnitude).gcd(y.magnitude)
+  divisor = Integer.from_sign_and_magnitude(w.negative, common)
+  Point { x: divide(x, divisor), y: divide(y, divisor), w: divide(w, divisor) }
+}
+
+// The library's gcd isn't proved, so this makes sure that nothing is left over.
+fn divide(number: Integer, divisor: Integer) -> Integer {
+  claim result.value() * divisor.value() == number.value()
+
+  division = number.div_rem_truncated(divisor) else panic("a common divisor isn't zero")
+  if not division.remainder.is_zero() { panic("a common divisor leaves no remainder") }
+  division.quotient
+}
