@@ -98,6 +98,14 @@ pub proof fn lines_cross_once(a: Point, b: Point, c: Point, d: Point, p: Point, 
   prove run(c, d) * rise(p, q) == rise(c, d) * run(p, q)
 }
 
+pub proof fn coincide_in_turn(a: Point, b: Point, c: Point) {
+  require coincide(a, b) and coincide(b, c)
+  claim coincide(a, c)
+
+  prove run(a, c) * b.w.value() == run(a, b) * c.w.value() + run(b, c) * a.w.value()
+  prove rise(a, c) * b.w.value() == rise(a, b) * c.w.value() + rise(b, c) * a.w.value()
+}
+
 fn minor(a: Integer, b: Integer, c: Integer, d: Integer) -> Integer {
   claim result.value() == a.value() * b.value() - c.value() * d.value()
 

@@ -1,0 +1,264 @@
+// The clay, and the only way to change it: pressing a line through two of its marks.
+import big { Integer }
+import json { Json }
+import ./point { Point, are_in_line, coincide, crossing, have_same_slope, side, spread }
+
+pub const width = 24
+pub const height = 18
+
+// A fraction can double its digits with each line, so the clay takes only so many.
+pub const max_lines = 16
+
+// Two marks, by their places in the tablet's list.
+pub data Stroke { from: Int, to: Int }
+Stroke is Json
+
+pub type Refusal = no_such_mark | same_mark | already_pressed | clay_is_full
+
+// A bank is an edge that the exercise gives, and stops at its two marks. A line is pressed by the
+// player, and runs right across the clay.
+pub type Tablet {
+  pub readonly marks: List<Point>,
+  pub readonly banks: List<Stroke>,
+  pub readonly lines: List<Stroke>,
+}
+  claim are_distinct(@marks)
+  claim every bank in @banks { joins_two(bank, @marks.size) }
+  claim every line in @lines { joins_two(line, @marks.size) }
+  claim @lines.size <= max_lines
+
+spec fn are_distinct(marks: [Point]) -> Bool {
+  every later in 0..marks.size {
+    every earlier in 0..later { not coincide(marks[earlier], marks[later]) }
+  }
+}
+
+fn joins_two(stroke: Stroke, mark_count: Int) -> Bool {
+  0 <= stroke.from < mark_count and 0 <= stroke.to < mark_count and stroke.from != stroke.to
+}
+
+// Returns none if two marks are in one place, or a bank doesn't join two of them.
+pub fn Tablet.with_givens(givens: [Point], banks: [Stroke]) -> Tablet? {
+  claim if result is some(tablet) { tablet.lines.is_empty() }
+
+  var marks = List<Point>()
+  for given in givens {
+    invariant are_distinct(marks)
+
+    if marks.any(mark => mark.is_at(given)) { return none }
+    marks.push(given)
+  }
+
+  if not banks.all(bank => joins_two(bank, marks.size)) { return none }
+  Tablet { marks, banks, lines: [] }
+}
+
+// Why the line can't be pressed, or none if it can.
+pub fn Tablet.refusal(self, line: Stroke) -> Refusal? {
+  claim (result is none) == can_press(self, line)
+
+  if not (0 <= line.from < @marks.size and 0 <= line.to < @marks.size) { return :no_such_mark }
+  if line.from == line.to { return :same_mark }
+  if @lines.any(other => @passes(other, line.from) and @passes(other, line.to)) {
+    return :already_pressed
+  }
+
+  if @lines.size == max_lines { return :clay_is_full }
+  none
+}
+
+spec fn can_press(tablet: Tablet, line: Stroke) -> Bool {
+  marks = tablet.marks
+  0 <= line.from < marks.size
+    and 0 <= line.to < marks.size
+    and line.from != line.to
+    and tablet.lines.size < max_lines
+    and every other in tablet.lines {
+      not (is_on(marks, other, marks[line.from]) and is_on(marks, other, marks[line.to]))
+    }
+}
+
+pub fn Tablet.passes(self, line: Stroke, mark: Int) -> Bool {
+  require joins_two(line, @marks.size) and 0 <= mark < @marks.size
+  claim result == is_on(@marks, line, @marks[mark])
+
+  side(@marks[line.from], @marks[line.to], @marks[mark]).is_zero()
+}
+
+pub fn Tablet.press(edit self, line: Stroke) {
+  claim succeeds == can_press(old self, line)
+  claim if fails { identical(self, old self) }
+  claim if succeeds { @lines == old @lines + [line] and @banks == old @banks }
+
+  // The line goes through two different points that were marked before it, and no mark moves.
+  claim if succeeds { not coincide(old @marks[line.from], old @marks[line.to]) }
+  claim extends(@marks, old @marks)
+
+  // Every crossing gets a mark, and nothing else does.
+  claim if succeeds {
+    every spot: Point {
+      if is_crossing(old self, line, spot) { is_marked(@marks, spot) }
+    }
+  }
+
+  claim every added in old @marks.size..@marks.size { is_crossing(old self, line, @marks[added]) }
+
+  if @refusal(line) is some(refusal) { fail refusal }
+  @marks = with_crossings(@marks, line, @grooves_reaching(line))
+  @lines.push(line)
+}
+
+// The banks that reach the line, and all of the other lines.
+fn Tablet.grooves_reaching(self, line: Stroke) -> List<Stroke> {
+  require joins_two(line, @marks.size)
+  claim every groove in result {
+    @lines.has(groove) or (@banks.has(groove) and reaches(@marks, groove, line))
+  }
+
+  claim every other in @lines { result.has(other) }
+  claim every bank in @banks {
+    if reaches(@marks, bank, line) { result.has(bank) }
+  }
+
+  (a, b) = (@marks[line.from], @marks[line.to])
+  @banks.filter(bank => straddles(@marks[bank.from], @marks[bank.to], a, b)) + @lines
+}
+
+fn straddles(from: Point, to: Point, a: Point, b: Point) -> Bool {
+  claim result == (spread(a, b, from) * spread(a, b, to) <= 0)
+
+  side(a, b, from).mul(side(a, b, to)).sign() <= 0
+}
+
+fn with_crossings(before: [Point], line: Stroke, grooves: [Stroke]) -> List<Point> {
+  proved require are_distinct(before) and joins_two(line, before.size)
+  proved require every groove in grooves { joins_two(groove, before.size) }
+  claim are_distinct(result) and extends(result, before)
+  claim has_all_crossings(result, before, line, grooves)
+  claim adds_only_crossings(result, before, line, grooves)
+
+  var marks: List<Point> = before
+  for done, groove in grooves {
+    invariant are_distinct(marks) and extends(marks, before)
+    invariant has_all_crossings(marks, before, line, grooves[..done])
+    invariant adds_only_crossings(marks, before, line, grooves)
+
+    spot = crossing_on_clay(before, line, groove) else continue
+    add_mark(edit marks, spot)
+  }
+
+  marks
+}
+
+fn add_mark(edit marks: List<Point>, spot: Point) {
+  proved require are_distinct(marks)
+  claim are_distinct(marks)
+  claim marks == old marks or marks == old marks + [spot]
+  claim every same: Point {
+    if coincide(spot, same) { is_marked(marks, same) }
+  }
+
+  if marks.first_where(mark => mark.is_at(spot)) is some(mark) {
+    prove every same: Point {
+      if coincide(spot, same) { coincide(mark, same) }
+    } by {
+      point.coincide_in_turn(mark, spot, same)
+    }
+  } else {
+    marks.push(spot)
+  }
+}
+
+fn crossing_on_clay(marks: [Point], line: Stroke, groove: Stroke) -> Point? {
+  proved require joins_two(line, marks.size) and joins_two(groove, marks.size)
+  claim if result is some(spot) { meet_at(marks, line, groove, spot) }
+  claim every spot: Point {
+    if meet_at(marks, line, groove, spot) { result is some(found) and coincide(found, spot) }
+  }
+
+  (a, b, c, d) = (marks[line.from], marks[line.to], marks[groove.from], marks[groove.to])
+  found = try crossing(a, b, c, d)
+  prove every spot: Point {
+    if meet_at(marks, line, groove, spot) { coincide(found, spot) and is_within_edges(found) }
+  } by {
+    point.lines_cross_once(a, b, c, d, found, spot)
+    stays_within_edges(found, spot)
+  }
+
+  if is_on_clay(found) { found } else { none }
+}
+
+proof fn stays_within_edges(found: Point, spot: Point) {
+  require coincide(found, spot) and is_within_edges(spot)
+  claim is_within_edges(found)
+}
+
+fn is_on_clay(spot: Point) -> Bool {
+  claim result == is_within_edges(spot)
+
+  is_from_zero_to(spot.x, spot.w.mul_int(width)) and is_from_zero_to(spot.y, spot.w.mul_int(height))
+}
+
+fn is_from_zero_to(number: Integer, most: Integer) -> Bool {
+  number.compare(Integer.from_int(0)) >= 0 and number.compare(most) <= 0
+}
+
+spec fn is_within_edges(spot: Point) -> Bool {
+  0 <= spot.x.value() <= width * spot.w.value() and 0 <= spot.y.value() <= height * spot.w.value()
+}
+
+spec fn is_on(marks: [Point], stroke: Stroke, spot: Point) -> Bool {
+  are_in_line(marks[stroke.from], marks[stroke.to], spot)
+}
+
+// The bank's ends aren't both to one side of the line.
+spec fn reaches(marks: [Point], bank: Stroke, line: Stroke) -> Bool {
+  (a, b) = (marks[line.from], marks[line.to])
+  spread(a, b, marks[bank.from]) * spread(a, b, marks[bank.to]) <= 0
+}
+
+spec fn meet_at(marks: [Point], line: Stroke, groove: Stroke, spot: Point) -> Bool {
+  is_on(marks, line, spot)
+    and is_on(marks, groove, spot)
+    and is_within_edges(spot)
+    and not have_same_slope(marks[line.from], marks[line.to], marks[groove.from], marks[groove.to])
+}
+
+spec fn is_crossing(tablet: Tablet, line: Stroke, spot: Point) -> Bool {
+  marks = tablet.marks
+  (any other in tablet.lines { meet_at(marks, line, other, spot) }) or any bank in tablet.banks {
+    reaches(marks, bank, line) and meet_at(marks, line, bank, spot)
+  }
+}
+
+spec fn is_marked(marks: [Point], spot: Point) -> Bool {
+  any mark in marks { coincide(mark, spot) }
+}
+
+spec fn extends(marks: [Point], before: [Point]) -> Bool {
+  marks.size >= before.size and marks[..before.size] == before
+}
+
+spec fn has_all_crossings(
+  marks: [Point],
+  before: [Point],
+  line: Stroke,
+  grooves: [Stroke],
+) -> Bool {
+  every groove in grooves {
+    every spot: Point {
+      if meet_at(before, line, groove, spot) { is_marked(marks, spot) }
+    }
+  }
+}
+
+spec fn adds_only_crossings(
+  marks: [Point],
+  before: [Point],
+  line: Stroke,
+  grooves: [Stroke],
+) -> Bool {
+  every added in before.size..marks.size {
+    any groove in grooves { meet_at(before, line, groove, marks[added]) }
+  }
+}
