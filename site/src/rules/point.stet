@@ -1,5 +1,6 @@
 // Exact points, and the few things that a straight string can do with them.
 import big { Integer }
+import ./fraction { divide_exactly }
 
 // The point x/w to the east and y/w to the south. The numbers have no limit, so nothing is rounded.
 pub type Point { pub readonly x: Integer, pub readonly y: Integer, pub readonly w: Integer }
@@ -119,14 +120,9 @@ fn in_lowest_terms(x: Integer, y: Integer, w: Integer) -> Point {
 
   common = w.magnitude.gcd(x.magnitude).gcd(y.magnitude)
   divisor = Integer.from_sign_and_magnitude(w.negative, common)
-  Point { x: divide(x, divisor), y: divide(y, divisor), w: divide(w, divisor) }
-}
-
-// The library's gcd isn't proved, so this makes sure that nothing is left over.
-fn divide(number: Integer, divisor: Integer) -> Integer {
-  claim result.value() * divisor.value() == number.value()
-
-  division = number.div_rem_truncated(divisor) else panic("a common divisor isn't zero")
-  if not division.remainder.is_zero() { panic("a common divisor leaves no remainder") }
-  division.quotient
+  Point {
+    x: divide_exactly(x, divisor),
+    y: divide_exactly(y, divisor),
+    w: divide_exactly(w, divisor),
+  }
 }
