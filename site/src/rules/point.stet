@@ -1,6 +1,6 @@
 // Exact points, and the few things that a straight string can do with them.
 import big { Integer }
-import ./fraction { divide_exactly }
+import ./fraction { Fraction, divide_exactly }
 
 // The point x/w to the east and y/w to the south. The numbers have no limit, so nothing is rounded.
 pub type Point { pub readonly x: Integer, pub readonly y: Integer, pub readonly w: Integer }
@@ -30,6 +30,12 @@ pub spec fn have_same_slope(a: Point, b: Point, c: Point, d: Point) -> Bool {
   run(a, b) * rise(c, d) == run(c, d) * rise(a, b)
 }
 
+// Going from `from` to `spot` is exactly part/whole of going from `from` to `to`.
+pub spec fn lies_part_way(spot: Point, from: Point, to: Point, part: Int, whole: Int) -> Bool {
+  run(from, spot) * to.w.value() * whole == run(from, to) * spot.w.value() * part
+    and rise(from, spot) * to.w.value() * whole == rise(from, to) * spot.w.value() * part
+}
+
 spec fn run(a: Point, b: Point) -> Int { b.x.value() * a.w.value() - a.x.value() * b.w.value() }
 spec fn rise(a: Point, b: Point) -> Int { b.y.value() * a.w.value() - a.y.value() * b.w.value() }
 
@@ -44,6 +50,23 @@ pub fn Point.is_at(self, other: Point) -> Bool {
   claim result == coincide(self, other)
 
   minor(@x, other.w, other.x, @w).is_zero() and minor(@y, other.w, other.y, @w).is_zero()
+}
+
+pub fn Point.is_part_way(self, from: Point, to: Point, part: Int, whole: Int) -> Bool {
+  claim result == lies_part_way(self, from, to, part, whole)
+
+  (gone, all) = (offset(from, self), offset(from, to))
+  (by_whole, by_part) = (to.w.mul_int(whole), @w.mul_int(part))
+  minor(gone.0, by_whole, all.0, by_part).is_zero()
+    and minor(gone.1, by_whole, all.1, by_part).is_zero()
+}
+
+// How far along the way from `from` to `to` this point is, if it's on their line.
+pub fn Point.part_of_way(self, from: Point, to: Point) -> Fraction? {
+  if from.is_at(to) or not side(from, to, self).is_zero() { return none }
+  (gone, all) = (offset(from, self), offset(from, to))
+  (part, whole) = if all.0.is_zero() { (gone.1, all.1) } else { (gone.0, all.0) }
+  Fraction.ratio(part.mul(to.w), whole.mul(@w))
 }
 
 // The nearest floats. They're for drawing, and no rule reads them.
@@ -61,6 +84,13 @@ pub fn side(a: Point, b: Point, c: Point) -> Integer {
   by_y = minor(a.w, b.x, a.x, b.w).mul(c.y)
   by_w = minor(a.x, b.y, a.y, b.x).mul(c.w)
   by_x.add(by_y).add(by_w)
+}
+
+pub fn are_parallel(a: Point, b: Point, c: Point, d: Point) -> Bool {
+  claim result == have_same_slope(a, b, c, d)
+
+  (first, second) = (offset(a, b), offset(c, d))
+  minor(first.0, second.1, second.0, first.1).is_zero()
 }
 
 // Where the line through a and b meets the one through c and d.
@@ -99,12 +129,35 @@ pub proof fn lines_cross_once(a: Point, b: Point, c: Point, d: Point, p: Point, 
   prove run(c, d) * rise(p, q) == rise(c, d) * run(p, q)
 }
 
+pub proof fn part_way_is_one_point(
+  p: Point,
+  q: Point,
+  from: Point,
+  to: Point,
+  part: Int,
+  whole: Int,
+) {
+  require whole > 0
+  require lies_part_way(p, from, to, part, whole) and lies_part_way(q, from, to, part, whole)
+  claim coincide(p, q)
+
+  prove run(p, q) * from.w.value() * to.w.value() * whole == 0
+  prove rise(p, q) * from.w.value() * to.w.value() * whole == 0
+}
+
 pub proof fn coincide_in_turn(a: Point, b: Point, c: Point) {
   require coincide(a, b) and coincide(b, c)
   claim coincide(a, c)
 
   prove run(a, c) * b.w.value() == run(a, b) * c.w.value() + run(b, c) * a.w.value()
   prove rise(a, c) * b.w.value() == rise(a, b) * c.w.value() + rise(b, c) * a.w.value()
+}
+
+// How far east and south b is from a, times both of their denominators.
+fn offset(a: Point, b: Point) -> (Integer, Integer) {
+  claim result.0.value() == run(a, b) and result.1.value() == rise(a, b)
+
+  (minor(b.x, a.w, a.x, b.w), minor(b.y, a.w, a.y, b.w))
 }
 
 fn minor(a: Integer, b: Integer, c: Integer, d: Integer) -> Integer {

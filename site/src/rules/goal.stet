@@ -1,0 +1,100 @@
+// What an exercise asks for, and whether an answer is exactly that. The judge goes by the field's
+// own geometry, and never by the master's construction, so any correct way of getting there passes.
+import ./fraction { Fraction }
+import ./land { smaller_share }
+import ./point { Point, are_in_line, are_parallel, coincide, have_same_slope, lies_part_way, side }
+
+pub type Parts = Int where it >= 1
+
+// A mark that's part/whole of the way from one point to another.
+pub data Way { from: Point, to: Point, part: Parts, whole: Parts }
+
+// A line through a point, which runs beside the bank from `from` to `to`.
+pub data Canal { through: Point, from: Point, to: Point }
+
+// A line that cuts one part in `whole` off each of the plots.
+pub data Fence { plots: List<List<Point>>, whole: Parts, through: Point? = none }
+
+pub type Goal = way(Way) | canal(Canal) | fence(Fence)
+pub type Answer = mark(Point) | line(Point, Point)
+
+pub type Miss =
+  | wrong_kind
+  | off_the_way
+  | wrong_part(found: Fraction, wanted: Fraction)
+  | not_through
+  | not_parallel
+  | wrong_share(plot: Int, found: Fraction, wanted: Fraction)
+
+pub fn Goal.wants_mark(self) -> Bool { self is :way(_) }
+
+pub spec fn is_correct(goal: Goal, answer: Answer) -> Bool {
+  match (goal, answer) {
+    (:way(way), :mark(spot)) => lies_part_way(spot, way.from, way.to, way.part, way.whole)
+    (:canal(canal), :line(a, b)) => {
+      not coincide(a, b)
+        and are_in_line(a, b, canal.through)
+        and have_same_slope(a, b, canal.from, canal.to)
+    }
+    (:fence(fence), :line(a, b)) => not coincide(a, b) and is_fair(fence, a, b)
+    else => false
+  }
+}
+
+spec fn is_fair(fence: Fence, a: Point, b: Point) -> Bool {
+  (if fence.through is some(gate) { are_in_line(a, b, gate) } else { true })
+    and every plot in fence.plots { is_one_in(smaller_share(plot, a, b), fence.whole) }
+}
+
+spec fn is_one_in(share: Fraction, whole: Int) -> Bool {
+  share.top.value() * whole == share.bottom.value()
+}
+
+// Returns what's wrong with the answer, or none if nothing is.
+pub fn Goal.miss(self, answer: Answer) -> Miss? {
+  claim (result is none) == is_correct(self, answer)
+
+  match (self, answer) {
+    (:way(way), :mark(spot)) => way.miss(spot)
+    (:canal(canal), :line(a, b)) if not a.is_at(b) => canal.miss(a, b)
+    (:fence(fence), :line(a, b)) if not a.is_at(b) => fence.miss(a, b)
+    else => :wrong_kind
+  }
+}
+
+fn Way.miss(self, spot: Point) -> Miss? {
+  if spot.is_part_way(@from, @to, @part, @whole) { return none }
+  found = spot.part_of_way(@from, @to) else return :off_the_way
+  :wrong_part(found, Fraction(@part, @whole))
+}
+
+fn Canal.miss(self, a: Point, b: Point) -> Miss? {
+  if not side(a, b, @through).is_zero() { return :not_through }
+  if not are_parallel(a, b, @from, @to) { return :not_parallel }
+  none
+}
+
+fn Fence.miss(self, a: Point, b: Point) -> Miss? {
+  claim (result is none) == is_fair(self, a, b)
+
+  if @through is some(gate) and not side(a, b, gate).is_zero() { return :not_through }
+  wanted = Fraction(1, @whole)
+  for at, plot in @plots {
+    invariant every done in @plots[..at] { is_one_in(smaller_share(done, a, b), @whole) }
+
+    found = smaller_share(plot, a, b)
+    if not found.equals(wanted) { return :wrong_share(at, found, wanted) }
+  }
+
+  none
+}
+
+// A near miss never passes: any two marks that pass are the very same point.
+pub proof fn only_one_point_passes(goal: Goal, first: Point, second: Point) {
+  require is_correct(goal, :mark(first)) and is_correct(goal, :mark(second))
+  claim coincide(first, second)
+
+  if goal is :way(way) {
+    point.part_way_is_one_point(first, second, way.from, way.to, way.part, way.whole)
+  }
+}
