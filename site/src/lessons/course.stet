@@ -1,0 +1,11 @@
+// All of the homework, in the order that it's set.
+import ../rules/exercise { Exercise }
+import ./centers
+
+pub data Lesson { key title: Text, exercises: List<Exercise> }
+
+pub const lessons: List<Lesson> = [Lesson { title: "Centers", exercises: centers.exercises() }]
+
+pub const exercises: List<Exercise> = lessons.flat_map(lesson => lesson.exercises)
+
+pub fn find(id: Str) -> Exercise? { exercises.first_where(exercise => exercise.id == id) }

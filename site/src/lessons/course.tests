@@ -1,0 +1,42 @@
+import ../rules/exercise { answer_on }
+import ../rules/tablet { Stroke, Tablet }
+
+test "the master's construction is legal and correct, and uses the target number of lines" {
+  for exercise in exercises {
+    tablet = exercise.replay(exercise.masters_lines())
+    answer = answer_on(tablet, exercise.masters_mark()) else panic("{exercise.id} has no answer")
+    expect (exercise.id, exercise.goal.miss(answer)) == (exercise.id, none)
+    expect tablet.lines.size == exercise.target()
+  }
+}
+
+test "no two exercises share an id" {
+  expect Set.of(exercises.map(exercise => exercise.id)).size == exercises.size
+}
+
+test "no exercise can be done in three lines or fewer, unless that's its target" {
+  for exercise in exercises {
+    lines = min(exercise.target() - 1, 3)
+    expect (exercise.id, can_solve(exercise, exercise.fresh_tablet(), lines))
+      == (exercise.id, false)
+  }
+}
+
+test "that search does find a construction where there is one" {
+  expect exercises[..3].all(it => can_solve(it, it.fresh_tablet(), it.target()))
+}
+
+fn can_solve(exercise: Exercise, tablet: Tablet, lines: Int) -> Bool {
+  if tablet.marks.any(mark => exercise.goal.miss(:mark(mark)) is none) { return true }
+  if answer_on(tablet, none) is some(line) and exercise.goal.miss(line) is none { return true }
+  if lines == 0 { return false }
+  for to in 0..tablet.marks.size {
+    for from in 0..to {
+      var next = tablet
+      next.press(Stroke { from, to }) catch _ { continue }
+      if can_solve(exercise, next, lines - 1) { return true }
+    }
+  }
+
+  false
+}

@@ -1,0 +1,86 @@
+// One piece of homework: what's on the clay at the start, what's asked, and how the master does it.
+import ./goal { Answer, Goal }
+import ./point { Point }
+import ./tablet { Stroke, Tablet }
+
+pub type Feature = stone | gate | palm
+pub data Landmark { feature: Feature, at: Point }
+
+// One of the master's lines, which goes through the two marks with these names.
+pub data Step { from: Text, to: Text, remark: Text }
+
+pub data Exercise {
+  key id: Text,
+  title: Text,
+  story: Text,
+  task: Text,
+  hint: Text,
+  reason: Text,
+  field: List<Point>,
+  pond: List<Point> = [],
+  landmarks: List<Landmark> = [],
+  goal: Goal,
+  steps: List<Step>,
+  // The mark that the master hands in, if the goal is a mark.
+  answer: Text? = none,
+}
+
+// The target isn't stored anywhere, so it can't differ from what the page replays.
+pub fn Exercise.target(self) -> Int { @steps.size }
+
+// The field's corners are marked first, then the pond's, and then the landmarks.
+pub fn Exercise.fresh_tablet(self) -> Tablet {
+  claim result.lines.is_empty()
+
+  givens = @field + @pond + @landmarks.map(landmark => landmark.at)
+  banks = ring(0, @field.size) + ring(@field.size, @pond.size)
+  Tablet.with_givens(givens, banks) else panic("an exercise's points are all different")
+}
+
+fn ring(first: Int, count: Size) -> List<Stroke> {
+  List.filled_by(count, at => Stroke { from: first + at, to: first + (at + 1) % count })
+}
+
+// Presses the lines on fresh clay, just as a player would, and fails if any is refused.
+pub fn Exercise.replay(self, lines: [Stroke]) -> Tablet {
+  claim if succeeds { result.lines == lines }
+
+  var tablet = @fresh_tablet()
+  for done, line in lines {
+    invariant tablet.lines == lines[..done]
+
+    tablet.press(line)
+  }
+
+  tablet
+}
+
+pub fn Exercise.masters_lines(self) -> List<Stroke> {
+  claim result.size == @target()
+
+  @steps.map(step => Stroke { from: mark_named(step.from), to: mark_named(step.to) })
+}
+
+pub fn Exercise.masters_mark(self) -> Int? { @answer.map(name => mark_named(name)) }
+
+// A tablet's answer is the chosen mark, or if there's none, its last line.
+pub fn answer_on(tablet: Tablet, chosen: Int?) -> Answer? {
+  if chosen is some(mark) { return :mark(try tablet.marks.get(mark)) }
+  line = try tablet.lines.last()
+  :line(tablet.marks[line.from], tablet.marks[line.to])
+}
+
+const letters = "ABCDEFGHIJKLMNOPQRSTUVWXYZ"
+
+// Marks are named in the order that they're made: A to Z, then A2 to Z2, and so on.
+pub fn mark_name(mark: Int) -> Text {
+  letter = Char(letters[mark % letters.size])
+  if mark < letters.size { "{letter}" } else { "{letter}{mark / letters.size + 1}" }
+}
+
+// The master's constructions never get as far as a second round of letters.
+fn mark_named(name: Str) -> Int {
+  letters.find_bytes(name) else panic("the master only names a mark by a letter")
+}
+
+expect [0, 25, 26, 53].map(mark_name) == ["A", "Z", "A2", "B3"]
