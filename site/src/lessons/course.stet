@@ -1,10 +1,16 @@
 // All of the homework, in the order that it's set.
 import ../rules/exercise { Exercise }
 import ./centers
+import ./halves
+import ./thirds
 
 pub data Lesson { key title: Text, exercises: List<Exercise> }
 
-pub const lessons: List<Lesson> = [Lesson { title: "Centers", exercises: centers.exercises() }]
+pub const lessons: List<Lesson> = [
+  Lesson { title: "Centers", exercises: centers.exercises() },
+  Lesson { title: "Halves", exercises: halves.exercises() },
+  Lesson { title: "Thirds and worse", exercises: thirds.exercises() },
+]
 
 pub const exercises: List<Exercise> = lessons.flat_map(lesson => lesson.exercises)
 
