@@ -1,4 +1,4 @@
-import ../rules/exercise { answer_on }
+import ../rules/kiln { answer_on }
 import ../rules/tablet { Stroke, Tablet }
 
 test "the master's construction is legal and correct, and uses the target number of lines" {

@@ -1,5 +1,5 @@
 // One piece of homework: what's on the clay at the start, what's asked, and how the master does it.
-import ./goal { Answer, Goal }
+import ./goal { Goal }
 import ./point { Point }
 import ./tablet { Stroke, Tablet }
 
@@ -62,13 +62,6 @@ pub fn Exercise.masters_lines(self) -> List<Stroke> {
 }
 
 pub fn Exercise.masters_mark(self) -> Int? { @answer.map(name => mark_named(name)) }
-
-// A tablet's answer is the chosen mark, or if there's none, its last line.
-pub fn answer_on(tablet: Tablet, chosen: Int?) -> Answer? {
-  if chosen is some(mark) { return :mark(try tablet.marks.get(mark)) }
-  line = try tablet.lines.last()
-  :line(tablet.marks[line.from], tablet.marks[line.to])
-}
 
 const letters = "ABCDEFGHIJKLMNOPQRSTUVWXYZ"
 

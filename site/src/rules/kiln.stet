@@ -1,0 +1,68 @@
+// Baking a tablet, and keeping it.
+import json { Json }
+import ./exercise { Exercise }
+import ./goal { Answer, Goal, Miss, is_correct }
+import ./tablet { Stroke, Tablet }
+
+// Only a correct answer is ever baked. Nothing outside this file can make one of these.
+pub type Baked { pub readonly goal: Goal, pub readonly tablet: Tablet, pub readonly mark: Int? }
+  claim answer_on(@tablet, @mark) is some(answer) and is_correct(@goal, answer)
+
+// A tablet's answer is the chosen mark, or if there's none, its last line.
+pub fn answer_on(tablet: Tablet, chosen: Int?) -> Answer? {
+  if chosen is some(mark) { return :mark(try tablet.marks.get(mark)) }
+  line = try tablet.lines.last()
+  :line(tablet.marks[line.from], tablet.marks[line.to])
+}
+
+pub fn bake(goal: Goal, tablet: Tablet, mark: Int?) -> Baked {
+  claim succeeds == (answer_on(tablet, mark) is some(answer) and is_correct(goal, answer))
+  claim if succeeds {
+    result.goal == goal and result.tablet == tablet and result.mark == mark
+  }
+
+  answer = answer_on(tablet, mark) else fail Miss.wrong_kind
+  if goal.miss(answer) is some(miss) { fail miss }
+  Baked { goal, tablet, mark }
+}
+
+pub fn Baked.line_count(self) -> Int { @tablet.lines.size }
+
+// What's saved of a baked tablet: just enough to make it again.
+pub data Construction { lines: List<Stroke>, mark: Int? = none }
+Construction is Json
+
+// A saved construction isn't trusted. It's pressed and judged afresh, and is none if it fails.
+pub fn Construction.baked_for(self, exercise: Exercise) -> Baked? {
+  claim if result is some(baked) { baked.goal == exercise.goal and baked.tablet.lines == @lines }
+
+  tablet = exercise.replay(@lines) catch _ { return none }
+  bake(exercise.goal, tablet, @mark) catch _ { return none }
+}
+
+// The best construction so far for each exercise, by its id.
+pub data Shelf { constructions: Map<Text, Construction> = Map() }
+Shelf is Json
+
+pub fn Shelf.find(self, exercise: Exercise) -> Baked? {
+  construction = try @constructions.get(exercise.id)
+  construction.baked_for(exercise)
+}
+
+// Puts the tablet on the shelf, unless a correct one with fewer lines is there already.
+pub fn Shelf.keep(edit self, exercise: Exercise, baked: Baked) {
+  spec has_shorter =
+    (old self).find(exercise) is some(kept) and kept.line_count() < baked.line_count()
+  claim if has_shorter { identical(self, old self) }
+  claim if not has_shorter {
+    @constructions.get(exercise.id) == Construction { lines: baked.tablet.lines, mark: baked.mark }
+  }
+
+  // Baking one tablet never costs anyone another.
+  claim every id, other in old @constructions {
+    id == exercise.id or @constructions.get(id) == other
+  }
+
+  if @find(exercise) is some(kept) and kept.line_count() < baked.line_count() { return }
+  @constructions[exercise.id] = Construction { lines: baked.tablet.lines, mark: baked.mark }
+}

@@ -1,0 +1,41 @@
+import ../lessons/course
+
+fn well() -> Exercise { course.exercises[0] }
+
+fn construction(lines: [(Int, Int)], mark: Int?) -> Construction {
+  Construction { lines: lines.map(((from, to)) => Stroke { from, to }), mark }
+}
+
+fn baked_well(lines: [(Int, Int)]) -> Baked {
+  construction(lines, 4).baked_for(well()) else panic("these lines find the center")
+}
+
+test "only the right mark is baked" {
+  tablet = well().replay(well().masters_lines())
+  expect bake(well().goal, tablet, 4).line_count() == 2
+  expect bake(well().goal, tablet, 1) fails Miss.off_the_way
+  expect bake(well().goal, tablet, 5) fails Miss.wrong_kind
+  expect bake(well().goal, tablet, none) fails Miss.wrong_kind
+}
+
+test "the shelf keeps the shortest construction, and the newest of equals" {
+  var shelf = Shelf {}
+  long = baked_well([(0, 1), (0, 2), (1, 3)])
+  (short, other) = (baked_well([(0, 2), (1, 3)]), baked_well([(3, 1), (2, 0)]))
+  for (made, kept) in [(long, long), (short, short), (long, short), (other, other)] {
+    shelf.keep(well(), made)
+    expect shelf.find(well()) == kept
+  }
+
+  expect shelf.find(course.exercises[1]) is none
+}
+
+test "a forged construction doesn't count, or keep a true one off the shelf" {
+  for forged in [construction([], 0), construction([(0, 2)], 4), construction([(0, 9)], 4)] {
+    var shelf = Shelf {}
+    shelf.constructions[well().id] = forged
+    expect shelf.find(well()) is none
+    shelf.keep(well(), baked_well([(0, 2), (1, 3)]))
+    expect shelf.find(well())?.line_count() == 2
+  }
+}
