@@ -15,3 +15,8 @@ pub const lessons: List<Lesson> = [
 pub const exercises: List<Exercise> = lessons.flat_map(lesson => lesson.exercises)
 
 pub fn find(id: Str) -> Exercise? { exercises.first_where(exercise => exercise.id == id) }
+
+// The exercise's place in the course, counting from 1.
+pub fn number(exercise: Exercise) -> Int {
+  1 + (exercises.find_where(other => other.id == exercise.id) else panic("it's in the course"))
+}

@@ -1,0 +1,110 @@
+// Where things go in the drawing. This is all in floats, which the rules never read.
+import math { tau }
+import ../rules/point { Point }
+import ../rules/tablet { Stroke, Tablet }
+
+// The drawing has this many units to each of the tablet's, and a margin of bare clay round them.
+const scale = 40.0
+const margin = 60.0
+pub const width = F64(tablet.width) * scale
+pub const height = F64(tablet.height) * scale
+pub const full_width = width + 2.0 * margin
+pub const full_height = height + 2.0 * margin
+pub const view_box = "{-margin} {-margin} {full_width} {full_height}"
+
+pub data Spot { x: F64, y: F64 }
+pub data Segment { from: Spot, to: Spot }
+
+pub fn place(point: Point) -> Spot {
+  (x, y) = point.rounded()
+  Spot { x: x * scale, y: y * scale }
+}
+
+pub fn Spot.distance(self, other: Spot) -> F64 { (@x - other.x).hypot(@y - other.y) }
+
+pub fn Spot.toward(self, other: Spot, part: F64) -> Spot {
+  Spot { x: @x + (other.x - @x) * part, y: @y + (other.y - @y) * part }
+}
+
+pub fn Spot.coordinates(self) -> Text { "{@x.to_fixed(2)} {@y.to_fixed(2)}" }
+
+pub fn Segment.path(self) -> Text { "M{@from.coordinates()}L{@to.coordinates()}" }
+
+pub fn outline(corners: [Point]) -> Text {
+  if corners.is_empty() { return "" }
+  "M{corners.map(corner => place(corner).coordinates()).join("L")}Z"
+}
+
+pub fn between(tablet: Tablet, stroke: Stroke) -> Segment {
+  Segment { from: place(tablet.marks[stroke.from]), to: place(tablet.marks[stroke.to]) }
+}
+
+// The line through the segment, from one edge of the ruled frame to another.
+pub fn Segment.across(self) -> Segment {
+  if @from == @to { return self }
+  (across, down) = (span(@from.x, @to.x, width), span(@from.y, @to.y, height))
+  Segment {
+    from: @from.toward(@to, max(across.0, down.0)),
+    to: @from.toward(@to, min(across.1, down.1)),
+  }
+}
+
+// How many steps from `from` to `to` it is to each end of 0..limit, with the fewer first.
+fn span(from: F64, to: F64, limit: F64) -> (F64, F64) {
+  if from == to { return (-F64.infinity(), F64.infinity()) }
+  (start, end) = (-from / (to - from), (limit - from) / (to - from))
+  (min(start, end), max(start, end))
+}
+
+fn Segment.distance(self, spot: Spot) -> F64 {
+  length = @from.distance(@to)
+  if length == 0.0 { return @from.distance(spot) }
+  along = (spot.x - @from.x) * (@to.x - @from.x) + (spot.y - @from.y) * (@to.y - @from.y)
+  @from.toward(@to, (along / length / length).clamp(0.0, 1.0)).distance(spot)
+}
+
+const label_distance = 25.0
+const label_directions = 16
+
+// For each mark, the offset that keeps its letter clearest of grooves, marks and earlier letters.
+// A letter stands further off from a landmark, and never above one, where its picture is.
+pub fn label_offsets(tablet: Tablet, landmarks: [Spot]) -> List<Spot> {
+  marks = tablet.marks.map(place)
+  grooves = tablet.banks.map(bank => between(tablet, bank))
+    + tablet.lines.map(line => between(tablet, line).across())
+
+  pictures = landmarks.map(foot => Spot { x: foot.x, y: foot.y - 35.0 })
+  var taken = marks + pictures, offsets = List<Spot>()
+  for mark in marks {
+    distance = if landmarks.has(mark) { label_distance * 1.55 } else { label_distance }
+    choices = List.filled_by(label_directions, turn => beside(mark, turn, distance))
+    best = choices.max_by(choice => clearance(choice, taken, grooves)) else mark
+    offsets.push(Spot { x: best.x - mark.x, y: best.y - mark.y })
+    taken.push(best)
+  }
+
+  offsets
+}
+
+fn beside(mark: Spot, turn: Int, distance: F64) -> Spot {
+  angle = tau * F64(turn) / F64(label_directions)
+  Spot { x: mark.x - distance * angle.sin(), y: mark.y - distance * angle.cos() }
+}
+
+// A letter can bear being near a groove better than being near a mark or another letter.
+fn clearance(label: Spot, taken: [Spot], grooves: [Segment]) -> Int {
+  var room = 2.0 * label_distance
+  for spot in taken {
+    room = min(room, label.distance(spot) * 2.0 - label_distance)
+  }
+
+  for groove in grooves { room = min(room, groove.distance(label) + 4.0) }
+  room.round().to_int_clamped(-100, 100)
+}
+
+fn segment(x1: F64, y1: F64, x2: F64, y2: F64) -> Segment {
+  Segment { from: Spot { x: x1, y: y1 }, to: Spot { x: x2, y: y2 } }
+}
+
+expect segment(100.0, 50.0, 200.0, 100.0).across().path() == "M0.00 0.00L960.00 480.00"
+expect segment(80.0, 400.0, 80.0, 200.0).across().path() == "M80.00 720.00L80.00 0.00"

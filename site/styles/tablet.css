@@ -1,0 +1,70 @@
+/* A tablet, whether it's the big one or a small one on the shelf. Lengths are the drawing's units. */
+.tablet {
+  --ink: #43290f;
+  --lip: #fff4dc99;
+  /* Marks and grooves keep their size when the tablet is zoomed, and are bolder on a small one. */
+  --size: calc(var(--bulk, 1) / var(--zoom, 1));
+  position: relative;
+  user-select: none;
+  -webkit-user-select: none;
+}
+
+.tablet::before {
+  content: "";
+  position: absolute;
+  inset: 0;
+  background: url(./clay.svg) center / 100% 100%;
+}
+
+.tablet > svg {
+  position: relative;
+  display: block;
+  width: 100%;
+  stroke-linecap: round;
+  stroke-linejoin: round;
+}
+
+.patterns { position: absolute; width: 0; height: 0 }
+.patterns path { fill: none; stroke-width: 1.6; stroke-linecap: round }
+#barley path { stroke: #4c5016 }
+#ripples path { stroke: #d9f0f2 }
+
+.frame { fill: none; stroke: var(--ink); stroke-width: 1.5; opacity: 0.25 }
+.soil { fill: #7f8a35; opacity: 0.26 }
+.barley { fill: url(#barley); opacity: 0.24 }
+.water { fill: #5d93a3; opacity: 0.9 }
+.ripples { fill: url(#ripples); opacity: 0.5 }
+
+.lip {
+  fill: none;
+  stroke: var(--lip);
+  translate: calc(1.2px * var(--size)) calc(1.8px * var(--size));
+}
+
+.cut { fill: none; stroke: var(--ink) }
+.bank path { stroke-width: calc(5.5px * var(--size)) }
+.line path { stroke-width: calc(2.4px * var(--size)) }
+.line .cut { stroke: #6b4522 }
+
+.landmark { stroke: var(--ink); stroke-width: 2 }
+.landmark .stone { fill: #e9e4d8 }
+.landmark .gate { fill: #2f5d9b }
+.landmark .trunk { fill: none; stroke-width: 6 }
+.landmark .fronds { fill: #5b7a2e; stroke-width: 1.5 }
+
+.dent { scale: var(--size) }
+.dent .halo { fill: none }
+.dent .lip { fill: var(--lip); stroke: none; translate: 1px 1.8px }
+.dent .pit { fill: var(--ink) }
+
+.dent text {
+  fill: var(--ink);
+  font-size: 23px;
+  font-weight: 700;
+  text-anchor: middle;
+  dominant-baseline: central;
+}
+
+@media (max-width: 34rem) {
+  .board { --bulk: 1.6 }
+}
