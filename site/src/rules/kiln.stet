@@ -6,7 +6,11 @@ import ./tablet { Stroke, Tablet }
 
 // Only a correct answer is ever baked. Nothing outside this file can make one of these.
 pub type Baked { pub readonly goal: Goal, pub readonly tablet: Tablet, pub readonly mark: Int? }
-  claim answer_on(@tablet, @mark) is some(answer) and is_correct(@goal, answer)
+  claim is_solved(@goal, @tablet, @mark)
+
+pub spec fn is_solved(goal: Goal, tablet: Tablet, mark: Int?) -> Bool {
+  answer_on(tablet, mark) is some(answer) and is_correct(goal, answer)
+}
 
 // A tablet's answer is the chosen mark, or if there's none, its last line.
 pub fn answer_on(tablet: Tablet, chosen: Int?) -> Answer? {
@@ -16,7 +20,7 @@ pub fn answer_on(tablet: Tablet, chosen: Int?) -> Answer? {
 }
 
 pub fn bake(goal: Goal, tablet: Tablet, mark: Int?) -> Baked {
-  claim succeeds == (answer_on(tablet, mark) is some(answer) and is_correct(goal, answer))
+  claim succeeds == is_solved(goal, tablet, mark)
   claim if succeeds {
     result.goal == goal and result.tablet == tablet and result.mark == mark
   }
