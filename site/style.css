@@ -1,5 +1,7 @@
 @import "stet/look";
 @import "./styles/page.css";
+@import "./styles/panel.css";
 @import "./styles/tablet.css";
+@import "./styles/board.css";
 
 @palette { color: #e2a447; gray: warm }

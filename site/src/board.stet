@@ -1,19 +1,135 @@
-// The big tablet that's being worked on.
+// The big tablet, and what a pointer does on it. It only reports those gestures to the desk.
 import ./picture/drawing { Dent, Grooves, Land, Landmarks }
-import ./picture/sketch { place }
-import ./rules/exercise { Exercise }
-import ./rules/tablet { Tablet }
+import ./picture/sketch { Segment, Spot, between, place }
+import ./picture/string { String, Twang }
+import ./rules/exercise { Exercise, mark_name }
+import ./rules/tablet { Stroke, Tablet }
 
-pub view Board(exercise: Exercise, tablet: Tablet) {
-  live labels = sketch.label_offsets(tablet, exercise.landmarks.map(landmark => place(landmark.at)))
+// These are in the screen's pixels. A press that wanders less than `slop` is still a tap.
+const reach = 30.0
+const slop = 8.0
 
-  <div class="tablet board">
-    <svg viewBox={sketch.view_box} role="group" aria-label="Clay tablet">
+data Pointer { spot: Spot, reach: F64 }
+
+// A press on a mark, which becomes a drag once it has left that mark.
+data Drag { pointer_id: Int, from: Int, start: Spot, has_left: Bool = false }
+
+fn pointer_of(event: PointerEvent) -> Pointer {
+  units_per_pixel = sketch.full_width / max(event.width, 1.0)
+  Pointer {
+    spot: sketch.from_corner(event.x * units_per_pixel, event.y * units_per_pixel),
+    reach: reach * units_per_pixel,
+  }
+}
+
+fn on_screen(event: PointerEvent) -> Spot { Spot { x: event.client_x, y: event.client_y } }
+
+pub view Board(
+  exercise: Exercise,
+  tablet: Tablet,
+  held: Int?,
+  is_wet: Bool,
+  on.touch: Int,
+  on.stretch: Stroke,
+  on.let_go,
+) {
+  var pointer: Pointer? = none
+  var drag: Drag? = none
+
+  live spots = tablet.marks.map(place)
+  live labels = sketch.label_offsets(tablet, exercise.landmarks.map(it => place(it.at)))
+  live near = if is_wet and @pointer is some(at) {
+    sketch.nearest(@spots, at.spot, at.reach)
+  } else {
+    none
+  }
+
+  live pinned = if @drag is some(drag) and drag.has_left { drag.from } else { held }
+
+  // A key can undo a line in the middle of a drag, and take the dragged mark away with it.
+  task drop_stale_drag {
+    restart on @spots, is_wet
+
+    @drag = none
+  }
+
+  fn press(event: PointerEvent) {
+    if not is_wet or event.button != 0 { return }
+    if @drag is some(drag) and drag.pointer_id != event.id { return cancel() }
+    @pointer = pointer_of(event)
+    from = @near else return on.let_go()
+    @drag = Drag { pointer_id: event.id, from, start: on_screen(event) }
+  }
+
+  fn move(event: PointerEvent) {
+    if @drag is some(drag) and drag.pointer_id != event.id { return }
+    @pointer = pointer_of(event)
+    target = @near
+    if edit @drag is some(drag) and target != drag.from {
+      if drag.start.distance(on_screen(event)) > slop { drag.has_left = true }
+    }
+  }
+
+  fn lift(event: PointerEvent) {
+    move(event)
+    ended = copy @drag else return
+    if ended.pointer_id != event.id { return }
+    target = @near
+    @drag = none
+    if event.touch { @pointer = none }
+
+    if not ended.has_left {
+      on.touch(ended.from)
+    } else if target is some(to) and to != ended.from {
+      on.stretch(Stroke { from: ended.from, to })
+    } else {
+      on.let_go()
+    }
+  }
+
+  fn cancel() {
+    @drag = none
+    @pointer = none
+  }
+
+  <div class="tablet board" class.wet={is_wet} class.is-near={@near is not none}>
+    <svg
+      viewBox={sketch.view_box}
+      role="group"
+      aria-label="Clay tablet"
+      on.pointerdown={press(event)}
+      on.pointermove={move(event)}
+      on.pointerup={lift(event)}
+      on.pointercancel={cancel()}
+      on.pointerleave={if @drag is none { @pointer = none }}
+    >
       <Land exercise={exercise}/>
       <Grooves tablet={tablet}/>
       <Landmarks landmarks={exercise.landmarks}/>
-      for mark, point in tablet.marks key mark {
-        <g class="mark" transform="translate({place(point).coordinates()})">
+      for at, line in tablet.lines key at { <Twang ends={between(tablet, line)}/> }
+      if is_wet
+          and @pinned is some(mark)
+          and @spots.get(mark) is some(from)
+          and @pointer is some(at) {
+        to = if @near is some(target) { @spots[target] } else { at.spot }
+        <String ends={Segment { from, to }} is_taut={@near is not none and @near != mark}/>
+      }
+      for mark, spot in @spots key mark {
+        // A pointer goes to the nearest mark, so only a screen reader's click lands on this.
+        <g
+          class="mark"
+          class.near={@near == mark}
+          class.held={@pinned == mark}
+          transform="translate({spot.coordinates()})"
+          role="button"
+          tabindex={if is_wet { 0 } else { -1 }}
+          aria-label="Mark {mark_name(mark)}"
+          aria-pressed={held == mark}
+          aria-disabled={not is_wet}
+          on.click={on.touch(mark)}
+          on.keydown.enter.prevent={on.touch(mark)}
+          on.keydown.space.prevent={on.touch(mark)}
+        >
           <Dent mark={mark} label={@labels[mark]}/>
         </g>
       }

@@ -12,6 +12,7 @@
 }
 
 body {
+  min-height: 100dvh;
   color: var(--parchment);
   background:
     radial-gradient(70rem 46rem at 36% 24rem, #8a552566, transparent 75%),
@@ -54,7 +55,9 @@ body {
   gap: 1rem clamp(1.5rem, 3vw, 3rem);
 }
 
-.board { grid-area: work }
+.work { grid-area: work; display: grid; gap: 0.5rem; align-content: start }
+.prompt { min-height: 1.5em; color: var(--faded); font-style: italic; text-align: center }
+.prompt.refused { color: #ff9f80 }
 
 .brief {
   grid-area: brief;
@@ -97,4 +100,5 @@ body {
   .brief h2 { font-size: 1.6rem }
   .story { font-size: 0.94rem; line-height: 1.35 }
   .task { font-size: 1.08rem }
+  .prompt { min-height: 2.6em; font-size: 0.9rem; line-height: 1.3 }
 }

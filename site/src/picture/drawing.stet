@@ -57,7 +57,7 @@ view Palm() {
 // A mark's dent and its letter, drawn round the origin.
 pub view Dent(mark: Int, label: Spot) {
   <g class="dent">
-    <circle class="halo" r="19"/>
+    <circle class="halo" r="15"/>
     <circle class="lip" r="7.5"/>
     <circle class="pit" r="7"/>
     <text x={label.x} y={label.y}>{mark_name(mark)}</text>

@@ -20,6 +20,22 @@ pub fn place(point: Point) -> Spot {
   Spot { x: x * scale, y: y * scale }
 }
 
+// The spot that's this far from the drawing's top left corner.
+pub fn from_corner(x: F64, y: F64) -> Spot { Spot { x: x - margin, y: y - margin } }
+
+// Which of the spots is closest to the pointer, if any is within reach.
+pub fn nearest(spots: [Spot], pointer: Spot, reach: F64) -> Int? {
+  var found: Int? = none, least = reach
+  for at, spot in spots {
+    if spot.distance(pointer) < least {
+      found = at
+      least = spot.distance(pointer)
+    }
+  }
+
+  found
+}
+
 pub fn Spot.distance(self, other: Spot) -> F64 { (@x - other.x).hypot(@y - other.y) }
 
 pub fn Spot.toward(self, other: Spot, part: F64) -> Spot {
@@ -63,7 +79,7 @@ fn Segment.distance(self, spot: Spot) -> F64 {
   @from.toward(@to, (along / length / length).clamp(0.0, 1.0)).distance(spot)
 }
 
-const label_distance = 25.0
+const label_distance = 27.0
 const label_directions = 16
 
 // For each mark, the offset that keeps its letter clearest of grooves, marks and earlier letters.
@@ -76,7 +92,7 @@ pub fn label_offsets(tablet: Tablet, landmarks: [Spot]) -> List<Spot> {
   pictures = landmarks.map(foot => Spot { x: foot.x, y: foot.y - 35.0 })
   var taken = marks + pictures, offsets = List<Spot>()
   for mark in marks {
-    distance = if landmarks.has(mark) { label_distance * 1.55 } else { label_distance }
+    distance = if landmarks.has(mark) { label_distance * 1.45 } else { label_distance }
     choices = List.filled_by(label_directions, turn => beside(mark, turn, distance))
     best = choices.max_by(choice => clearance(choice, taken, grooves)) else mark
     offsets.push(Spot { x: best.x - mark.x, y: best.y - mark.y })

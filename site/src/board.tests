@@ -1,0 +1,73 @@
+import test_tabs { css, open_tab }
+import ./player { clay, click, drag, marks, prompt, start_drag, tally, touch }
+
+with test_tabs
+
+// The first field's corners are A (4, 4), B (20, 4), C (20, 14) and D (4, 14).
+
+test "a drag or two clicks press a line from edge to edge, and a crossing gets a mark" {
+  tab = open_tab("/")
+  start_drag(tab, (4.2, 3.9), (12.0, 12.0))
+  expect (tab.count(css(".string")), tab.count(css(".string.taut"))) == (1, 0)
+  player.point(tab, 19.7, 14.2)
+  expect tab.count(css(".string.taut")) == 1
+  tab.pointer_up()
+  expect tab.attribute(css(".board .line .cut"), "d") == "M0.00 60.00L960.00 660.00"
+  click(tab, 20.0, 4.0)
+  click(tab, 4.0, 14.0)
+  expect (marks(tab), tally(tab)) == ("ABCDE", "2 lines, target 2")
+  expect tab.attribute("Mark E", "transform") == "translate(480.00 360.00)"
+}
+
+test "a string that starts or ends on bare clay presses nothing" {
+  tab = open_tab("/")
+  drag(tab, (4.0, 4.0), (12.0, 9.0))
+  drag(tab, (12.0, 9.0), (20.0, 14.0))
+  click(tab, 4.0, 4.0)
+  click(tab, 12.0, 9.0)
+  click(tab, 20.0, 14.0)
+  expect tally(tab) == "0 lines, target 2"
+  expect prompt(tab).starts_with("The string is pinned at C.")
+}
+
+test "a finger can drag, and an interrupted touch presses nothing" {
+  tab = open_tab("/")
+  tab.resize(390, 800)
+  tab.finger_down(clay(), 160.0, 160.0)
+  tab.finger_move(clay(), 800.0, 560.0)
+  tab.cancel_touch()
+  expect (tally(tab), tab.count(css(".string"))) == ("0 lines, target 2", 0)
+  tab.finger_down(clay(), 160.0, 160.0)
+  tab.finger_move(clay(), 800.0, 560.0)
+  tab.finger_up()
+  expect tally(tab) == "1 line, target 2"
+}
+
+test "a second finger drops the string" {
+  tab = open_tab("/")
+  tab.finger_down(clay(), 160.0, 160.0)
+  tab.finger_move(clay(), 800.0, 560.0)
+  tab.finger_down(clay(), 800.0, 160.0, finger: 2)
+  tab.finger_up(finger: 2)
+  tab.finger_up()
+  expect tally(tab) == "0 lines, target 2"
+}
+
+test "touching a mark twice lets go, and a line can't be pressed twice" {
+  tab = open_tab("/")
+  touch(tab, "AA")
+  expect tally(tab) == "0 lines, target 2" and prompt(tab).starts_with("Drag the string")
+  touch(tab, "AC BD EC")
+  expect prompt(tab) == "There's already a line through those two marks."
+  expect tally(tab) == "2 lines, target 2"
+}
+
+test "undo takes back a line and its marks, and redo returns them" {
+  tab = open_tab("/")
+  expect tab.is_disabled("Undo") and tab.is_disabled("Redo")
+  touch(tab, "AC BD E")
+  tab.click("Undo")
+  expect (marks(tab), tally(tab)) == ("ABCD", "1 line, target 2")
+  tab.click("Redo")
+  expect marks(tab) == "ABCDE"
+}

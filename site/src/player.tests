@@ -1,0 +1,34 @@
+// What a player does, for the page tests.
+import test_tabs { BrowserTab, css }
+
+// Touches each of these marks in turn, by the keyboard. "AC BD" presses two lines.
+pub fn touch(tab: BrowserTab, marks: Str) {
+  for name in marks.chars {
+    if name != ' ' { tab.press_in("Mark {name}", "enter") }
+  }
+}
+
+pub fn clay() -> Text { css(".board > svg") }
+pub fn marks(tab: BrowserTab) -> Text { tab.texts(css(".board .mark")).join("") }
+pub fn tally(tab: BrowserTab) -> Text { tab.texts(css(".tally p")).join("") }
+pub fn prompt(tab: BrowserTab) -> Text { tab.texts(css(".prompt")).join("") }
+
+// The drawing has 40 units to each of the tablet's.
+pub fn point(tab: BrowserTab, x: F64, y: F64) { tab.point_at(clay(), x * 40.0, y * 40.0) }
+
+pub fn click(tab: BrowserTab, x: F64, y: F64) {
+  point(tab, x, y)
+  tab.pointer_down()
+  tab.pointer_up()
+}
+
+pub fn start_drag(tab: BrowserTab, from: (F64, F64), to: (F64, F64)) {
+  point(tab, from.0, from.1)
+  tab.pointer_down()
+  point(tab, to.0, to.1)
+}
+
+pub fn drag(tab: BrowserTab, from: (F64, F64), to: (F64, F64)) {
+  start_drag(tab, from, to)
+  tab.pointer_up()
+}

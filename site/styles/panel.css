@@ -1,0 +1,21 @@
+/* The tally and the buttons beside the tablet. */
+.panel {
+  grid-area: panel;
+  display: grid;
+  gap: 0.9rem;
+  align-content: start;
+  padding-top: 1rem;
+  border-top: 1px solid var(--rule);
+}
+
+.panel button, .panel .button { min-height: 2.6rem; font-size: 1rem }
+.panel .primary { font-weight: 700 }
+.tools { display: flex; gap: 0.5rem }
+.tools > * { flex: 1 1 auto }
+
+.tally { display: flex; align-items: center; justify-content: space-between; gap: 1rem }
+.tally p { white-space: nowrap }
+.wedges { display: flex; gap: 3px; min-width: 0 }
+.wedges svg { width: 1rem; min-width: 0; height: 2.1rem; fill: transparent; stroke: #9c8668; transition: fill 0.3s }
+.wedges .used { fill: var(--gold); stroke: var(--gold) }
+.wedges .extra { fill: #d9704c; stroke: #d9704c }
