@@ -3,5 +3,6 @@
 @import "./styles/panel.css";
 @import "./styles/tablet.css";
 @import "./styles/board.css";
+@import "./styles/kiln.css";
 
 @palette { color: #e2a447; gray: warm }

@@ -1,8 +1,12 @@
 // The big tablet, and what a pointer does on it. It only reports those gestures to the desk.
 import ./picture/drawing { Dent, Grooves, Land, Landmarks }
+import ./picture/judgment { Judgment, Seal }
 import ./picture/sketch { Segment, Spot, between, place }
 import ./picture/string { String, Twang }
+import ./picture/thumb { Smear }
+import ./rules/attempt { Attempt }
 import ./rules/exercise { Exercise, mark_name }
+import ./rules/kiln { answer_on }
 import ./rules/tablet { Stroke, Tablet }
 
 // These are in the screen's pixels. A press that wanders less than `slop` is still a tap.
@@ -26,9 +30,8 @@ fn on_screen(event: PointerEvent) -> Spot { Spot { x: event.client_x, y: event.c
 
 pub view Board(
   exercise: Exercise,
-  tablet: Tablet,
-  held: Int?,
-  is_wet: Bool,
+  attempt: Attempt,
+  smeared: Tablet?,
   on.touch: Int,
   on.stretch: Stroke,
   on.let_go,
@@ -36,25 +39,27 @@ pub view Board(
   var pointer: Pointer? = none
   var drag: Drag? = none
 
-  live spots = tablet.marks.map(place)
-  live labels = sketch.label_offsets(tablet, exercise.landmarks.map(it => place(it.at)))
-  live near = if is_wet and @pointer is some(at) {
+  live tablet = attempt.tablet
+  live is_wet = attempt.is_wet()
+  live spots = @tablet.marks.map(place)
+  live labels = sketch.label_offsets(@tablet, exercise.landmarks.map(it => place(it.at)))
+  live near = if @is_wet and @pointer is some(at) {
     sketch.nearest(@spots, at.spot, at.reach)
   } else {
     none
   }
 
-  live pinned = if @drag is some(drag) and drag.has_left { drag.from } else { held }
+  live pinned = if @drag is some(drag) and drag.has_left { drag.from } else { attempt.held }
 
   // A key can undo a line in the middle of a drag, and take the dragged mark away with it.
   task drop_stale_drag {
-    restart on @spots, is_wet
+    restart on @spots, @is_wet
 
     @drag = none
   }
 
   fn press(event: PointerEvent) {
-    if not is_wet or event.button != 0 { return }
+    if not @is_wet or event.button != 0 { return }
     if @drag is some(drag) and drag.pointer_id != event.id { return cancel() }
     @pointer = pointer_of(event)
     from = @near else return on.let_go()
@@ -92,7 +97,12 @@ pub view Board(
     @pointer = none
   }
 
-  <div class="tablet board" class.wet={is_wet} class.is-near={@near is not none}>
+  <div
+    class="tablet board"
+    class.offers-line={@is_wet and not exercise.goal.wants_mark()}
+    class.baked={attempt.stage is :baked(_)}
+    class.is-near={@near is not none}
+  >
     <svg
       viewBox={sketch.view_box}
       role="group"
@@ -104,10 +114,13 @@ pub view Board(
       on.pointerleave={if @drag is none { @pointer = none }}
     >
       <Land exercise={exercise}/>
-      <Grooves tablet={tablet}/>
+      if not @is_wet and answer_on(@tablet, attempt.held) is some(answer) {
+        <Judgment goal={exercise.goal} answer={answer} is_correct={attempt.stage is :baked(_)}/>
+      }
+      <Grooves tablet={@tablet}/>
       <Landmarks landmarks={exercise.landmarks}/>
-      for at, line in tablet.lines key at { <Twang ends={between(tablet, line)}/> }
-      if is_wet
+      for at, line in @tablet.lines key at { <Twang ends={between(@tablet, line)}/> }
+      if @is_wet
           and @pinned is some(mark)
           and @spots.get(mark) is some(from)
           and @pointer is some(at) {
@@ -122,10 +135,10 @@ pub view Board(
           class.held={@pinned == mark}
           transform="translate({spot.coordinates()})"
           role="button"
-          tabindex={if is_wet { 0 } else { -1 }}
+          tabindex={if @is_wet { 0 } else { -1 }}
           aria-label="Mark {mark_name(mark)}"
-          aria-pressed={held == mark}
-          aria-disabled={not is_wet}
+          aria-pressed={attempt.held == mark}
+          aria-disabled={not @is_wet}
           on.click={on.touch(mark)}
           on.keydown.enter.prevent={on.touch(mark)}
           on.keydown.space.prevent={on.touch(mark)}
@@ -133,6 +146,8 @@ pub view Board(
           <Dent mark={mark} label={@labels[mark]}/>
         </g>
       }
+      if attempt.stage is :baked(baked) and baked.earns_seal(exercise) { <Seal/> }
     </svg>
+    if smeared is some(flattened) { <Smear tablet={flattened}/> }
   </div>
 }

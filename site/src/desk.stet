@@ -2,15 +2,18 @@
 import icons { Icon }
 import ./board { Board }
 import ./lessons/course
+import ./picture/thumb { smear_time }
 import ./rules/attempt { Attempt }
 import ./rules/exercise { Exercise }
-import ./rules/tablet { Refusal, Stroke }
+import ./rules/tablet { Refusal, Stroke, Tablet }
 import ./tally { Tally }
+import ./verdict { Failure, Success }
 import ./words
 
 pub view Desk(exercise: Exercise) {
   var attempt = Attempt(exercise)
   var refusal: Refusal? = none
+  var smeared: Tablet? = none
 
   fn hold(mark: Int?) {
     @refusal = none
@@ -34,14 +37,33 @@ pub view Desk(exercise: Exercise) {
     @attempt.redo()
   }
 
+  fn hand_in() {
+    @refusal = none
+    @attempt.hand_in()
+    Window.focus("verdict")
+  }
+
+  fn start_again() {
+    @refusal = none
+    @attempt.flatten()
+  }
+
+  action flatten() {
+    restart if running
+
+    @smeared = @attempt.tablet
+    start_again()
+    await sleep(smear_time)
+    @smeared = none
+  }
+
   <div class="desk">
     <Brief exercise={exercise}/>
     <div class="work">
       <Board
         exercise={exercise}
-        tablet={@attempt.tablet}
-        held={@attempt.held}
-        is_wet={@attempt.is_wet()}
+        attempt={@attempt}
+        smeared={@smeared}
         on.touch={touch(value)}
         on.stretch={press(value)}
         on.let_go={hold(none)}
@@ -50,16 +72,19 @@ pub view Desk(exercise: Exercise) {
         {if @refusal is some(refusal) { words.refusal(refusal) } else { words.prompt(@attempt) }}
       </p>
     </div>
-    <section class="panel">
+    <section class="panel" tabindex="-1">
       <Tally used={@attempt.tablet.lines.size} target={exercise.target()}/>
-      <div class="tools">
-        <button disabled={not @attempt.can_undo()} on.click={undo()}>
-          <Icon name={icons.undo_2}/>"Undo"
-        </button>
-        <button disabled={not @attempt.can_redo()} on.click={redo()}>
-          <Icon name={icons.redo_2}/>"Redo"
-        </button>
-      </div>
+      match @attempt.stage {
+        :wet => <Tools
+          attempt={@attempt}
+          on.hand_in={hand_in()}
+          on.undo={undo()}
+          on.redo={redo()}
+          on.flatten={flatten()}
+        />
+        :failed(miss) => <Failure miss={miss} on.flatten={flatten()}/>
+        :baked(baked) => <Success exercise={exercise} baked={baked} on.start_again={start_again()}/>
+      }
     </section>
   </div>
 }
@@ -71,4 +96,21 @@ view Brief(exercise: Exercise) {
     <p class="story">{exercise.story}</p>
     <p class="task">{exercise.task}</p>
   </section>
+}
+
+view Tools(attempt: Attempt, on.hand_in, on.undo, on.redo, on.flatten) {
+  <button class="primary" disabled={not attempt.can_hand_in()} on.click={on.hand_in()}>
+    {words.hand_in_label(attempt)}
+  </button>
+  <div class="tools">
+    <button disabled={not attempt.can_undo()} on.click={on.undo()}>
+      <Icon name={icons.undo_2}/>"Undo"
+    </button>
+    <button disabled={not attempt.can_redo()} on.click={on.redo()}>
+      <Icon name={icons.redo_2}/>"Redo"
+    </button>
+    <button disabled={attempt.tablet.lines.is_empty()} on.click={on.flatten()}>
+      <Icon name={icons.fingerprint_pattern}/>"Flatten"
+    </button>
+  </div>
 }

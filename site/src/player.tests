@@ -12,6 +12,7 @@ pub fn clay() -> Text { css(".board > svg") }
 pub fn marks(tab: BrowserTab) -> Text { tab.texts(css(".board .mark")).join("") }
 pub fn tally(tab: BrowserTab) -> Text { tab.texts(css(".tally p")).join("") }
 pub fn prompt(tab: BrowserTab) -> Text { tab.texts(css(".prompt")).join("") }
+pub fn verdict(tab: BrowserTab) -> Text { tab.texts(css(".verdict p")).join(" ") }
 
 // The drawing has 40 units to each of the tablet's.
 pub fn point(tab: BrowserTab, x: F64, y: F64) { tab.point_at(clay(), x * 40.0, y * 40.0) }

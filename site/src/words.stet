@@ -1,9 +1,11 @@
 // The sentences that the page makes up as it goes.
 import ./rules/attempt { Attempt }
 import ./rules/exercise { mark_name }
+import ./rules/fraction { Fraction }
+import ./rules/goal { Miss }
 import ./rules/tablet { Refusal, Stroke, max_lines }
 
-pub fn line_name(line: Stroke) -> Text { mark_name(line.from) + mark_name(line.to) }
+fn line_name(line: Stroke) -> Text { mark_name(line.from) + mark_name(line.to) }
 
 pub fn refusal(refusal: Refusal) -> Text {
   match refusal {
@@ -15,6 +17,8 @@ pub fn refusal(refusal: Refusal) -> Text {
 
 // What the player could do next.
 pub fn prompt(attempt: Attempt) -> Text {
+  if attempt.stage is :failed(_) { return "Near enough is not enough." }
+  if attempt.stage is :baked(_) { return "This tablet will last four thousand years." }
   if attempt.held is some(mark) {
     other_way = if attempt.goal.wants_mark() { ", or hand this one in" } else { "" }
     return "The string is pinned at {mark_name(mark)}. Choose a second mark{other_way}."
@@ -27,4 +31,54 @@ pub fn prompt(attempt: Attempt) -> Text {
   } else {
     "Each crossing is a new mark. When your last line is the answer, hand it in."
   }
+}
+
+pub fn hand_in_label(attempt: Attempt) -> Text {
+  if attempt.goal.wants_mark() {
+    mark = attempt.held else return "Choose a mark to hand in"
+    return "Hand in mark {mark_name(mark)}"
+  }
+
+  line = attempt.tablet.lines.last() else return "Press a line to hand in"
+  "Hand in line {line_name(line)}"
+}
+
+pub fn miss(miss: Miss) -> Text {
+  match miss {
+    :wrong_kind => "That isn't the kind of answer that he asked for."
+    :off_the_way => "That mark isn't on the line where the answer lies."
+    :wrong_part(found, wanted) => {
+      "That mark is {way(found)} along. He asked for {way(wanted)}, exactly."
+    }
+    :not_through => "That line doesn't go through the mark that he named."
+    :not_parallel => "That line would meet the bank, if both went far enough."
+    :wrong_share(plot, found, wanted) => {
+      name = if plot == 0 { "field" } else { "pond" }
+      cut = if found.top.is_zero() {
+        "That doesn't cut the {name} at all."
+      } else {
+        "That cuts the {name} into {found.words()} and {found.rest().words()}."
+      }
+
+      "{cut} He asked for {wanted.words()}, exactly."
+    }
+  }
+}
+
+fn way(part: Fraction) -> Text {
+  match part.words() {
+    "0" => "none of the way"
+    "1" => "the whole way"
+    "2" => "twice the way"
+    else => "{part.words()} of the way"
+  }
+}
+
+pub fn praise(used: Int, target: Int) -> Text {
+  if used < target {
+    return "Fewer lines than the master! He seals it, and says nothing."
+  }
+
+  if used == target { return "Not a line was wasted, so the master adds his seal." }
+  "You used {used} lines. Do it in {target} to earn the master's seal."
 }

@@ -15,6 +15,16 @@
 /* Past Z the clay is crowded, so a mark shows its name only when it's wanted. */
 .mark:nth-child(n + 27 of .mark):not(.near, .held, :focus-visible) text { opacity: 0 }
 
+/* Where the answer is a line, the last one is what would be handed in. */
+.offers-line > svg:first-child .line:nth-last-child(1 of .line) .cut {
+  stroke: #9c2a14;
+  stroke-width: calc(3.6px * var(--size));
+}
+
+.baked .twang { display: none }
+.baked .mark.held .pit { fill: var(--ink) }
+.baked .mark.held .halo { stroke: none }
+
 .string path, .twang { fill: none; stroke-width: calc(5px * var(--size)) }
 .string .cord { stroke: var(--wool) }
 .string .twist { stroke: #f3a58c; stroke-width: calc(2.2px * var(--size)); stroke-dasharray: 3 8 }

@@ -19,3 +19,10 @@
 .wedges svg { width: 1rem; min-width: 0; height: 2.1rem; fill: transparent; stroke: #9c8668; transition: fill 0.3s }
 .wedges .used { fill: var(--gold); stroke: var(--gold) }
 .wedges .extra { fill: #d9704c; stroke: #d9704c }
+
+.panel:focus, .verdict:focus { outline: none }
+.verdict { display: grid; gap: 0.6rem }
+.verdict h3 { margin: 0; color: var(--gold); font-size: 1.3rem; font-weight: 400 }
+.verdict.failed h3 { color: #ff9f80 }
+.verdict p { line-height: 1.4 }
+.verdict .praise { color: var(--faded); font-style: italic }

@@ -19,6 +19,10 @@ pub view Grooves(tablet: Tablet) {
     <g class="bank"><Groove path={between(tablet, bank).path()}/></g>
   }
 
+  <Lines tablet={tablet}/>
+}
+
+pub view Lines(tablet: Tablet) {
   for at, line in tablet.lines key at {
     <g class="line"><Groove path={between(tablet, line).across().path()}/></g>
   }

@@ -32,6 +32,8 @@ pub fn bake(goal: Goal, tablet: Tablet, mark: Int?) -> Baked {
 
 pub fn Baked.line_count(self) -> Int { @tablet.lines.size }
 
+pub fn Baked.earns_seal(self, exercise: Exercise) -> Bool { @line_count() <= exercise.target() }
+
 // What's saved of a baked tablet: just enough to make it again.
 pub data Construction { lines: List<Stroke>, mark: Int? = none }
 Construction is Json

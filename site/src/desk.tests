@@ -1,0 +1,84 @@
+import test_tabs { css, open_tab, wait }
+import ./player { marks, prompt, tally, touch, verdict }
+
+with test_tabs
+
+test "the center is baked and sealed, and then can't be drawn on" {
+  tab = open_tab("/")
+  touch(tab, "AC BD")
+  expect tab.is_disabled("Choose a mark to hand in")
+  touch(tab, "E")
+  tab.click("Hand in mark E")
+  expect tab.is_visible("Exact. It's baked and kept.")
+  expect (tab.count(css(".board.baked")), tab.count(css(".board .seal"))) == (1, 1)
+  touch(tab, "AB")
+  expect tally(tab) == "2 lines, target 2"
+  tab.click("Next tablet")
+  expect tab.is_visible("Two Heirs") and tally(tab) == "0 lines, target 3"
+}
+
+test "a long way round is baked, but gets no seal" {
+  tab = open_tab("/")
+  touch(tab, "AB AC BD E")
+  tab.click("Hand in mark E")
+  expect verdict(tab).ends_with("You used 3 lines. Do it in 2 to earn the master's seal.")
+  expect (tab.count(css(".board.baked")), tab.count(css(".board .seal"))) == (1, 0)
+}
+
+test "an unfair fence is told its shares, and all that's left is the thumb" {
+  tab = open_tab("/?tablet=heirs")
+  expect tab.is_disabled("Press a line to hand in")
+  touch(tab, "EC")
+  tab.click("Hand in line EC")
+
+  // The triangle EBC has a base of 11 and a height of 10, in a field of 140.
+  expect verdict(tab) == "That cuts the field into 11/28 and 17/28. He asked for 1/2, exactly."
+  expect tab.attribute(css(".board .share.other"), "d")
+    == "M400.00 160.00L840.00 160.00L680.00 560.00Z"
+  touch(tab, "AC")
+  expect tally(tab) == "1 line, target 3"
+  tab.click("Flatten it and try again")
+  expect tally(tab) == "0 lines, target 3" and tab.is_disabled("Undo")
+  expect tab.count(css(".thumb")) == 1
+  wait(3s)
+  expect tab.count(css(".thumb")) == 0
+}
+
+test "a fair fence fails if it misses the gate" {
+  tab = open_tab("/?tablet=heirs")
+  touch(tab, "AC")
+  tab.click("Hand in line AC")
+  expect verdict(tab) == "That line doesn't go through the mark that he named."
+}
+
+test "a wrong mark is told how far along it is, but not where the right one is" {
+  tab = open_tab("/?tablet=palm")
+
+  // The palm is at (15, 3), so the line from D cuts the north bank at F (140/13, 8).
+  touch(tab, "ED F")
+  tab.click("Hand in mark F")
+  expect verdict(tab) == "That mark isn't on the line where the answer lies."
+  tab.click("Flatten it and try again")
+  touch(tab, "C")
+  tab.click("Hand in mark C")
+  expect verdict(tab) == "That mark is the whole way along. He asked for 1/2 of the way, exactly."
+  expect tab.count(css(".board .part")) == 0
+}
+
+test "a seventh is drawn as seven equal parts" {
+  tab = open_tab("/?tablet=seventh")
+  touch(tab, "DE CF AC EF IG K")
+  tab.click("Hand in mark K")
+  expect tab.count(css(".board .part")) == 7
+  expect tab.attribute(css(".board .judgment > :first-child"), "d") == "M80.00 640.00L194.29 640.00"
+}
+
+test "wet clay can be flattened, and that can be undone" {
+  tab = open_tab("/")
+  expect tab.is_disabled("Flatten")
+  touch(tab, "AC BD")
+  tab.click("Flatten")
+  expect marks(tab) == "ABCD" and prompt(tab).starts_with("Drag the string")
+  tab.click("Undo")
+  expect marks(tab) == "ABCDE"
+}

@@ -1,0 +1,55 @@
+// What the master draws on a tablet once he's judged it.
+import ../rules/goal { Answer, Fence, Goal, Way }
+import ../rules/land { part_beside }
+import ../rules/point { Point }
+import ./sketch { Segment, outline, place }
+
+// This goes under the grooves. It never shows where the right answer is unless it's been found.
+pub view Judgment(goal: Goal, answer: Answer, is_correct: Bool) {
+  <g class="judgment" class.wrong={not is_correct}>
+    match answer {
+      :mark(spot) => {
+        if is_correct and goal is :way(way) { <EqualParts way={way}/> }
+        <circle class="answer" cx={place(spot).x} cy={place(spot).y} r="20"/>
+      }
+      :line(a, b) => {
+        if goal is :fence(fence) { <Shares fence={fence} a={a} b={b}/> }
+        <path
+          class="answer"
+          class.canal={goal is :canal(_)}
+          d={Segment { from: place(a), to: place(b) }.across().path()}
+        />
+      }
+    }
+  </g>
+}
+
+view EqualParts(way: Way) {
+  (from, to) = (place(way.from), place(way.to))
+
+  for part in 0..max(way.part, way.whole) {
+    start = from.toward(to, F64(part) / F64(way.whole))
+    end = from.toward(to, F64(part + 1) / F64(way.whole))
+    <path class="part" class.other={part % 2 == 1} d={Segment { from: start, to: end }.path()}/>
+  }
+}
+
+view Shares(fence: Fence, a: Point, b: Point) {
+  if fence.plots.first() is some(field) {
+    <path class="share" d={outline(part_beside(field, a, b))}/>
+    <path class="share other" d={outline(part_beside(field, b, a))}/>
+  }
+}
+
+// The master's seal is the eight-pointed star, in a corner of the clay.
+pub view Seal() {
+  <g transform="translate({sketch.width - 22.0} 22)">
+    <g class="seal">
+      <circle r="46"/>
+      <circle class="rim" r="39"/>
+      for turn in 0..8 {
+        <path transform="rotate({turn * 45})" d="M0-34 6-12 0-3-6-12Z"/>
+      }
+    </g>
+  </g>
+}

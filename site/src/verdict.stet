@@ -1,0 +1,35 @@
+// What the master says about a tablet that's been handed in.
+import icons { Icon }
+import ./lessons/course
+import ./rules/exercise { Exercise }
+import ./rules/goal { Miss }
+import ./rules/kiln { Baked }
+import ./words
+
+pub view Failure(miss: Miss, on.flatten) {
+  <div id="verdict" class="verdict failed" tabindex="-1">
+    <h3>"The master frowns."</h3>
+    <p>{words.miss(miss)}</p>
+    <button class="primary" on.click={on.flatten()}>
+      <Icon name={icons.fingerprint_pattern}/>
+      "Flatten it and try again"
+    </button>
+  </div>
+}
+
+pub view Success(exercise: Exercise, baked: Baked, on.start_again) {
+  <div id="verdict" class="verdict" tabindex="-1">
+    <h3>"Exact. It's baked and kept."</h3>
+    <p>{exercise.reason}</p>
+    <p class="praise">{words.praise(baked.line_count(), exercise.target())}</p>
+    <div class="tools">
+      <button on.click={on.start_again()}>"Take fresh clay"</button>
+      if course.exercises.get(course.number(exercise)) is some(next) {
+        <a class="button primary" href="?tablet={next.id}">
+          "Next tablet"
+          <Icon name={icons.arrow_right}/>
+        </a>
+      }
+    </div>
+  </div>
+}
