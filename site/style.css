@@ -4,5 +4,6 @@
 @import "./styles/tablet.css";
 @import "./styles/board.css";
 @import "./styles/kiln.css";
+@import "./styles/shelves.css";
 
 @palette { color: #e2a447; gray: warm }

@@ -6,12 +6,13 @@ import ./picture/thumb { smear_time }
 import ./rules/attempt { Attempt }
 import ./rules/exercise { Exercise }
 import ./rules/tablet { Refusal, Stroke, Tablet }
+import ./saved
 import ./tally { Tally }
 import ./verdict { Failure, Success }
 import ./words
 
 pub view Desk(exercise: Exercise) {
-  var attempt = Attempt(exercise)
+  var attempt = saved.resume(exercise)
   var refusal: Refusal? = none
   var smeared: Tablet? = none
 
@@ -25,27 +26,37 @@ pub view Desk(exercise: Exercise) {
     if from == mark { hold(none) } else { press(Stroke { from, to: mark }) }
   }
 
-  fn press(line: Stroke) { @refusal = @attempt.press(line) }
+  fn press(line: Stroke) {
+    refused = @attempt.press(line)
+    settle()
+    @refusal = refused
+  }
 
   fn undo() {
-    @refusal = none
     @attempt.undo()
+    settle()
   }
 
   fn redo() {
-    @refusal = none
     @attempt.redo()
+    settle()
   }
 
   fn hand_in() {
-    @refusal = none
     @attempt.hand_in()
+    settle()
     Window.focus("verdict")
   }
 
   fn start_again() {
-    @refusal = none
     @attempt.flatten()
+    settle()
+  }
+
+  // This follows every change to the clay.
+  fn settle() {
+    @refusal = none
+    saved.save(exercise, @attempt)
   }
 
   action flatten() {

@@ -4,6 +4,7 @@ import ./lessons/course
 import ./rules/exercise { Exercise }
 import ./rules/goal { Miss }
 import ./rules/kiln { Baked }
+import ./saved
 import ./words
 
 pub view Failure(miss: Miss, on.flatten) {
@@ -19,9 +20,15 @@ pub view Failure(miss: Miss, on.flatten) {
 
 pub view Success(exercise: Exercise, baked: Baked, on.start_again) {
   <div id="verdict" class="verdict" tabindex="-1">
-    <h3>"Exact. It's baked and kept."</h3>
+    if saved.baked.get(exercise.id) is some(kept) and kept.line_count() < baked.line_count() {
+      <h3>"Exact, but your {kept.line_count()}-line tablet stays on the shelf."</h3>
+    } else {
+      <h3>"Exact. It's baked and kept."</h3>
+    }
     <p>{exercise.reason}</p>
-    <p class="praise">{words.praise(baked.line_count(), exercise.target())}</p>
+    if baked.earns_seal(exercise) or not saved.is_sealed(exercise) {
+      <p class="praise">{words.praise(baked.line_count(), exercise.target())}</p>
+    }
     <div class="tools">
       <button on.click={on.start_again()}>"Take fresh clay"</button>
       if course.exercises.get(course.number(exercise)) is some(next) {
@@ -29,6 +36,8 @@ pub view Success(exercise: Exercise, baked: Baked, on.start_again) {
           "Next tablet"
           <Icon name={icons.arrow_right}/>
         </a>
+      } else {
+        <button class="primary" on.click={Window.scroll_to("shelf")}>"See your shelf"</button>
       }
     </div>
   </div>

@@ -1,0 +1,43 @@
+// What the browser keeps: the shelf of baked tablets, and the lines on any that are still wet.
+import json { Json }
+import storage
+import ./lessons/course
+import ./rules/attempt { Attempt }
+import ./rules/exercise { Exercise }
+import ./rules/kiln { Baked, Shelf }
+import ./rules/tablet { Stroke }
+
+data Drafts { lines: Map<Text, List<Stroke>> = Map() }
+Drafts is Json
+
+live shelf = storage.slot("taut-string.shelf", Shelf {})
+live drafts = storage.slot("taut-string.drafts", Drafts {})
+
+// The baked tablets by their exercises' ids. Each has just been pressed and judged again.
+pub live baked = Map.of(course.exercises.filter_map(it => kept_for(it)), kept => kept)
+pub live seal_count = course.exercises.count(it => is_sealed(it))
+
+fn kept_for(exercise: Exercise) -> (Text, Baked)? { (exercise.id, try @shelf.value.find(exercise)) }
+
+pub fn is_sealed(exercise: Exercise) -> Bool {
+  @baked.get(exercise.id) is some(kept) and kept.earns_seal(exercise)
+}
+
+pub fn first_unbaked() -> Exercise? { course.exercises.first_where(it => not @baked.has(it.id)) }
+
+// Unfinished work comes first, then a baked tablet, and then fresh clay.
+pub fn resume(exercise: Exercise) -> Attempt {
+  if @drafts.value.lines.get(exercise.id) is some(lines) { return Attempt(exercise, lines: lines) }
+  kept = @baked.get(exercise.id) else return Attempt(exercise)
+  Attempt.already_baked(exercise, kept)
+}
+
+// A failed attempt isn't saved, so leaving the page flattens it too.
+pub fn save(exercise: Exercise, attempt: Attempt) {
+  if attempt.stage is :baked(made) { @shelf.change(it => it.keep(exercise, made)) }
+  if attempt.is_wet() and not attempt.tablet.lines.is_empty() {
+    @drafts.change(it => it.lines[exercise.id] = copy attempt.tablet.lines)
+  } else {
+    @drafts.change(it => _ = it.lines.swap_remove(exercise.id))
+  }
+}

@@ -1,0 +1,91 @@
+import test_tabs { BrowserTab, css, open_tab }
+import ./player { marks, tally, touch }
+
+with test_tabs
+
+fn statuses(tab: BrowserTab) -> List<Text> { tab.texts(css(".shelves small")) }
+
+fn bake_well(tab: BrowserTab, lines: Str) {
+  touch(tab, "{lines} E")
+  tab.click("Hand in mark E")
+}
+
+test "a baked tablet is kept, and the page then opens on the next one" {
+  tab = open_tab("/")
+  bake_well(tab, "AB AC BD")
+  expect tab.texts(css(".brief h2")) == ["The Well"]
+  tab.reload()
+  expect tab.texts(css(".brief h2")) == ["Two Heirs"] and tab.is_visible("1 of 15 baked")
+  expect statuses(tab)[..2] == ["Baked in 3 lines", "Target 3 lines"]
+  expect tab.count(css(".shelves .baked .line")) == 3
+  tab.click(css(".shelves span", text: "The Well"))
+  expect tab.count(css(".board.baked .line")) == 3
+}
+
+test "a shorter construction replaces a longer one, but neither a longer nor a failed one does" {
+  tab = open_tab("/")
+  bake_well(tab, "AB AC BD")
+  tab.click("Take fresh clay")
+  bake_well(tab, "AC BD")
+  expect statuses(tab)[0] == "Sealed in 2 lines"
+  tab.click("Take fresh clay")
+  bake_well(tab, "AB CD AC BD")
+  expect tab.is_visible("Exact, but your 2-line tablet stays on the shelf.")
+  tab.click("Take fresh clay")
+  touch(tab, "A")
+  tab.click("Hand in mark A")
+  tab.click("Flatten it and try again")
+  expect statuses(tab)[0] == "Sealed in 2 lines"
+}
+
+test "wet work outlasts a reload and a look at another tablet, but a failed attempt doesn't" {
+  tab = open_tab("/")
+  touch(tab, "AC BD")
+  tab.click(css(".shelves span", text: "The Dowry"))
+  expect tally(tab) == "0 lines, target 4"
+  tab.back()
+  tab.reload()
+  expect marks(tab) == "ABCDE"
+  tab.click("Undo")
+  tab.reload()
+  expect tally(tab) == "1 line, target 2"
+  touch(tab, "A")
+  tab.click("Hand in mark A")
+  tab.reload()
+  expect tally(tab) == "0 lines, target 2"
+}
+
+test "two tabs bake onto one shelf" {
+  (first, second) = (open_tab("/"), open_tab("/?tablet=heirs"))
+  touch(second, "AC BD EF")
+  bake_well(first, "AC BD")
+  second.click("Hand in line EF")
+  first.reload()
+  expect statuses(first)[..3] == ["Sealed in 2 lines", "Sealed in 3 lines", "Target 3 lines"]
+}
+
+test "a forged or damaged shelf bakes nothing" {
+  tab = open_tab("/")
+  honest = `{"constructions":{"well":{"lines":[{"from":0,"to":2},{"from":1,"to":3}],"mark":4}}}`
+  for (text, count) in [(honest, 1), (honest.replace(":4", ":3"), 0), ("clay", 0)] {
+    tab.store(:local, "taut-string.shelf", text)
+    tab.reload()
+    expect tab.is_visible("{count} of 15 baked")
+  }
+}
+
+test "copying the master earns every seal" {
+  set_time_limit(120s)
+  tab = open_tab("/")
+  for exercise in course.exercises {
+    expect tab.count(css(".colophon")) == 0
+    for step in exercise.steps { touch(tab, step.from + step.to) }
+    touch(tab, exercise.answer else "")
+    tab.click(css(".panel > .primary"))
+    if exercise.id != "examination" { tab.click("Next tablet") }
+  }
+
+  expect statuses(tab)
+    == [2, 3, 3, 5, 6, 4, 4, 5, 5, 6, 2, 5, 6, 5, 7].map(n => "Sealed in {n} lines")
+  expect tab.has_text(css(".colophon"), "every tablet bears the master's seal")
+}
