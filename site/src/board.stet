@@ -31,6 +31,7 @@ fn on_screen(event: PointerEvent) -> Spot { Spot { x: event.client_x, y: event.c
 pub view Board(
   exercise: Exercise,
   attempt: Attempt,
+  is_masters: Bool,
   smeared: Tablet?,
   on.touch: Int,
   on.stretch: Stroke,
@@ -40,10 +41,11 @@ pub view Board(
   var drag: Drag? = none
 
   live tablet = attempt.tablet
-  live is_wet = attempt.is_wet()
+  live is_open = attempt.is_wet() and not is_masters
+  live is_baked = attempt.stage is :baked(_) and not is_masters
   live spots = @tablet.marks.map(place)
   live labels = sketch.label_offsets(@tablet, exercise.landmarks.map(it => place(it.at)))
-  live near = if @is_wet and @pointer is some(at) {
+  live near = if @is_open and @pointer is some(at) {
     sketch.nearest(@spots, at.spot, at.reach)
   } else {
     none
@@ -53,13 +55,13 @@ pub view Board(
 
   // A key can undo a line in the middle of a drag, and take the dragged mark away with it.
   task drop_stale_drag {
-    restart on @spots, @is_wet
+    restart on @spots, @is_open
 
     @drag = none
   }
 
   fn press(event: PointerEvent) {
-    if not @is_wet or event.button != 0 { return }
+    if not @is_open or event.button != 0 { return }
     if @drag is some(drag) and drag.pointer_id != event.id { return cancel() }
     @pointer = pointer_of(event)
     from = @near else return on.let_go()
@@ -99,8 +101,8 @@ pub view Board(
 
   <div
     class="tablet board"
-    class.offers-line={@is_wet and not exercise.goal.wants_mark()}
-    class.baked={attempt.stage is :baked(_)}
+    class.shows-last={attempt.is_wet() and (is_masters or not exercise.goal.wants_mark())}
+    class.baked={@is_baked}
     class.is-near={@near is not none}
   >
     <svg
@@ -114,13 +116,13 @@ pub view Board(
       on.pointerleave={if @drag is none { @pointer = none }}
     >
       <Land exercise={exercise}/>
-      if not @is_wet and answer_on(@tablet, attempt.held) is some(answer) {
+      if not attempt.is_wet() and answer_on(@tablet, attempt.held) is some(answer) {
         <Judgment goal={exercise.goal} answer={answer} is_correct={attempt.stage is :baked(_)}/>
       }
       <Grooves tablet={@tablet}/>
       <Landmarks landmarks={exercise.landmarks}/>
       for at, line in @tablet.lines key at { <Twang ends={between(@tablet, line)}/> }
-      if @is_wet
+      if @is_open
           and @pinned is some(mark)
           and @spots.get(mark) is some(from)
           and @pointer is some(at) {
@@ -135,10 +137,10 @@ pub view Board(
           class.held={@pinned == mark}
           transform="translate({spot.coordinates()})"
           role="button"
-          tabindex={if @is_wet { 0 } else { -1 }}
+          tabindex={if @is_open { 0 } else { -1 }}
           aria-label="Mark {mark_name(mark)}"
           aria-pressed={attempt.held == mark}
-          aria-disabled={not @is_wet}
+          aria-disabled={not @is_open}
           on.click={on.touch(mark)}
           on.keydown.enter.prevent={on.touch(mark)}
           on.keydown.space.prevent={on.touch(mark)}
@@ -146,7 +148,7 @@ pub view Board(
           <Dent mark={mark} label={@labels[mark]}/>
         </g>
       }
-      if attempt.stage is :baked(baked) and baked.earns_seal(exercise) { <Seal/> }
+      if @is_baked and attempt.stage is :baked(baked) and baked.earns_seal(exercise) { <Seal/> }
     </svg>
     if smeared is some(flattened) { <Smear tablet={flattened}/> }
   </div>

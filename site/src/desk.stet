@@ -3,6 +3,7 @@ import icons { Icon }
 import ./board { Board }
 import ./lessons/course
 import ./picture/thumb { smear_time }
+import ./replay { Help, Replay, masters_attempt }
 import ./rules/attempt { Attempt }
 import ./rules/exercise { Exercise }
 import ./rules/tablet { Refusal, Stroke, Tablet }
@@ -16,12 +17,25 @@ pub view Desk(exercise: Exercise) {
   var refusal: Refusal? = none
   var smeared: Tablet? = none
 
+  // How many of the master's lines are showing, while the player watches him.
+  var watched: Int? = none
+
+  live shown = if @watched is some(count) { masters_attempt(exercise, count) } else { @attempt }
+  live prompt = if @watched is not none {
+    "This is the master's tablet. Yours is just as you left it."
+  } else if @refusal is some(refusal) {
+    words.refusal(refusal)
+  } else {
+    words.prompt(@attempt)
+  }
+
   fn hold(mark: Int?) {
     @refusal = none
     @attempt.hold(mark)
   }
 
   fn touch(mark: Int) {
+    if @watched is not none { return }
     from = @attempt.held else return hold(mark)
     if from == mark { hold(none) } else { press(Stroke { from, to: mark }) }
   }
@@ -68,33 +82,57 @@ pub view Desk(exercise: Exercise) {
     @smeared = none
   }
 
+  fn watch() {
+    hold(none)
+    @watched = 1
+    Window.focus("replay")
+  }
+
+  fn stop_watching() {
+    @watched = none
+    Window.focus("watch")
+  }
+
   <div class="desk">
     <Brief exercise={exercise}/>
     <div class="work">
       <Board
         exercise={exercise}
-        attempt={@attempt}
+        attempt={@shown}
+        is_masters={@watched is not none}
         smeared={@smeared}
         on.touch={touch(value)}
         on.stretch={press(value)}
         on.let_go={hold(none)}
       />
-      <p class="prompt" class.refused={@refusal is not none} role="status">
-        {if @refusal is some(refusal) { words.refusal(refusal) } else { words.prompt(@attempt) }}
-      </p>
+      <p class="prompt" class.refused={@refusal is not none} role="status">{@prompt}</p>
     </div>
     <section class="panel" tabindex="-1">
-      <Tally used={@attempt.tablet.lines.size} target={exercise.target()}/>
-      match @attempt.stage {
-        :wet => <Tools
-          attempt={@attempt}
-          on.hand_in={hand_in()}
-          on.undo={undo()}
-          on.redo={redo()}
-          on.flatten={flatten()}
+      <Tally used={@shown.tablet.lines.size} target={exercise.target()}/>
+      if @watched is some(count) {
+        <Replay
+          exercise={exercise}
+          line_count={count}
+          on.show={@watched = value}
+          on.close={stop_watching()}
         />
-        :failed(miss) => <Failure miss={miss} on.flatten={flatten()}/>
-        :baked(baked) => <Success exercise={exercise} baked={baked} on.start_again={start_again()}/>
+      } else {
+        match @attempt.stage {
+          :wet => <Tools
+            attempt={@attempt}
+            on.hand_in={hand_in()}
+            on.undo={undo()}
+            on.redo={redo()}
+            on.flatten={flatten()}
+          />
+          :failed(miss) => <Failure miss={miss} on.flatten={flatten()}/>
+          :baked(baked) => <Success
+            exercise={exercise}
+            baked={baked}
+            on.start_again={start_again()}
+          />
+        }
+        <Help exercise={exercise} on.watch={watch()}/>
       }
     </section>
   </div>

@@ -4,7 +4,7 @@
 .board > svg * { pointer-events: none }
 .board.is-near > svg { cursor: pointer }
 
-.mark { outline: none }
+.mark { outline: none; opacity: 1 }
 .mark .pit { transition: scale 0.12s }
 .mark.near .pit, .mark.held .pit { scale: 1.35 }
 .mark.near .halo { fill: #fff6e066 }
@@ -15,8 +15,8 @@
 /* Past Z the clay is crowded, so a mark shows its name only when it's wanted. */
 .mark:nth-child(n + 27 of .mark):not(.near, .held, :focus-visible) text { opacity: 0 }
 
-/* Where the answer is a line, the last one is what would be handed in. */
-.offers-line > svg:first-child .line:nth-last-child(1 of .line) .cut {
+/* The last line stands out when it's what would be handed in, or what the master is explaining. */
+.shows-last > svg:first-child .line:nth-last-child(1 of .line) .cut {
   stroke: #9c2a14;
   stroke-width: calc(3.6px * var(--size));
 }

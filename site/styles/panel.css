@@ -26,3 +26,8 @@
 .verdict.failed h3 { color: #ff9f80 }
 .verdict p { line-height: 1.4 }
 .verdict .praise { color: var(--faded); font-style: italic }
+
+.panel > .primary:disabled { background: none; box-shadow: inset 0 0 0 1px var(--rule); color: var(--faded); font-weight: 400; opacity: 1 }
+.help { padding-top: 0.6rem; border-top: 1px solid var(--rule) }
+.help button { color: var(--faded) }
+.hint { padding-left: 0.8rem; border-left: 2px solid var(--gold); font-style: italic; line-height: 1.4 }

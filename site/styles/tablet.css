@@ -17,7 +17,7 @@
 }
 
 .tablet.baked { --ink: #3d1708; --lip: #ffd9b388 }
-.tablet.baked::before { filter: sepia(0.3) saturate(2.5) hue-rotate(-19deg) brightness(0.89) }
+.tablet.baked::before { filter: sepia(0.3) saturate(2.3) hue-rotate(-21deg) brightness(0.84) }
 .tablet.baked .soil { fill: #ffe2a0 }
 
 .tablet > svg {
@@ -70,16 +70,16 @@
 }
 
 .judgment { fill: none; stroke-linecap: butt }
-.judgment .share { fill: #2359a8; opacity: 0.5 }
-.judgment .share.other { fill: #fff0b8; opacity: 0.55 }
-.judgment .part { stroke: #2359a8; stroke-width: 24 }
+.judgment .share { fill: #4fb0c9; opacity: 0.75 }
+.judgment .share.other { fill: #ffe9a8; opacity: 0.7 }
+.judgment .part { stroke: #3f9fc4; stroke-width: 24 }
 .judgment .part.other { stroke: #fff0b8 }
 .judgment path.answer { stroke: #fff8e2; stroke-width: 12 }
 .judgment path.canal { stroke: #62b6d6; stroke-width: 22 }
 .judgment circle.answer { fill: #ffd257; stroke: var(--ink); stroke-width: 3 }
 .judgment.wrong .answer { stroke: #c4341f }
 .judgment.wrong circle.answer { fill: #f5b3a1 }
-.judgment.wrong .share { opacity: 0.28 }
+.judgment.wrong .share { opacity: 0.4 }
 
 .seal { fill: #f3c560; scale: min(var(--bulk, 1), 1.6) }
 .seal circle { fill: #1f4b94; stroke: #122c59; stroke-width: 3 }

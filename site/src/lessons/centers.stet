@@ -78,7 +78,7 @@ fn fish_pond() -> Exercise {
   Exercise {
     id: "pond",
     title: "The Fish Pond",
-    story: "Two sisters inherit a field with a pond in it. Each wants half of the barley and half "
+    story: "Two sisters inherit a field with a parallel-sided pond. Each wants half of the barley and half "
       + "of the carp, and they'll pay for just one fence.",
     task: "Press one line that halves both the field and the pond.",
     hint: "The pond has a center of its own.",

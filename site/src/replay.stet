@@ -1,0 +1,56 @@
+// The master's construction, a line at a time. It's made by the same rules as a player's.
+import icons { Icon }
+import ./rules/attempt { Attempt }
+import ./rules/exercise { Exercise }
+
+// The master's own tablet after this many lines. He hands it in when he's pressed them all.
+pub fn masters_attempt(exercise: Exercise, line_count: Int) -> Attempt {
+  var shown = Attempt(exercise, lines: exercise.masters_lines()[..line_count])
+  if line_count == exercise.target() {
+    shown.hold(exercise.masters_mark())
+    shown.hand_in()
+  }
+
+  shown
+}
+
+pub view Replay(exercise: Exercise, line_count: Int, on.show: Int, on.close) {
+  step = exercise.steps[line_count - 1]
+  is_last = line_count == exercise.target()
+
+  <div id="replay" class="verdict replay" tabindex="-1">
+    <div class="tools">
+      <button disabled={line_count == 1} on.click={on.show(line_count - 1)}>
+        <Icon name={icons.arrow_left}/>
+        "Previous line"
+      </button>
+      <button class="primary" disabled={is_last} on.click={on.show(line_count + 1)}>
+        "Next line"
+        <Icon name={icons.arrow_right}/>
+      </button>
+    </div>
+    <div class="verdict" aria-live="polite">
+      <h3>"The master joins {step.from} and {step.to}."</h3>
+      <p>{step.remark}</p>
+      if is_last { <p class="praise">{exercise.reason}</p> }
+    </div>
+    <button on.click={on.close()}>"Back to your tablet"</button>
+  </div>
+}
+
+// The ways to get help, from the smaller to the larger.
+pub view Help(exercise: Exercise, on.watch) {
+  var shows_hint = false
+
+  <div class="tools help">
+    <button class="ghost" aria-expanded={@shows_hint} on.click={@shows_hint = not @shows_hint}>
+      <Icon name={icons.lightbulb}/>
+      "Hint"
+    </button>
+    <button id="watch" class="ghost" on.click={on.watch()}>
+      <Icon name={icons.eye}/>
+      "Watch the master"
+    </button>
+  </div>
+  if @shows_hint { <p class="hint">{exercise.hint}</p> }
+}
