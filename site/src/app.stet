@@ -1,24 +1,26 @@
-import router
+import icons { Icon }
 import ./desk { Desk }
+import ./keys { Instructions }
 import ./lessons/course
 import ./picture/drawing { Patterns }
 import ./saved
 import ./shelves { Shelves }
+import ./work
 
 view Page() {
-  // This is chosen once, so that baking a tablet doesn't whisk it away.
-  var opening = saved.first_unbaked() else course.exercises[0]
-  live exercise = course.find(router.query("tablet") else "") else @opening
-
-  <div id="top" class="school dark">
+  <div id="top" class="school dark" on.keydown={keys.press(event)}>
     <header class="masthead">
       <h1>"The Scribe's Taut String"</h1>
       <button class="ghost progress" on.click={Window.scroll_to("shelf")}>
         "{saved.baked.size} of {course.exercises.size} baked"
       </button>
+      <button class="ghost icon" aria-label="How to play" on.click={keys.explain()}>
+        <Icon name={icons.circle_question_mark}/>
+      </button>
     </header>
-    <main><Desk key={@exercise.id} exercise={@exercise}/></main>
-    <Shelves current={@exercise.id}/>
+    <main><Desk key={work.exercise.id}/></main>
+    <Shelves current={work.exercise.id}/>
+    <Instructions/>
     <Patterns/>
   </div>
 }

@@ -102,3 +102,11 @@ body {
   .task { font-size: 1.08rem }
   .prompt { min-height: 2.6em; font-size: 0.9rem; line-height: 1.3 }
 }
+
+.instructions { width: 34rem; max-width: calc(100vw - 1.5rem) }
+.instructions h2 { margin: 0; color: var(--gold); font-weight: 400; outline: none }
+.instructions ol { display: grid; gap: 0.5rem; margin: 0; padding-left: 1.3rem; line-height: 1.4 }
+
+@media (hover: none) {
+  .instructions .shortcuts { display: none }
+}

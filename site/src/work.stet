@@ -1,0 +1,108 @@
+// The work in hand: which exercise is open, and everything that the player can do to it.
+import router
+import ./lessons/course
+import ./picture/thumb { smear_time }
+import ./replay { masters_attempt }
+import ./rules/attempt { Attempt }
+import ./rules/exercise { Exercise }
+import ./rules/tablet { Refusal, Stroke, Tablet }
+import ./saved
+
+// This is chosen once, so that baking a tablet doesn't whisk it away.
+var opening = saved.first_unbaked() else course.exercises[0]
+live addressed = course.find(router.query("tablet") else "") else @opening
+
+pub var exercise = @addressed
+pub var attempt = saved.resume(@addressed)
+pub var refusal: Refusal? = none
+
+// The tablet that the thumb is rubbing out.
+pub var smeared: Tablet? = none
+
+// How many of the master's lines are showing, while the player watches him.
+pub var watched: Int? = none
+
+pub live is_watching = @watched is not none
+pub live shown = if @watched is some(count) { masters_attempt(@exercise, count) } else { @attempt }
+
+task follow_address {
+  restart on @addressed.id
+
+  if @addressed.id != @exercise.id { open(@addressed) }
+}
+
+fn open(next: Exercise) {
+  @exercise = next
+  @attempt = saved.resume(next)
+  @refusal = none
+  @smeared = none
+  @watched = none
+}
+
+pub fn hold(mark: Int?) {
+  @refusal = none
+  @attempt.hold(mark)
+}
+
+// The first touch pins the string, and the second presses a line or lets go.
+pub fn touch(mark: Int) {
+  if @is_watching or mark >= @attempt.tablet.marks.size { return }
+  from = @attempt.held else return hold(mark)
+  if from == mark { hold(none) } else { press(Stroke { from, to: mark }) }
+}
+
+pub fn press(line: Stroke) {
+  if not @attempt.is_wet() { return }
+  @refusal = @attempt.press(line)
+  if @refusal is none { settle() }
+}
+
+pub fn undo() {
+  if not @attempt.can_undo() { return }
+  @attempt.undo()
+  settle()
+}
+
+pub fn redo() {
+  if not @attempt.can_redo() { return }
+  @attempt.redo()
+  settle()
+}
+
+pub fn hand_in() {
+  if not @attempt.can_hand_in() { return }
+  @attempt.hand_in()
+  settle()
+  Window.focus("verdict")
+}
+
+pub fn start_again() {
+  @attempt.flatten()
+  settle()
+}
+
+pub action flatten() {
+  restart if running
+
+  @smeared = @attempt.tablet
+  start_again()
+  await sleep(smear_time)
+  @smeared = none
+}
+
+// This follows every change to the clay.
+fn settle() {
+  @refusal = none
+  saved.save(@exercise, @attempt)
+}
+
+pub fn watch(line_count: Int) {
+  if not @is_watching { Window.focus("replay") }
+  hold(none)
+  @watched = line_count.clamp(1, @exercise.target())
+}
+
+pub fn stop_watching() {
+  @watched = none
+  Window.focus("watch")
+}
