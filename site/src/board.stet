@@ -1,4 +1,5 @@
 // The big tablet, and what a pointer does on it. It only reports those gestures to the desk.
+import extra/zoomable { Zoom, Zoomable }
 import ./picture/drawing { Dent, Grooves, Land, Landmarks }
 import ./picture/judgment { Judgment, Seal }
 import ./picture/sketch { Segment, Spot, between, place }
@@ -39,6 +40,7 @@ pub view Board(
 ) {
   var pointer: Pointer? = none
   var drag: Drag? = none
+  var zoom = Zoom.new()
 
   live tablet = attempt.tablet
   live is_open = attempt.is_wet() and not is_masters
@@ -64,7 +66,13 @@ pub view Board(
     if not @is_open or event.button != 0 { return }
     if @drag is some(drag) and drag.pointer_id != event.id { return cancel() }
     @pointer = pointer_of(event)
-    from = @near else return on.let_go()
+    from = @near else {
+      // While the tablet is zoomed, bare clay is for panning to the string's second mark.
+      if @zoom.scale == 1.0 { on.let_go() }
+      return
+    }
+
+    event.stop_propagation()
     @drag = Drag { pointer_id: event.id, from, start: on_screen(event) }
   }
 
@@ -99,57 +107,60 @@ pub view Board(
     @pointer = none
   }
 
-  <div
-    class="tablet board"
-    class.shows-last={attempt.is_wet() and (is_masters or not exercise.goal.wants_mark())}
-    class.baked={@is_baked}
-    class.is-near={@near is not none}
-  >
-    <svg
-      viewBox={sketch.view_box}
-      role="group"
-      aria-label="Clay tablet"
-      on.pointerdown={press(event)}
-      on.pointermove={move(event)}
-      on.pointerup={lift(event)}
-      on.pointercancel={cancel()}
-      on.pointerleave={if @drag is none { @pointer = none }}
+  <Zoomable label="Zoom" zoom={edit @zoom}>
+    <div
+      class="tablet board"
+      style.--zoom={@zoom.scale}
+      class.shows-last={attempt.is_wet() and (is_masters or not exercise.goal.wants_mark())}
+      class.baked={@is_baked}
+      class.is-near={@near is not none}
     >
-      <Land exercise={exercise}/>
-      if not attempt.is_wet() and answer_on(@tablet, attempt.held) is some(answer) {
-        <Judgment goal={exercise.goal} answer={answer} is_correct={attempt.stage is :baked(_)}/>
-      }
-      <Grooves tablet={@tablet}/>
-      <Landmarks landmarks={exercise.landmarks}/>
-      for at, line in @tablet.lines key at { <Twang ends={between(@tablet, line)}/> }
-      if @is_open
-          and @pinned is some(mark)
-          and @spots.get(mark) is some(from)
-          and @pointer is some(at) {
-        to = if @near is some(target) { @spots[target] } else { at.spot }
-        <String ends={Segment { from, to }} is_taut={@near is not none and @near != mark}/>
-      }
-      for mark, spot in @spots key mark {
-        // A pointer goes to the nearest mark, so only a screen reader's click lands on this.
-        <g
-          class="mark"
-          class.near={@near == mark}
-          class.held={@pinned == mark}
-          transform="translate({spot.coordinates()})"
-          role="button"
-          tabindex={if @is_open { 0 } else { -1 }}
-          aria-label="Mark {mark_name(mark)}"
-          aria-pressed={attempt.held == mark}
-          aria-disabled={not @is_open}
-          on.click={on.touch(mark)}
-          on.keydown.enter.prevent={on.touch(mark)}
-          on.keydown.space.prevent={on.touch(mark)}
-        >
-          <Dent mark={mark} label={@labels[mark]}/>
-        </g>
-      }
-      if @is_baked and attempt.stage is :baked(baked) and baked.earns_seal(exercise) { <Seal/> }
-    </svg>
-    if smeared is some(flattened) { <Smear tablet={flattened}/> }
-  </div>
+      <svg
+        viewBox={sketch.view_box}
+        role="group"
+        aria-label="Clay tablet"
+        on.pointerdown={press(event)}
+        on.pointermove={move(event)}
+        on.pointerup={lift(event)}
+        on.pointercancel={cancel()}
+        on.pointerleave={if @drag is none { @pointer = none }}
+      >
+        <Land exercise={exercise}/>
+        if not attempt.is_wet() and answer_on(@tablet, attempt.held) is some(answer) {
+          <Judgment goal={exercise.goal} answer={answer} is_correct={attempt.stage is :baked(_)}/>
+        }
+        <Grooves tablet={@tablet}/>
+        <Landmarks landmarks={exercise.landmarks}/>
+        for at, line in @tablet.lines key at { <Twang ends={between(@tablet, line)}/> }
+        if @is_open
+            and @pinned is some(mark)
+            and @spots.get(mark) is some(from)
+            and @pointer is some(at) {
+          to = if @near is some(target) { @spots[target] } else { at.spot }
+          <String ends={Segment { from, to }} is_taut={@near is not none and @near != mark}/>
+        }
+        for mark, spot in @spots key mark {
+          // A pointer goes to the nearest mark, so only a screen reader's click lands on this.
+          <g
+            class="mark"
+            class.near={@near == mark}
+            class.held={@pinned == mark}
+            transform="translate({spot.coordinates()})"
+            role="button"
+            tabindex={if @is_open { 0 } else { -1 }}
+            aria-label="Mark {mark_name(mark)}"
+            aria-pressed={attempt.held == mark}
+            aria-disabled={not @is_open}
+            on.click={on.touch(mark)}
+            on.keydown.enter.prevent={on.touch(mark)}
+            on.keydown.space.prevent={on.touch(mark)}
+          >
+            <Dent mark={mark} label={@labels[mark]}/>
+          </g>
+        }
+        if @is_baked and attempt.stage is :baked(baked) and baked.earns_seal(exercise) { <Seal/> }
+      </svg>
+      if smeared is some(flattened) { <Smear tablet={flattened}/> }
+    </div>
+  </Zoomable>
 }

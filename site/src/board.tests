@@ -1,4 +1,4 @@
-import test_tabs { css, open_tab }
+import test_tabs { css, open_tab, wait }
 import ./player { clay, click, drag, marks, prompt, start_drag, tally, touch }
 
 with test_tabs
@@ -70,4 +70,30 @@ test "undo takes back a line and its marks, and redo returns them" {
   expect (marks(tab), tally(tab)) == ("ABCD", "1 line, target 2")
   tab.click("Redo")
   expect marks(tab) == "ABCDE"
+}
+
+test "a zoomed tablet is panned by its bare clay, and still strung by its marks" {
+  tab = open_tab("/?tablet=pond")
+  width = tab.bounding_box(clay()).width
+  tab.click("Zoom in")
+  wait(1s)
+  before = tab.bounding_box(clay())
+  expect (before.width - 2.0 * width).abs() < 1.0
+  drag(tab, (12.0, 11.0), (16.0, 13.0))
+  expect tab.is_visible("Hand in line EG") and tab.bounding_box(clay()) == before
+  click(tab, 17.0, 10.0)
+  drag(tab, (10.0, 7.0), (10.0, 5.0))
+  wait(1s)
+  expect tab.bounding_box(clay()).y < before.y
+  click(tab, 11.0, 14.0)
+  expect tab.is_visible("Hand in line FH")
+}
+
+test "two quick clicks on a mark pin the string and let it go, and don't zoom" {
+  tab = open_tab("/")
+  before = tab.bounding_box(clay())
+  player.point(tab, 4.0, 4.0)
+  tab.double_click(clay())
+  wait(1s)
+  expect tab.bounding_box(clay()) == before and prompt(tab).starts_with("Drag the string")
 }

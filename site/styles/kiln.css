@@ -12,6 +12,7 @@
   .print { animation: print 1.2s }
 
   .board.baked::before { animation: fire 1.8s ease-in-out }
+  .zoomable:has(.baked) { animation: glow 1.8s ease-in-out }
   .board .judgment { animation: appear 0.9s both }
   .board .seal { animation: stamp 0.35s 1.2s ease-in both }
 }
@@ -34,8 +35,10 @@
 @keyframes print { from { opacity: 0.28 } }
 
 @keyframes fire {
-  0% { filter: sepia(0) saturate(1) hue-rotate(0deg) brightness(1) drop-shadow(0 0 0 #ff5a0000) }
-  40% { filter: sepia(0.5) saturate(6) hue-rotate(-22deg) brightness(1.1) drop-shadow(0 0 36px #ff5a00) }
+  0% { filter: sepia(0) saturate(1) hue-rotate(0deg) brightness(1) }
+  40% { filter: sepia(0.5) saturate(6) hue-rotate(-22deg) brightness(1.1) }
 }
+
+@keyframes glow { 40% { filter: drop-shadow(0 0 36px #ff5a00) } }
 
 @keyframes stamp { from { scale: 2.6; opacity: 0 } }

@@ -55,8 +55,23 @@ body {
   gap: 1rem clamp(1.5rem, 3vw, 3rem);
 }
 
-.work { grid-area: work; display: grid; gap: 0.5rem; align-content: start }
-.prompt { min-height: 1.5em; color: var(--faded); font-style: italic; text-align: center }
+.work { grid-area: work; display: grid; gap: 0.4rem; align-content: start; container-type: inline-size }
+.work .board { width: 100cqw }
+
+/* The zoom's buttons go below the tablet, where they can't cover a mark. */
+.work .zoomable { overflow: visible }
+.work .zoomable-buttons { inset: calc(100% + 0.4rem) 0 auto auto }
+
+.prompt {
+  display: grid;
+  align-items: center;
+  min-height: 2rem;
+  padding-inline: 1rem 7rem;
+  color: var(--faded);
+  font-style: italic;
+  line-height: 1.25;
+}
+
 .prompt.refused { color: #ff9f80 }
 
 .brief {
@@ -100,12 +115,12 @@ body {
   .brief h2 { font-size: 1.6rem }
   .story { font-size: 0.94rem; line-height: 1.35 }
   .task { font-size: 1.08rem }
-  .prompt { min-height: 2.6em; font-size: 0.9rem; line-height: 1.3 }
+  .prompt { min-height: 3.75em; padding-left: 0; align-items: start; font-size: 0.88rem }
 }
 
 .instructions { width: 34rem; max-width: calc(100vw - 1.5rem) }
-.instructions h2 { margin: 0; color: var(--gold); font-weight: 400; outline: none }
-.instructions ol { display: grid; gap: 0.5rem; margin: 0; padding-left: 1.3rem; line-height: 1.4 }
+.instructions h2 { margin: 0 0 0.8rem; color: var(--gold); font-weight: 400; outline: none }
+.instructions ol { display: grid; gap: 0.5rem; margin: 0 0 1rem; padding-left: 1.3rem; line-height: 1.4 }
 
 @media (hover: none) {
   .instructions .shortcuts { display: none }

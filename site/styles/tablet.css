@@ -50,7 +50,7 @@
 .line path { stroke-width: calc(2.4px * var(--size)) }
 .line .cut { stroke: #6b4522 }
 
-.landmark { stroke: var(--ink); stroke-width: 2 }
+.landmark { scale: min(var(--size), 1.45); stroke: var(--ink); stroke-width: 2 }
 .landmark .stone { fill: #e9e4d8 }
 .landmark .gate { fill: #2f5d9b }
 .landmark .trunk { fill: none; stroke-width: 6 }

@@ -36,12 +36,14 @@ view Groove(path: Str) {
 
 pub view Landmarks(landmarks: [Landmark]) {
   for at, landmark in landmarks key at {
-    <g class="landmark" transform="translate({place(landmark.at).coordinates()})">
-      match landmark.feature {
-        :stone => <path class="stone" d="M-15 11-14-5Q-11-18 1-17T15-4L16 11Q0 15-15 11Z"/>
-        :gate => <path class="gate" d="M-20 12V-17H-12V12ZM12 12V-17H20V12ZM-25-17V-24H25V-17Z"/>
-        :palm => <Palm/>
-      }
+    <g transform="translate({place(landmark.at).coordinates()})">
+      <g class="landmark">
+        match landmark.feature {
+          :stone => <path class="stone" d="M-15 11-14-5Q-11-18 1-17T15-4L16 11Q0 15-15 11Z"/>
+          :gate => <path class="gate" d="M-20 12V-17H-12V12ZM12 12V-17H20V12ZM-25-17V-24H25V-17Z"/>
+          :palm => <Palm/>
+        }
+      </g>
     </g>
   }
 }
