@@ -5,6 +5,7 @@ import ./lessons/course
 import ./picture/drawing { Patterns }
 import ./saved
 import ./shelves { Shelves }
+import ./sound { MuteButton }
 import ./work
 
 view Page() {
@@ -14,6 +15,7 @@ view Page() {
       <button class="ghost progress" on.click={Window.scroll_to("shelf")}>
         "{saved.baked.size} of {course.exercises.size} baked"
       </button>
+      <MuteButton/>
       <button class="ghost icon" aria-label="How to play" on.click={keys.explain()}>
         <Icon name={icons.circle_question_mark}/>
       </button>

@@ -1,7 +1,9 @@
 // The big tablet, and what a pointer does on it. It only reports those gestures to the desk.
 import extra/zoomable { Zoom, Zoomable }
+import ./lessons/course
 import ./picture/drawing { Dent, Grooves, Land, Landmarks }
 import ./picture/judgment { Judgment, Seal }
+import ./picture/numeral { Numeral }
 import ./picture/sketch { Segment, Spot, between, place }
 import ./picture/string { String, Twang }
 import ./picture/thumb { Smear }
@@ -125,6 +127,7 @@ pub view Board(
         on.pointercancel={cancel()}
         on.pointerleave={if @drag is none { @pointer = none }}
       >
+        <Numeral number={course.number(exercise)}/>
         <Land exercise={exercise}/>
         if not attempt.is_wet() and answer_on(@tablet, attempt.held) is some(answer) {
           <Judgment goal={exercise.goal} answer={answer} is_correct={attempt.stage is :baked(_)}/>

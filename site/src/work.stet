@@ -1,12 +1,14 @@
 // The work in hand: which exercise is open, and everything that the player can do to it.
 import router
 import ./lessons/course
+import ./picture/sketch
 import ./picture/thumb { smear_time }
 import ./replay { masters_attempt }
 import ./rules/attempt { Attempt }
 import ./rules/exercise { Exercise }
 import ./rules/tablet { Refusal, Stroke, Tablet }
 import ./saved
+import ./sound
 
 // This is chosen once, so that baking a tablet doesn't whisk it away.
 var opening = saved.first_unbaked() else course.exercises[0]
@@ -54,7 +56,10 @@ pub fn touch(mark: Int) {
 pub fn press(line: Stroke) {
   if not @attempt.is_wet() { return }
   @refusal = @attempt.press(line)
-  if @refusal is none { settle() }
+  if @refusal is not none { return }
+  settle()
+  string = sketch.between(@attempt.tablet, line)
+  sound.twang(string.from.distance(string.to))
 }
 
 pub fn undo() {
@@ -74,6 +79,7 @@ pub fn hand_in() {
   @attempt.hand_in()
   settle()
   Window.focus("verdict")
+  if @attempt.stage is :baked(_) { sound.praise() } else { sound.frown() }
 }
 
 pub fn start_again() {

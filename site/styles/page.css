@@ -111,6 +111,9 @@ body {
     gap: 0.75rem;
   }
 
+  .masthead { gap: 0 }
+  .masthead h1 { letter-spacing: 0 }
+  .masthead .progress { padding-inline: 0.4rem; font-size: 0.82rem }
   .brief { padding-top: 0; gap: 0.45rem }
   .brief h2 { font-size: 1.6rem }
   .story { font-size: 0.94rem; line-height: 1.35 }

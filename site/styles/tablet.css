@@ -14,6 +14,8 @@
   position: absolute;
   inset: 0;
   background: url(./clay.svg) center / 100% 100%;
+  /* The clay is slow to paint, so it gets a layer of its own and is painted once. */
+  will-change: transform;
 }
 
 .tablet.baked { --ink: #3d1708; --lip: #ffd9b388 }
@@ -34,6 +36,7 @@
 #ripples path { stroke: #d9f0f2 }
 
 .frame { fill: none; stroke: var(--ink); stroke-width: 1.5; opacity: 0.25 }
+.numeral { fill: var(--ink); opacity: 0.7; filter: drop-shadow(1px 1.5px 0 var(--lip)) }
 .soil { fill: #7f8a35; opacity: 0.26 }
 .barley { fill: url(#barley); opacity: 0.24 }
 .water { fill: #5d93a3; opacity: 0.9 }

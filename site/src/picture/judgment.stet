@@ -10,7 +10,7 @@ pub view Judgment(goal: Goal, answer: Answer, is_correct: Bool) {
     match answer {
       :mark(spot) => {
         if is_correct and goal is :way(way) { <EqualParts way={way}/> }
-        <circle class="answer" cx={place(spot).x} cy={place(spot).y} r="20"/>
+        <circle class="answer" cx={place(spot).x} cy={place(spot).y} r="16"/>
       }
       :line(a, b) => {
         if goal is :fence(fence) { <Shares fence={fence} a={a} b={b}/> }
