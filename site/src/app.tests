@@ -1,4 +1,5 @@
 import test_tabs { css, open_tab }
+import ./player { prompt, tally, touch }
 
 with test_tabs
 
@@ -26,4 +27,35 @@ test "turning the sound off is remembered" {
   tab.click("Turn sound off")
   tab.reload()
   expect tab.is_visible("Turn sound on")
+}
+
+// These lines were chosen to make long fractions, and the marks were counted with Python's
+// Fraction.
+test "a full tablet is drawn, refuses another line, and can still be judged" {
+  froms = [0, 0, 1, 5, 2, 3, 4, 13, 15, 19, 24, 34, 41, 49, 60, 70]
+  tos = [1, 2, 4, 7, 8, 10, 14, 18, 21, 27, 32, 38, 48, 54, 67, 78]
+  lines = List.filled_by(16, at => `{"from":` + "{froms[at]}" + `,"to":` + "{tos[at]}" + `}`)
+  tab = open_tab("/?tablet=widow")
+  tab.store(:local, "taut-string.drafts", `{"lines":{"widow":[` + lines.join(",") + `]}}`)
+  tab.reload()
+  expect (tab.count(css(".board .mark")), tally(tab)) == (100, "16 lines, target 6")
+  expect (tab.count(css(".wedges .used")), tab.count(css(".wedges .extra"))) == (16, 10)
+  touch(tab, "CD")
+  expect prompt(tab) == "The clay holds only 16 lines. Undo one, or flatten it."
+  tab.click(css(".panel > .primary"))
+  expect tab.is_visible("The master frowns.")
+  tab.resize(340, 700)
+  expect not tab.overflows_horizontally(css("html"))
+}
+
+test "the page fits a small phone" {
+  tab = open_tab("/?tablet=examination")
+  tab.resize(340, 700)
+  expect not tab.overflows_horizontally(css("html"))
+  expect tab.bounding_box(player.clay()).width > 300.0
+}
+
+test "random clicks and reloads break nothing" {
+  set_time_limit(120s)
+  open_tab("/?tablet=stone").run_random_steps(80)
 }

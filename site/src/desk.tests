@@ -82,3 +82,29 @@ test "wet clay can be flattened, and that can be undone" {
   tab.click("Undo")
   expect marks(tab) == "ABCDE"
 }
+
+test "a fifth isn't taken for a seventh" {
+  tab = open_tab("/?tablet=seventh")
+  touch(tab, "DE CF AG FH AI J")
+  tab.click("Hand in mark J")
+  expect verdict(tab) == "That mark is 1/5 of the way along. He asked for 1/7 of the way, exactly."
+  expect tab.is_visible("0 of 15 baked")
+}
+
+test "a construction that isn't the master's passes too" {
+  tab = open_tab("/?tablet=third")
+  touch(tab, "AC BE CE DF AH I")
+  tab.click("Hand in mark I")
+  expect verdict(tab).ends_with("the master adds his seal.")
+}
+
+test "a fence that halves the field but misses the pond fails, and so does a sloping canal" {
+  tab = open_tab("/?tablet=pond")
+  touch(tab, "BD")
+  tab.click("Hand in line BD")
+  expect verdict(tab) == "That doesn't cut the pond at all. He asked for 1/2, exactly."
+  tab.visit("/?tablet=canal")
+  touch(tab, "EB")
+  tab.click("Hand in line EB")
+  expect verdict(tab) == "That line would meet the bank, if both went far enough."
+}

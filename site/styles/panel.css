@@ -2,6 +2,7 @@
 .panel {
   grid-area: panel;
   display: grid;
+  grid-template-columns: minmax(0, 1fr);
   gap: 0.9rem;
   align-content: start;
   padding-top: 1rem;
