@@ -46,11 +46,7 @@ pub fn Exercise.replay(self, lines: [Stroke]) -> Tablet {
   claim if succeeds { result.lines == lines }
 
   var tablet = @fresh_tablet()
-  for done, line in lines {
-    invariant tablet.lines == lines[..done]
-
-    tablet.press(line)
-  }
+  for line in lines { tablet.press(line) }
 
   tablet
 }

@@ -148,9 +148,6 @@ pub proof fn part_way_is_one_point(
 pub proof fn coincide_in_turn(a: Point, b: Point, c: Point) {
   require coincide(a, b) and coincide(b, c)
   claim coincide(a, c)
-
-  prove run(a, c) * b.w.value() == run(a, b) * c.w.value() + run(b, c) * a.w.value()
-  prove rise(a, c) * b.w.value() == rise(a, b) * c.w.value() + rise(b, c) * a.w.value()
 }
 
 // How far east and south b is from a, times both of their denominators.

@@ -43,8 +43,6 @@ pub fn Tablet.with_givens(givens: [Point], banks: [Stroke]) -> Tablet? {
 
   var marks = List<Point>()
   for given in givens {
-    invariant are_distinct(marks)
-
     if marks.any(mark => mark.is_at(given)) { return none }
     marks.push(given)
   }
@@ -138,11 +136,7 @@ fn with_crossings(before: [Point], line: Stroke, grooves: [Stroke]) -> List<Poin
   claim adds_only_crossings(result, before, line, grooves)
 
   var marks: List<Point> = before
-  for done, groove in grooves {
-    invariant are_distinct(marks) and extends(marks, before)
-    invariant has_all_crossings(marks, before, line, grooves[..done])
-    invariant adds_only_crossings(marks, before, line, grooves)
-
+  for groove in grooves {
     spot = crossing_on_clay(before, line, groove) else continue
     add_mark(edit marks, spot)
   }
