@@ -39,7 +39,7 @@ test "an unfair fence is told its shares, and all that's left is the thumb" {
   expect tally(tab) == "1 line, target 3"
   tab.click("Flatten it and try again")
   expect tally(tab) == "0 lines, target 3" and tab.is_disabled("Undo")
-  expect tab.count(css(".thumb")) == 1
+  expect (tab.count(css(".thumb")), tab.count(css(".smeared .line"))) == (1, 1)
   wait(3s)
   expect tab.count(css(".thumb")) == 0
 }
@@ -63,6 +63,8 @@ test "a wrong mark is told how far along it is, but not where the right one is" 
   tab.click("Hand in mark C")
   expect verdict(tab) == "That mark is the whole way along. He asked for 1/2 of the way, exactly."
   expect tab.count(css(".board .part")) == 0
+  ring = css(".board circle.answer")
+  expect tab.attribute(ring, "cx") == "800" and tab.attribute(ring, "cy") == "640"
 }
 
 test "a seventh is drawn as seven equal parts" {

@@ -74,9 +74,10 @@ test "a forged or damaged shelf bakes nothing" {
   }
 }
 
-test "copying the master earns every seal" {
+test "copying the master earns every seal, once a wasted line has been mended" {
   set_time_limit(120s)
   tab = open_tab("/")
+  touch(tab, "AB")
   for exercise in course.exercises {
     expect tab.count(css(".colophon")) == 0
     for step in exercise.steps { touch(tab, step.from + step.to) }
@@ -85,6 +86,10 @@ test "copying the master earns every seal" {
     if exercise.id != "examination" { tab.click("Next tablet") }
   }
 
+  expect tab.has_text(css(".colophon"), "You could still earn 1 more seal.")
+  tab.click(css(".shelves span", text: "The Well"))
+  tab.click("Take fresh clay")
+  bake_well(tab, "AC BD")
   expect statuses(tab)
     == [2, 3, 3, 5, 6, 4, 4, 5, 5, 6, 2, 5, 6, 5, 7].map(n => "Sealed in {n} lines")
   expect tab.has_text(css(".colophon"), "every tablet bears the master's seal")

@@ -124,3 +124,9 @@ fn segment(x1: F64, y1: F64, x2: F64, y2: F64) -> Segment {
 
 expect segment(100.0, 50.0, 200.0, 100.0).across().path() == "M0.00 0.00L960.00 480.00"
 expect segment(80.0, 400.0, 80.0, 200.0).across().path() == "M80.00 720.00L80.00 0.00"
+
+test "of the marks within reach, the nearest is chosen" {
+  spots = [9.0, 3.0, 6.0].map(x => Spot { x, y: 0.0 })
+  expect nearest(spots, Spot { x: 0.0, y: 0.0 }, 10.0) == 1
+  expect nearest(spots, Spot { x: 0.0, y: 0.0 }, 2.0) is none
+}
