@@ -97,3 +97,15 @@ test "two quick clicks on a mark pin the string and let it go, and don't zoom" {
   wait(1s)
   expect tab.bounding_box(clay()) == before and prompt(tab).starts_with("Drag the string")
 }
+
+test "two taps of a finger press a line, even if it wobbles" {
+  tab = open_tab("/")
+  tab.resize(390, 800)
+  for (x, y) in [(160.0, 160.0), (800.0, 560.0)] {
+    tab.finger_down(clay(), x, y)
+    tab.finger_move(clay(), x + 30.0, y)
+    tab.finger_up()
+  }
+
+  expect (tally(tab), tab.count(css(".string"))) == ("1 line, target 2", 0)
+}
