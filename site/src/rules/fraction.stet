@@ -1,8 +1,11 @@
 // Exact fractions of any size, for areas and for saying how far off an answer is.
 import big { Integer }
+import ./ratio { Ratio, are_equal, product, sum, whole }
 
 pub type Fraction { pub readonly top: Integer, pub readonly bottom: Integer }
   claim @bottom.value() > 0
+
+pub spec fn Fraction.value(self) -> Ratio { Ratio { top: @top.value(), bottom: @bottom.value() } }
 
 pub fn Fraction.new(top: Int, bottom: Int = 1) -> Fraction {
   require bottom > 0
@@ -26,19 +29,30 @@ pub fn Fraction.equals(self, other: Fraction) -> Bool {
 }
 
 pub fn Fraction.plus(self, other: Fraction) -> Fraction {
+  claim are_equal(result.value(), sum(@value(), other.value()))
+
   Fraction.ratio(@top.mul(other.bottom).add(other.top.mul(@bottom)), @bottom.mul(other.bottom))
 }
 
 pub fn Fraction.over(self, other: Fraction) -> Fraction {
   require not other.top.is_zero()
+  claim are_equal(product(result.value(), other.value()), @value())
 
   Fraction.ratio(@top.mul(other.bottom), @bottom.mul(other.top))
 }
 
 // What's left of one whole.
-pub fn Fraction.rest(self) -> Fraction { Fraction.ratio(@bottom.sub(@top), @bottom) }
+pub fn Fraction.rest(self) -> Fraction {
+  claim are_equal(sum(result.value(), @value()), whole(1))
 
-pub fn Fraction.is_over_half(self) -> Bool { @top.mul_int(2).compare(@bottom) > 0 }
+  Fraction.ratio(@bottom.sub(@top), @bottom)
+}
+
+pub fn Fraction.is_over_half(self) -> Bool {
+  claim result == (2 * @top.value() > @bottom.value())
+
+  @top.mul_int(2).compare(@bottom) > 0
+}
 
 // The fraction as it's written, unless it's too long to read.
 pub fn Fraction.words(self) -> Text {
