@@ -1,10 +1,13 @@
 // What an exercise asks for, and whether an answer is exactly that. The judge goes by the field's
 // own geometry, and never by the master's construction, so any correct way of getting there passes.
+import ./area { cuts_off }
 import ./fraction { Fraction }
 import ./land { smaller_share }
 import ./point { Point, are_in_line, are_parallel, coincide, have_same_slope, lies_part_way, side }
+import ./ratio { Ratio }
 
 pub type Parts = Int where it >= 1
+pub type Shares = Int where it >= 2
 
 // A mark that's part/whole of the way from one point to another.
 pub data Way { from: Point, to: Point, part: Parts, whole: Parts }
@@ -13,7 +16,7 @@ pub data Way { from: Point, to: Point, part: Parts, whole: Parts }
 pub data Canal { through: Point, from: Point, to: Point }
 
 // A line that cuts one part in `whole` off each of the plots.
-pub data Fence { plots: List<List<Point>>, whole: Parts, through: Point? = none }
+pub data Fence { plots: List<List<Point>>, whole: Shares, through: Point? = none }
 
 pub type Goal = way(Way) | canal(Canal) | fence(Fence)
 pub type Answer = mark(Point) | line(Point, Point)
@@ -43,12 +46,10 @@ pub spec fn is_correct(goal: Goal, answer: Answer) -> Bool {
 
 spec fn is_fair(fence: Fence, a: Point, b: Point) -> Bool {
   (if fence.through is some(gate) { are_in_line(a, b, gate) } else { true })
-    and every plot in fence.plots { is_one_in(smaller_share(plot, a, b), fence.whole) }
+    and every plot in fence.plots { cuts_off(one_in(fence.whole), plot, a, b) }
 }
 
-spec fn is_one_in(share: Fraction, whole: Int) -> Bool {
-  share.top.value() * whole == share.bottom.value()
-}
+spec fn one_in(whole: Shares) -> Ratio { Ratio { top: 1, bottom: whole } }
 
 // Returns what's wrong with the answer, or none if nothing is.
 pub fn Goal.miss(self, answer: Answer) -> Miss? {
@@ -80,9 +81,10 @@ fn Fence.miss(self, a: Point, b: Point) -> Miss? {
   if @through is some(gate) and not side(a, b, gate).is_zero() { return :not_through }
   wanted = Fraction(1, @whole)
   for at, plot in @plots {
-    invariant every done in @plots[..at] { is_one_in(smaller_share(done, a, b), @whole) }
+    invariant every done in @plots[..at] { cuts_off(one_in(@whole), done, a, b) }
 
     found = smaller_share(plot, a, b)
+    proof land.smaller_share_decides(found.value(), @whole, plot, a, b)
     if not found.equals(wanted) { return :wrong_share(at, found, wanted) }
   }
 

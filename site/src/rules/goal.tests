@@ -1,3 +1,5 @@
+import big
+
 const trillion = 1_000_000_000_000
 
 fn square() -> List<Point> { [Point(0, 0), Point(6, 0), Point(6, 6), Point(0, 6)] }
@@ -43,4 +45,19 @@ test "a fence has to share every plot" {
   expect goal.miss(:line(Point(3, 3), Point(1, 0))) is none
   expect goal.miss(:line(Point(3, 3), Point(0, 0)))
     == :wrong_share(1, Fraction(1, 4), Fraction(1, 2))
+}
+
+test "a fence that's out by a trillionth doesn't pass" {
+  goal = Goal.fence(Fence { plots: [square()], whole: 3, through: Point(0, 0) })
+  for nudge in [-1, 1] {
+    end = Point(6 * trillion, 4 * trillion + nudge, over: trillion)
+    expect goal.miss(:line(Point(0, 0), end)) == :wrong_share(
+      0,
+      Fraction.ratio(
+        big.Integer.from_int(4 * trillion + nudge),
+        big.Integer.from_int(12 * trillion),
+      ),
+      Fraction(1, 3),
+    )
+  }
 }

@@ -1,36 +1,109 @@
 // How a line shares out a plot of land. A plot is a list of its corners, in order.
+import ./area { cuts_off, swept, swept_beside, triangle, way_round, wedge }
 import ./fraction { Fraction }
-import ./point { Point, crossing, side }
+import ./point { Point, are_in_line, crossing, side, spread }
+import ./ratio { Ratio, are_equal, product, sum, whole }
+
+part proofs/land
 
 // The part of the plot that's on the right hand of someone who walks from a to b. If that's in
 // several pieces, they're joined along the line by strips that have no area.
 pub fn part_beside(plot: [Point], a: Point, b: Point) -> List<Point> {
+  claim are_equal(swept(a, way_round(result)), swept_beside(a, b, way_round(plot)))
+  claim every corner in result { spread(a, b, corner) >= 0 }
+
+  spec path = way_round(plot)
   var part = List<Point>()
   for at, corner in plot {
+    invariant every kept_corner in part { spread(a, b, kept_corner) >= 0 }
+    invariant if plot.size > 0 { follows(kept(part, path[at], a, b), path[..at + 1], a, b) }
+
     next = plot[(at + 1) % plot.size]
-    (here, there) = (side(a, b, corner).sign(), side(a, b, next).sign())
+    prove corner == path[at] and next == path[at + 1]
+    prove path[..at + 2] == path[..at + 1] + [next]
+    spec piece = kept(part, corner, a, b)
+    prove follows(piece, path[..at + 1], a, b)
+    (here, there) = (sign_of_side(a, b, corner), sign_of_side(a, b, next))
+    prove (here * there < 0) == (spread(a, b, corner) * spread(a, b, next) < 0)
     if here >= 0 { part.push(corner) }
+    prove part == piece
     if here * there < 0 {
-      part.push(crossing(a, b, corner, next) else panic("a bank that changes sides crosses"))
+      cut = crossing(a, b, corner, next) else panic("a bank that changes sides crosses")
+      proof follows_cut_bank(piece, path[..at + 1], cut, next, a, b)
+      part.push(cut)
+    } else {
+      proof follows_uncut_bank(piece, path[..at + 1], next, a, b)
     }
   }
 
+  proof if plot.size > 0 { closes_piece(part, plot, a, b) }
   part
+}
+
+fn sign_of_side(a: Point, b: Point, corner: Point) -> Int {
+  claim (result < 0) == (spread(a, b, corner) < 0) and (result > 0) == (spread(a, b, corner) > 0)
+
+  side(a, b, corner).sign()
 }
 
 // The fraction of the plot that's in the smaller part, once the line has cut it.
 pub fn smaller_share(plot: [Point], a: Point, b: Point) -> Fraction {
-  share = doubled_area(part_beside(plot, a, b)).over(doubled_area(plot))
-  if share.is_over_half() { share.rest() } else { share }
+  claim swept(a, way_round(plot)).top != 0
+  claim cuts_off(result.value(), plot, a, b) and 2 * result.top.value() <= result.bottom.value()
+
+  part = part_beside(plot, a, b)
+  (right, all) = (doubled_area(part), doubled_area(plot))
+  share = right.over(all)
+  spec (true_right, true_all) = (swept_beside(a, b, way_round(plot)), swept(a, way_round(plot)))
+  proof {
+    ratio.equal_in_turn(right.value(), swept(a, way_round(part)), true_right)
+    is_true_share(share.value(), right.value(), all.value(), true_right, true_all)
+  }
+
+  if not share.is_over_half() { return share }
+  rest = share.rest()
+  proof rest_is_other_side(rest.value(), share.value(), true_right, true_all)
+  rest
 }
 
 // Its sign depends on which way round the corners go.
 fn doubled_area(plot: [Point]) -> Fraction {
+  claim every peg: Point { are_equal(result.value(), swept(peg, way_round(plot))) }
+
   var total = Fraction(0)
   for at in 2..plot.size {
+    invariant if plot.size >= 2 { are_equal(total.value(), swept(plot[0], plot[..at])) }
+
     (a, b, c) = (plot[0], plot[at - 1], plot[at])
-    total = total.plus(Fraction.ratio(side(a, b, c), a.w.mul(b.w).mul(c.w)))
+    added = Fraction.ratio(side(a, b, c), a.w.mul(b.w).mul(c.w))
+    spec before = total.value()
+    proof sweeps_on(a, plot[..at], c, before, added.value())
+    total = total.plus(added)
+    prove plot[..at + 1] == plot[..at] + [c]
+    proof ratio.equal_in_turn(total.value(), sum(before, added.value()), swept(a, plot[..at + 1]))
+  }
+
+  prove every peg: Point { are_equal(total.value(), swept(peg, way_round(plot))) } by {
+    if plot.size > 0 { fan_is_area(total.value(), plot, peg) }
   }
 
   total
+}
+
+// Of the two shares, the smaller is 1/count whenever either is, so the judge only has to look at
+// it.
+pub proof fn smaller_share_decides(share: Ratio, count: Int, plot: [Point], a: Point, b: Point) {
+  require count >= 2 and share.bottom > 0 and 2 * share.top <= share.bottom
+  require swept(a, way_round(plot)).top != 0 and cuts_off(share, plot, a, b)
+
+  spec wanted = Ratio { top: 1, bottom: count }
+  claim cuts_off(wanted, plot, a, b) == are_equal(share, wanted)
+
+  (right, all) = (swept_beside(a, b, way_round(plot)), swept(a, way_round(plot)))
+  only_two_shares(share, right, all)
+  only_two_shares(wanted, right, all)
+  one_is_smaller(share, count, Ratio {
+    top: right.top * all.bottom,
+    bottom: right.bottom * all.top,
+  })
 }

@@ -39,3 +39,30 @@ test "a share agrees with counting grains of sand" (ax: Place, ay: Place, bx: Pl
   exact = share.top.divide_to_float(share.bottom) else panic("a share is at most a half")
   expect (exact - counted).abs() < 0.0005
 }
+
+test "a share doesn't depend on the order of the corners or of the marks" (
+  ax: Place,
+  ay: Place,
+  bx: Place,
+  by: Place,
+  first: Place,
+) {
+  if (ax, ay) == (bx, by) { return }
+  (a, b) = (Point(ax, ay, over: 2), Point(bx, by, over: 2))
+  share = smaller_share(elbow(), a, b)
+  turned = elbow()[first % 6..] + elbow()[..first % 6]
+  expect smaller_share(turned, b, a) == share
+  expect smaller_share(turned.reversed(), a, b) == share
+}
+
+test "no land is lost between the two sides of a line" (
+  ax: Place,
+  ay: Place,
+  bx: Place,
+  by: Place,
+) {
+  if (ax, ay) == (bx, by) { return }
+  (a, b) = (Point(ax, ay, over: 2), Point(bx, by, over: 2))
+  (right, left) = (part_beside(elbow(), a, b), part_beside(elbow(), b, a))
+  expect doubled_area(right).plus(doubled_area(left)) == Fraction(24)
+}

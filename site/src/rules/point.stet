@@ -129,6 +129,20 @@ pub proof fn lines_cross_once(a: Point, b: Point, c: Point, d: Point, p: Point, 
   prove run(c, d) * rise(p, q) == rise(c, d) * run(p, q)
 }
 
+pub proof fn one_point_has_no_sides(a: Point, b: Point, c: Point) {
+  claim if coincide(a, b) { are_in_line(a, b, c) }
+
+  prove spread(a, b, c) * a.w.value() == run(a, b) * rise(a, c) - rise(a, b) * run(a, c)
+}
+
+pub proof fn line_has_no_area(a: Point, b: Point, p: Point, q: Point) {
+  require not coincide(a, b) and are_in_line(a, b, p) and are_in_line(a, b, q)
+  claim are_in_line(a, p, q)
+
+  prove spread(a, p, q) * run(a, b) == spread(a, b, q) * run(a, p) - spread(a, b, p) * run(a, q)
+  prove spread(a, p, q) * rise(a, b) == spread(a, b, q) * rise(a, p) - spread(a, b, p) * rise(a, q)
+}
+
 pub proof fn part_way_is_one_point(
   p: Point,
   q: Point,
