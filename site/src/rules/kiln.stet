@@ -9,11 +9,23 @@ pub type Baked { pub readonly goal: Goal, pub readonly tablet: Tablet, pub reado
   claim is_solved(@goal, @tablet, @mark)
 
 pub spec fn is_solved(goal: Goal, tablet: Tablet, mark: Int?) -> Bool {
-  answer_on(tablet, mark) is some(answer) and is_correct(goal, answer)
+  handed_in(tablet, mark) is some(answer) and is_correct(goal, answer)
 }
 
-// A tablet's answer is the chosen mark, or if there's none, its last line.
+// A tablet's answer is the chosen mark, or if there's none, the line that was pressed last.
+spec fn handed_in(tablet: Tablet, chosen: Int?) -> Answer? {
+  (marks, lines) = (tablet.marks, tablet.lines)
+  match chosen {
+    some(mark) if 0 <= mark < marks.size => :mark(marks[mark])
+    none if lines.size > 0 =>
+      :line(marks[lines[lines.size - 1].from], marks[lines[lines.size - 1].to])
+    else => none
+  }
+}
+
 pub fn answer_on(tablet: Tablet, chosen: Int?) -> Answer? {
+  claim result == handed_in(tablet, chosen)
+
   if chosen is some(mark) { return :mark(try tablet.marks.get(mark)) }
   line = try tablet.lines.last()
   :line(tablet.marks[line.from], tablet.marks[line.to])

@@ -39,3 +39,10 @@ test "a forged construction doesn't count, or keep a true one off the shelf" {
     expect shelf.find(well())?.line_count() == 2
   }
 }
+
+test "only the last line is judged, even if an earlier one is right" {
+  heirs = course.exercises[1]
+  (fence, other) = (heirs.masters_lines(), [Stroke { from: 4, to: 2 }])
+  expect bake(heirs.goal, heirs.replay(fence), none) succeeds
+  expect bake(heirs.goal, heirs.replay(fence + other), none) fails Miss.wrong_share(_, _, _)
+}
