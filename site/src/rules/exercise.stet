@@ -29,7 +29,27 @@ pub data Exercise {
 pub fn Exercise.target(self) -> Int { @steps.size }
 
 // The field's corners are marked first, then the pond's, and then the landmarks.
+pub spec fn Exercise.given_marks(self) -> [Point] {
+  @field + @pond + @landmarks.map(landmark => landmark.at)
+}
+
+// A bank joins each corner of the field or the pond to the next, and its last corner to its first.
+pub spec fn Exercise.given_banks(self) -> [Stroke] {
+  banks_round(0, @field.size) + banks_round(@field.size, @pond.size)
+}
+
+spec fn banks_round(first: Size, count: Size) -> [Stroke] {
+  range_list(0, count).map(at => bank_from(first, count, at))
+}
+
+spec fn bank_from(first: Size, count: Size, at: Int) -> Stroke {
+  require 0 <= at < count
+
+  Stroke { from: first + at, to: if at == count - 1 { first } else { first + at + 1 } }
+}
+
 pub fn Exercise.fresh_tablet(self) -> Tablet {
+  claim result.marks == @given_marks() and result.banks == @given_banks()
   claim result.lines.is_empty()
 
   givens = @field + @pond + @landmarks.map(landmark => landmark.at)
@@ -37,7 +57,9 @@ pub fn Exercise.fresh_tablet(self) -> Tablet {
   Tablet.with_givens(givens, banks) else panic("an exercise's points are all different")
 }
 
-fn ring(first: Int, count: Size) -> List<Stroke> {
+fn ring(first: Size, count: Size) -> List<Stroke> {
+  claim result == banks_round(first, count)
+
   List.filled_by(count, at => Stroke { from: first + at, to: first + (at + 1) % count })
 }
 

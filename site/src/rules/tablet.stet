@@ -39,10 +39,16 @@ fn joins_two(stroke: Stroke, mark_count: Int) -> Bool {
 
 // Returns none if two marks are in one place, or a bank doesn't join two of them.
 pub fn Tablet.with_givens(givens: [Point], banks: [Stroke]) -> Tablet? {
-  claim if result is some(tablet) { tablet.lines.is_empty() }
+  claim (result is not none)
+    == (are_distinct(givens) and every bank in banks { joins_two(bank, givens.size) })
+  claim if result is some(tablet) {
+    tablet.marks == givens and tablet.banks == banks and tablet.lines.is_empty()
+  }
 
   var marks = List<Point>()
-  for given in givens {
+  for at, given in givens {
+    invariant marks == givens[..at] and are_distinct(marks)
+
     if marks.any(mark => mark.is_at(given)) { return none }
     marks.push(given)
   }
