@@ -1,7 +1,7 @@
 // One piece of homework: what's on the clay at the start, what's asked, and how the master does it.
 import ./goal { Goal }
 import ./point { Point }
-import ./tablet { Stroke, Tablet }
+import ./tablet { Stroke, Tablet, marks_made }
 
 pub type Feature = stone | gate | palm
 pub data Landmark { feature: Feature, at: Point }
@@ -48,9 +48,19 @@ spec fn bank_from(first: Size, count: Size, at: Int) -> Stroke {
   Stroke { from: first + at, to: if at == count - 1 { first } else { first + at + 1 } }
 }
 
+// The tablet began as this exercise's fresh clay.
+pub spec fn Exercise.is_set_on(self, tablet: Tablet) -> Bool {
+  tablet.givens() == @given_marks() and tablet.banks == @given_banks()
+}
+
+// Each of the lines can be pressed in its turn, beginning with fresh clay.
+pub spec fn Exercise.allows(self, lines: [Stroke]) -> Bool {
+  marks_made(@given_marks(), @given_banks(), lines) is not none
+}
+
 pub fn Exercise.fresh_tablet(self) -> Tablet {
   claim result.marks == @given_marks() and result.banks == @given_banks()
-  claim result.lines.is_empty()
+  claim result.lines.is_empty() and @is_set_on(result)
 
   givens = @field + @pond + @landmarks.map(landmark => landmark.at)
   banks = ring(0, @field.size) + ring(@field.size, @pond.size)
@@ -65,12 +75,18 @@ fn ring(first: Size, count: Size) -> List<Stroke> {
 
 // Presses the lines on fresh clay, just as a player would, and fails if any is refused.
 pub fn Exercise.replay(self, lines: [Stroke]) -> Tablet {
-  claim if succeeds { result.lines == lines }
+  claim succeeds == @allows(lines)
+  claim if succeeds { result.lines == lines and @is_set_on(result) }
 
-  var tablet = @fresh_tablet()
-  for line in lines { tablet.press(line) }
+  var clay = @fresh_tablet()
+  for at, line in lines {
+    invariant clay.lines == lines[..at] and @is_set_on(clay)
 
-  tablet
+    proof tablet.needs_every_line(@given_marks(), @given_banks(), lines, at + 1)
+    clay.press(line)
+  }
+
+  clay
 }
 
 pub fn Exercise.masters_lines(self) -> List<Stroke> {

@@ -21,11 +21,47 @@ pub type Tablet {
   pub readonly marks: List<Point>,
   pub readonly banks: List<Stroke>,
   pub readonly lines: List<Stroke>,
+  given_count: Size,
 }
   claim are_distinct(@marks)
   claim every bank in @banks { joins_two(bank, @marks.size) }
   claim every line in @lines { joins_two(line, @marks.size) }
   claim @lines.size <= max_lines
+
+  // Every line was allowed when it was pressed, and the marks are just what those lines made.
+  claim @given_count <= @marks.size
+  claim marks_made(@marks[..@given_count], @banks, @lines) == @marks
+
+// The marks that were there before any line.
+pub fn Tablet.givens(self) -> [Point] { @marks[..@given_count] }
+
+// The marks that come of pressing these lines in turn, or none if any of them isn't allowed.
+pub spec fn marks_made(givens: [Point], banks: [Stroke], lines: [Stroke]) -> [Point]? {
+  line = lines.last() else return givens
+  earlier = lines[..lines.size - 1]
+  marks = try marks_made(givens, banks, earlier)
+  if not is_sound(marks, banks, earlier) or not can_press(marks, earlier, line) { return none }
+  marks_after(marks, banks, earlier, line)
+}
+
+spec fn is_sound(marks: [Point], banks: [Stroke], lines: [Stroke]) -> Bool {
+  marks.size <= Size.max_items()
+    and are_distinct(marks)
+    and (every bank in banks { joins_two(bank, marks.size) })
+    and every line in lines { joins_two(line, marks.size) }
+}
+
+// One line that isn't allowed spoils the whole construction.
+pub proof fn needs_every_line(givens: [Point], banks: [Stroke], lines: [Stroke], count: Int) {
+  require 0 <= count <= lines.size
+  claim if marks_made(givens, banks, lines[..count]) is none {
+    marks_made(givens, banks, lines) is none
+  }
+
+  if count < lines.size {
+    needs_every_line(givens, banks, lines[..lines.size - 1], count)
+  }
+}
 
 spec fn are_distinct(marks: [Point]) -> Bool {
   every later in 0..marks.size {
@@ -42,7 +78,10 @@ pub fn Tablet.with_givens(givens: [Point], banks: [Stroke]) -> Tablet? {
   claim (result is not none)
     == (are_distinct(givens) and every bank in banks { joins_two(bank, givens.size) })
   claim if result is some(tablet) {
-    tablet.marks == givens and tablet.banks == banks and tablet.lines.is_empty()
+    tablet.marks == givens
+      and tablet.banks == banks
+      and tablet.lines.is_empty()
+      and tablet.givens() == givens
   }
 
   var marks = List<Point>()
@@ -54,12 +93,12 @@ pub fn Tablet.with_givens(givens: [Point], banks: [Stroke]) -> Tablet? {
   }
 
   if not banks.all(bank => joins_two(bank, marks.size)) { return none }
-  Tablet { marks, banks, lines: [] }
+  Tablet { marks, banks, lines: [], given_count: givens.size }
 }
 
 // Why the line can't be pressed, or none if it can.
 pub fn Tablet.refusal(self, line: Stroke) -> Refusal? {
-  claim (result is none) == can_press(self, line)
+  claim (result is none) == @allows(line)
 
   if not (0 <= line.from < @marks.size and 0 <= line.to < @marks.size) { return :no_such_mark }
   if line.from == line.to { return :same_mark }
@@ -71,13 +110,14 @@ pub fn Tablet.refusal(self, line: Stroke) -> Refusal? {
   none
 }
 
-spec fn can_press(tablet: Tablet, line: Stroke) -> Bool {
-  marks = tablet.marks
+pub spec fn Tablet.allows(self, line: Stroke) -> Bool { can_press(@marks, @lines, line) }
+
+spec fn can_press(marks: [Point], lines: [Stroke], line: Stroke) -> Bool {
   0 <= line.from < marks.size
     and 0 <= line.to < marks.size
     and line.from != line.to
-    and tablet.lines.size < max_lines
-    and every other in tablet.lines {
+    and lines.size < max_lines
+    and every other in lines {
       not (is_on(marks, other, marks[line.from]) and is_on(marks, other, marks[line.to]))
     }
 }
@@ -90,9 +130,11 @@ pub fn Tablet.passes(self, line: Stroke, mark: Int) -> Bool {
 }
 
 pub fn Tablet.press(edit self, line: Stroke) {
-  claim succeeds == can_press(old self, line)
+  claim succeeds == (old self).allows(line)
   claim if fails { identical(self, old self) }
-  claim if succeeds { @lines == old @lines + [line] and @banks == old @banks }
+  claim if succeeds {
+    @lines == old @lines + [line] and @banks == old @banks and @givens() == old @givens()
+  }
 
   // The line goes through two different points that were marked before it, and no mark moves.
   claim if succeeds { not coincide(old @marks[line.from], old @marks[line.to]) }
@@ -108,24 +150,36 @@ pub fn Tablet.press(edit self, line: Stroke) {
   claim every added in old @marks.size..@marks.size { is_crossing(old self, line, @marks[added]) }
 
   if @refusal(line) is some(refusal) { fail refusal }
-  @marks = with_crossings(@marks, line, @grooves_reaching(line))
+  @marks = marks_after(@marks, @banks, @lines, line)
   @lines.push(line)
 }
 
+// The tablet's own claim calls this too, so the same lines always make the very same marks.
+fn marks_after(marks: [Point], banks: [Stroke], lines: [Stroke], line: Stroke) -> List<Point> {
+  proved require is_sound(marks, banks, lines) and joins_two(line, marks.size)
+
+  with_crossings(marks, line, grooves_reaching(marks, banks, lines, line))
+}
+
 // The banks that reach the line, and all of the other lines.
-fn Tablet.grooves_reaching(self, line: Stroke) -> List<Stroke> {
-  require joins_two(line, @marks.size)
+fn grooves_reaching(
+  marks: [Point],
+  banks: [Stroke],
+  lines: [Stroke],
+  line: Stroke,
+) -> List<Stroke> {
+  proved require is_sound(marks, banks, lines) and joins_two(line, marks.size)
   claim every groove in result {
-    @lines.has(groove) or (@banks.has(groove) and reaches(@marks, groove, line))
+    lines.has(groove) or (banks.has(groove) and reaches(marks, groove, line))
   }
 
-  claim every other in @lines { result.has(other) }
-  claim every bank in @banks {
-    if reaches(@marks, bank, line) { result.has(bank) }
+  claim every other in lines { result.has(other) }
+  claim every bank in banks {
+    if reaches(marks, bank, line) { result.has(bank) }
   }
 
-  (a, b) = (@marks[line.from], @marks[line.to])
-  @banks.filter(bank => straddles(@marks[bank.from], @marks[bank.to], a, b)) + @lines
+  (a, b) = (marks[line.from], marks[line.to])
+  banks.filter(bank => straddles(marks[bank.from], marks[bank.to], a, b)) + lines
 }
 
 fn straddles(from: Point, to: Point, a: Point, b: Point) -> Bool {
