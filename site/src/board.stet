@@ -161,7 +161,7 @@ pub view Board(
             <Dent mark={mark} label={@labels[mark]}/>
           </g>
         }
-        if @is_baked and attempt.stage is :baked(baked) and baked.earns_seal(exercise) { <Seal/> }
+        if @is_baked and attempt.stage is :baked(baked) and baked.earns_seal() { <Seal/> }
       </svg>
       if smeared is some(flattened) { <Smear tablet={flattened}/> }
     </div>

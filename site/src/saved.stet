@@ -20,7 +20,7 @@ pub live seal_count = course.exercises.count(it => is_sealed(it))
 fn kept_for(exercise: Exercise) -> (Text, Baked)? { (exercise.id, try @shelf.value.find(exercise)) }
 
 pub fn is_sealed(exercise: Exercise) -> Bool {
-  @baked.get(exercise.id) is some(kept) and kept.earns_seal(exercise)
+  @baked.get(exercise.id) is some(kept) and kept.earns_seal()
 }
 
 pub fn first_unbaked() -> Exercise? { course.exercises.first_where(it => not @baked.has(it.id)) }
@@ -29,15 +29,16 @@ pub fn first_unbaked() -> Exercise? { course.exercises.first_where(it => not @ba
 pub fn resume(exercise: Exercise) -> Attempt {
   if @drafts.value.lines.get(exercise.id) is some(lines) { return Attempt(exercise, lines: lines) }
   kept = @baked.get(exercise.id) else return Attempt(exercise)
-  Attempt.already_baked(exercise, kept)
+  Attempt.already_baked(kept)
 }
 
 // A failed attempt isn't saved, so leaving the page flattens it too.
-pub fn save(exercise: Exercise, attempt: Attempt) {
-  if attempt.stage is :baked(made) { @shelf.change(it => it.keep(exercise, made)) }
+pub fn save(attempt: Attempt) {
+  id = attempt.exercise.id
+  if attempt.stage is :baked(made) { @shelf.change(it => it.keep(made)) }
   if attempt.is_wet() and not attempt.tablet.lines.is_empty() {
-    @drafts.change(it => it.lines[exercise.id] = copy attempt.tablet.lines)
+    @drafts.change(it => it.lines[id] = copy attempt.tablet.lines)
   } else {
-    @drafts.change(it => _ = it.lines.swap_remove(exercise.id))
+    @drafts.change(it => _ = it.lines.swap_remove(id))
   }
 }

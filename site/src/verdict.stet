@@ -26,7 +26,7 @@ pub view Success(exercise: Exercise, baked: Baked, on.start_again) {
       <h3>"Exact. It's baked and kept."</h3>
     }
     <p>{exercise.reason}</p>
-    if baked.earns_seal(exercise) or not saved.is_sealed(exercise) {
+    if baked.earns_seal() or not saved.is_sealed(exercise) {
       <p class="praise">{words.praise(baked.line_count(), exercise.target())}</p>
     }
     <div class="tools">

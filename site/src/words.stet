@@ -20,13 +20,13 @@ pub fn prompt(attempt: Attempt) -> Text {
   if attempt.stage is :failed(_) { return "Near enough is not enough." }
   if attempt.stage is :baked(_) { return "This tablet will last four thousand years." }
   if attempt.held is some(mark) {
-    other_way = if attempt.goal.wants_mark() { ", or hand this one in" } else { "" }
+    other_way = if attempt.exercise.goal.wants_mark() { ", or hand this one in" } else { "" }
     return "The string is pinned at {mark_name(mark)}. Choose a second mark{other_way}."
   }
 
   if attempt.tablet.lines.is_empty() {
     "Drag the string from one mark to another, or tap the two in turn."
-  } else if attempt.goal.wants_mark() {
+  } else if attempt.exercise.goal.wants_mark() {
     "Each crossing is a new mark. When you have the answer, tap it and hand it in."
   } else {
     "Each crossing is a new mark. When your last line is the answer, hand it in."
@@ -34,7 +34,7 @@ pub fn prompt(attempt: Attempt) -> Text {
 }
 
 pub fn hand_in_label(attempt: Attempt) -> Text {
-  if attempt.goal.wants_mark() {
+  if attempt.exercise.goal.wants_mark() {
     mark = attempt.held else return "Choose a mark to hand in"
     return "Hand in mark {mark_name(mark)}"
   }

@@ -14,8 +14,8 @@ import ./sound
 var opening = saved.first_unbaked() else course.exercises[0]
 live addressed = course.find(router.query("tablet") else "") else @opening
 
-pub var exercise = @addressed
 pub var attempt = saved.resume(@addressed)
+pub live exercise = @attempt.exercise
 pub var refusal: Refusal? = none
 
 // The tablet that the thumb is rubbing out.
@@ -34,7 +34,6 @@ task follow_address {
 }
 
 fn open(next: Exercise) {
-  @exercise = next
   @attempt = saved.resume(next)
   @refusal = none
   @smeared = none
@@ -99,7 +98,7 @@ pub action flatten() {
 // This follows every change to the clay.
 fn settle() {
   @refusal = none
-  saved.save(@exercise, @attempt)
+  saved.save(@attempt)
 }
 
 pub fn watch(line_count: Int) {

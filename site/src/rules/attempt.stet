@@ -1,16 +1,16 @@
 // One try at an exercise, from fresh clay until it's baked or flattened.
 import extra/undo
 import ./exercise { Exercise }
-import ./goal { Goal, Miss }
-import ./kiln { Baked }
-import ./tablet { Refusal, Stroke, Tablet }
+import ./goal { Miss }
+import ./kiln { Baked, is_solved }
+import ./tablet { Refusal, Stroke, Tablet, is_pressed }
 
 // A tablet can be changed only while it's wet. Once it's been judged, all that's left to do is to
 // start again.
 pub type Stage = wet | failed(Miss) | baked(Baked)
 
 pub type Attempt {
-  pub readonly goal: Goal,
+  pub readonly exercise: Exercise,
   pub readonly tablet: Tablet,
   pub readonly stage: Stage = :wet,
   // The mark that one end of the string is pinned to, which is also the mark to hand in.
@@ -18,26 +18,66 @@ pub type Attempt {
   fresh: Tablet,
   history: undo.History<Tablet> = undo.History<Tablet>.new(),
 }
-  claim @fresh.lines.is_empty()
+  claim @exercise.is_set_on(@tablet) and @exercise.is_set_on(@fresh) and @fresh.lines.is_empty()
+  claim if @held is some(mark) { 0 <= mark < @tablet.marks.size }
+  claim @history.max_steps > 0
+
+  // A verdict is always about the very tablet and mark that are in hand.
+  claim match @stage {
+    :wet => true
+    :failed(_) => not is_solved(@exercise.goal, @tablet, @held)
+    :baked(baked) => baked.exercise == @exercise and baked.tablet == @tablet and baked.mark == @held
+  }
+
+  claim every pub method { @exercise == old @exercise }
+  claim every pub method except [flatten] {
+    if not old @is_wet() { identical(self, old self) }
+  }
+
+// The tablet that Undo would bring back, if there's one.
+spec fn Attempt.behind(self) -> Tablet? {
+  var history = @history, clay = @tablet
+  is_undone = history.undo(edit clay)
+  if is_undone { clay } else { none }
+}
+
+// The tablet that Redo would bring back, if there's one.
+spec fn Attempt.ahead(self) -> Tablet? {
+  var history = @history, clay = @tablet
+  is_redone = history.redo(edit clay)
+  if is_redone { clay } else { none }
+}
 
 // Goes on from some earlier lines, as far as the first that can't be pressed.
 pub fn Attempt.new(exercise: Exercise, lines: [Stroke] = []) -> Attempt {
+  spec count = result.tablet.lines.size
+  claim result.exercise == exercise and result.is_wet() and result.held is none
+  claim count <= lines.size and result.tablet.lines == lines[..count]
+  claim if count < lines.size { not result.tablet.allows(lines[count]) }
+  claim (count == lines.size) == exercise.allows(lines)
+
   fresh = exercise.fresh_tablet()
-  var attempt = Attempt { goal: exercise.goal, tablet: fresh, fresh }
-  for line in lines {
+  var attempt = Attempt { exercise, tablet: fresh, fresh }
+  for at, line in lines {
+    invariant attempt.exercise == exercise and attempt.is_wet() and attempt.held is none
+    invariant attempt.tablet.lines == lines[..at]
+
+    proof tablet.needs_every_line(exercise.given_marks(), exercise.given_banks(), lines, at + 1)
     if attempt.press(line) is not none { break }
   }
 
   attempt
 }
 
-pub fn Attempt.already_baked(exercise: Exercise, baked: Baked) -> Attempt {
+pub fn Attempt.already_baked(baked: Baked) -> Attempt {
+  claim result.stage == :baked(baked)
+
   Attempt {
-    goal: exercise.goal,
+    exercise: baked.exercise,
     tablet: baked.tablet,
     stage: :baked(baked),
     held: baked.mark,
-    fresh: exercise.fresh_tablet(),
+    fresh: baked.exercise.fresh_tablet(),
   }
 }
 
@@ -45,7 +85,10 @@ pub fn Attempt.is_wet(self) -> Bool { @stage is :wet }
 
 // Pins the string to a mark, or with none lets go of it.
 pub fn Attempt.hold(edit self, mark: Int?) {
-  claim if not old @is_wet() { identical(self, old self) }
+  claim identical(self, Attempt { ..old self, held: @held })
+  claim if old @is_wet() {
+    @held == if mark is some(at) and 0 <= at < @tablet.marks.size { mark } else { none }
+  }
 
   if not @is_wet() { return }
   @held = if mark is some(at) and 0 <= at < @tablet.marks.size { at } else { none }
@@ -53,7 +96,15 @@ pub fn Attempt.hold(edit self, mark: Int?) {
 
 // Returns why the line was refused, if it was. Either way, the string is let go.
 pub fn Attempt.press(edit self, line: Stroke) -> Refusal? {
-  claim if not old @is_wet() { identical(self, old self) }
+  claim if old @is_wet() {
+    (result is none) == old @tablet.allows(line) and @is_wet() and @held is none
+  }
+
+  claim if old @is_wet() and result is none {
+    is_pressed(old @tablet, line, @tablet) and @behind() == old @tablet and @ahead() is none
+  }
+
+  claim if result is not none { identical(self, Attempt { ..old self, held: none }) }
 
   if not @is_wet() { return none }
   @held = none
@@ -67,36 +118,59 @@ pub fn Attempt.can_undo(self) -> Bool { @is_wet() and @history.can_undo() }
 pub fn Attempt.can_redo(self) -> Bool { @is_wet() and @history.can_redo() }
 
 pub fn Attempt.undo(edit self) {
-  claim if not old @is_wet() { identical(self, old self) }
+  claim if old @is_wet() and old @behind() is some(earlier) {
+    @tablet == earlier and @ahead() == old @tablet and @is_wet() and @held is none
+  } else {
+    identical(self, old self)
+  }
 
   if not @can_undo() { return }
   @held = none
   @history.undo(edit @tablet)
+  check_same_start(@tablet, @fresh)
 }
 
 pub fn Attempt.redo(edit self) {
-  claim if not old @is_wet() { identical(self, old self) }
+  claim if old @is_wet() and old @ahead() is some(later) {
+    @tablet == later and @behind() == old @tablet and @is_wet() and @held is none
+  } else {
+    identical(self, old self)
+  }
 
   if not @can_redo() { return }
   @held = none
   @history.redo(edit @tablet)
+  check_same_start(@tablet, @fresh)
+}
+
+// A History keeps its steps private, so no claim can say that they're all this exercise's.
+fn check_same_start(clay: Tablet, fresh: Tablet) {
+  if clay.givens() != fresh.givens() or clay.banks != fresh.banks {
+    panic("the history only has this attempt's own tablets")
+  }
+}
+
+// The player hands in the held mark if a mark is asked for, and otherwise the last line.
+pub spec fn Attempt.is_right(self) -> Bool {
+  is_solved(@exercise.goal, @tablet, if @exercise.goal is :way(_) { @held } else { none })
 }
 
 pub fn Attempt.can_hand_in(self) -> Bool {
-  @is_wet() and if @goal.wants_mark() { @held is not none } else { not @tablet.lines.is_empty() }
+  claim if @is_wet() and @is_right() { result }
+
+  @is_wet()
+    and if @exercise.goal.wants_mark() { @held is not none } else { not @tablet.lines.is_empty() }
 }
 
 pub fn Attempt.hand_in(edit self) {
   claim if old @can_hand_in() { not @is_wet() } else { identical(self, old self) }
-  claim if old @can_hand_in() {
-    (@stage is :baked(_)) == kiln.is_solved(@goal, @tablet, @held)
-  }
-
+  claim if old @is_wet() { (@stage is :baked(_)) == (old self).is_right() }
+  claim if @exercise.goal is :way(_) { @held == old @held }
   claim @tablet == old @tablet
 
   if not @can_hand_in() { return }
-  if not @goal.wants_mark() { @held = none }
-  baked = kiln.bake(@goal, @tablet, @held) catch miss {
+  if not @exercise.goal.wants_mark() { @held = none }
+  baked = kiln.bake(@exercise, @tablet, @held) catch miss {
     @stage = :failed(miss)
     return
   }
@@ -107,6 +181,9 @@ pub fn Attempt.hand_in(edit self) {
 // Undo can bring back wet clay that was flattened by mistake, but never an attempt that failed.
 pub fn Attempt.flatten(edit self) {
   claim @is_wet() and @tablet == old @fresh and @tablet.lines.is_empty() and @held is none
+  claim @tablet.marks == @exercise.given_marks() and @tablet.banks == @exercise.given_banks()
+  claim if not old @is_wet() { @behind() is none and @ahead() is none }
+  claim if old @is_wet() and not old @tablet.lines.is_empty() { @behind() == old @tablet }
 
   if not @is_wet() {
     @history.clear()

@@ -12,10 +12,10 @@ fn baked_well(lines: [(Int, Int)]) -> Baked {
 
 test "only the right mark is baked" {
   tablet = well().replay(well().masters_lines())
-  expect bake(well().goal, tablet, 4).line_count() == 2
-  expect bake(well().goal, tablet, 1) fails Miss.off_the_way
-  expect bake(well().goal, tablet, 5) fails Miss.wrong_kind
-  expect bake(well().goal, tablet, none) fails Miss.wrong_kind
+  expect bake(well(), tablet, 4).line_count() == 2
+  expect bake(well(), tablet, 1) fails Miss.off_the_way
+  expect bake(well(), tablet, 5) fails Miss.wrong_kind
+  expect bake(well(), tablet, none) fails Miss.wrong_kind
 }
 
 test "the shelf keeps the shortest construction, and the newest of equals" {
@@ -23,7 +23,7 @@ test "the shelf keeps the shortest construction, and the newest of equals" {
   long = baked_well([(0, 1), (0, 2), (1, 3)])
   (short, other) = (baked_well([(0, 2), (1, 3)]), baked_well([(3, 1), (2, 0)]))
   for (made, kept) in [(long, long), (short, short), (long, short), (other, other)] {
-    shelf.keep(well(), made)
+    shelf.keep(made)
     expect shelf.find(well()) == kept
   }
 
@@ -35,7 +35,7 @@ test "a forged construction doesn't count, or keep a true one off the shelf" {
     var shelf = Shelf {}
     shelf.constructions[well().id] = forged
     expect shelf.find(well()) is none
-    shelf.keep(well(), baked_well([(0, 2), (1, 3)]))
+    shelf.keep(baked_well([(0, 2), (1, 3)]))
     expect shelf.find(well())?.line_count() == 2
   }
 }
@@ -43,6 +43,6 @@ test "a forged construction doesn't count, or keep a true one off the shelf" {
 test "only the last line is judged, even if an earlier one is right" {
   heirs = course.exercises[1]
   (fence, other) = (heirs.masters_lines(), [Stroke { from: 4, to: 2 }])
-  expect bake(heirs.goal, heirs.replay(fence), none) succeeds
-  expect bake(heirs.goal, heirs.replay(fence + other), none) fails Miss.wrong_share(_, _, _)
+  expect bake(heirs, heirs.replay(fence), none) succeeds
+  expect bake(heirs, heirs.replay(fence + other), none) fails Miss.wrong_share(_, _, _)
 }

@@ -129,25 +129,26 @@ pub fn Tablet.passes(self, line: Stroke, mark: Int) -> Bool {
   side(@marks[line.from], @marks[line.to], @marks[mark]).is_zero()
 }
 
+pub spec fn is_pressed(before: Tablet, line: Stroke, after: Tablet) -> Bool {
+  before.allows(line)
+    and after.lines == before.lines + [line]
+    and after.banks == before.banks
+    and after.givens() == before.givens()
+    // The line goes through two different points that were marked before it, and no mark moves.
+    and not coincide(before.marks[line.from], before.marks[line.to])
+    and extends(after.marks, before.marks)
+    // Every crossing gets a mark, and nothing else does.
+    and (every spot: Point {
+      if is_crossing(before, line, spot) { is_marked(after.marks, spot) }
+    })
+    and every added in before.marks.size..after.marks.size {
+      is_crossing(before, line, after.marks[added])
+    }
+}
+
 pub fn Tablet.press(edit self, line: Stroke) {
   claim succeeds == (old self).allows(line)
-  claim if fails { identical(self, old self) }
-  claim if succeeds {
-    @lines == old @lines + [line] and @banks == old @banks and @givens() == old @givens()
-  }
-
-  // The line goes through two different points that were marked before it, and no mark moves.
-  claim if succeeds { not coincide(old @marks[line.from], old @marks[line.to]) }
-  claim extends(@marks, old @marks)
-
-  // Every crossing gets a mark, and nothing else does.
-  claim if succeeds {
-    every spot: Point {
-      if is_crossing(old self, line, spot) { is_marked(@marks, spot) }
-    }
-  }
-
-  claim every added in old @marks.size..@marks.size { is_crossing(old self, line, @marks[added]) }
+  claim if fails { identical(self, old self) } else { is_pressed(old self, line, self) }
 
   if @refusal(line) is some(refusal) { fail refusal }
   @marks = marks_after(@marks, @banks, @lines, line)
