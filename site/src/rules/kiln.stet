@@ -55,9 +55,18 @@ pub fn Baked.earns_seal(self) -> Bool { @line_count() <= @exercise.target() }
 pub data Construction { lines: List<Stroke>, mark: Int? = none }
 Construction is Json
 
+spec fn Construction.describes(self, exercise: Exercise, baked: Baked) -> Bool {
+  baked.exercise == exercise and baked.tablet.lines == @lines and baked.mark == @mark
+}
+
 // A saved construction isn't trusted. It's pressed and judged afresh, and is none if it fails.
 pub fn Construction.baked_for(self, exercise: Exercise) -> Baked? {
-  claim if result is some(baked) { baked.exercise == exercise and baked.tablet.lines == @lines }
+  claim if result is some(baked) { @describes(exercise, baked) }
+
+  // Whatever tablet was saved, the very same one comes back.
+  claim every baked: Baked {
+    if @describes(exercise, baked) { result == baked }
+  }
 
   tablet = exercise.replay(@lines) catch _ { return none }
   bake(exercise, tablet, @mark) catch _ { return none }
@@ -67,26 +76,44 @@ pub fn Construction.baked_for(self, exercise: Exercise) -> Baked? {
 pub data Shelf { constructions: Map<Text, Construction> = Map() }
 Shelf is Json
 
+spec fn Shelf.holds(self, exercise: Exercise, baked: Baked) -> Bool {
+  @constructions.get(exercise.id) is some(saved) and saved.describes(exercise, baked)
+}
+
 pub fn Shelf.find(self, exercise: Exercise) -> Baked? {
+  claim if result is some(baked) { @holds(exercise, baked) }
+  claim every baked: Baked {
+    if @holds(exercise, baked) { result == baked }
+  }
+
   construction = try @constructions.get(exercise.id)
   construction.baked_for(exercise)
 }
 
 // Puts the tablet on the shelf, unless a correct one with fewer lines is there already.
 pub fn Shelf.keep(edit self, baked: Baked) {
+  spec exercise = baked.exercise
   spec has_shorter =
-    (old self).find(baked.exercise) is some(kept) and kept.line_count() < baked.line_count()
-  claim if has_shorter { identical(self, old self) }
-  claim if not has_shorter {
-    @constructions.get(baked.exercise.id)
-      == Construction { lines: baked.tablet.lines, mark: baked.mark }
+    (old self).find(exercise) is some(kept) and kept.tablet.lines.size < baked.tablet.lines.size
+  claim if has_shorter { identical(self, old self) } else { @holds(exercise, baked) }
+
+  // Baking a tablet never leaves its place empty, and never costs anyone a better one or another.
+  claim if @find(exercise) returns found { found is some(kept) and is_no_longer(kept, baked) }
+  claim if (old self).find(exercise) is some(earlier) and @find(exercise) returns found {
+    found is some(kept) and is_no_longer(kept, earlier)
   }
 
-  // Baking one tablet never costs anyone another.
-  claim every id, other in old @constructions {
-    id == baked.exercise.id or @constructions.get(id) == other
+  claim every id: Text {
+    id == exercise.id or @constructions.get(id) == old @constructions.get(id)
   }
 
   if @find(baked.exercise) is some(kept) and kept.line_count() < baked.line_count() { return }
   @constructions[baked.exercise.id] = Construction { lines: baked.tablet.lines, mark: baked.mark }
+}
+
+spec fn is_no_longer(a: Baked, b: Baked) -> Bool { a.tablet.lines.size <= b.tablet.lines.size }
+
+// The browser keeps the shelf as JSON.
+pub proof fn shelf_reads_back(shelf: Shelf) {
+  claim json.try_decode<Shelf>(json.encode(shelf)) == shelf
 }

@@ -46,3 +46,15 @@ test "only the last line is judged, even if an earlier one is right" {
   expect bake(heirs, heirs.replay(fence), none) succeeds
   expect bake(heirs, heirs.replay(fence + other), none) fails Miss.wrong_share(_, _, _)
 }
+
+test "each tablet is shelved under its own exercise, whatever order they're baked in" {
+  var shelf = Shelf {}
+  all_baked = course.exercises.map(it => masters(it))
+  for baked in reverse all_baked { shelf.keep(baked) }
+  expect course.exercises.filter_map(it => shelf.find(it)) == all_baked
+}
+
+fn masters(exercise: Exercise) -> Baked {
+  saved = Construction { lines: exercise.masters_lines(), mark: exercise.masters_mark() }
+  saved.baked_for(exercise) else panic("the master is right")
+}
