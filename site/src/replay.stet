@@ -1,18 +1,6 @@
-// The master's construction, a line at a time. It's made by the same rules as a player's.
+// The master's construction, a line at a time.
 import icons { Icon }
-import ./rules/attempt { Attempt }
 import ./rules/exercise { Exercise }
-
-// The master's own tablet after this many lines. He hands it in when he's pressed them all.
-pub fn masters_attempt(exercise: Exercise, line_count: Int) -> Attempt {
-  var shown = Attempt(exercise, lines: exercise.masters_lines()[..line_count])
-  if line_count == exercise.target() {
-    shown.hold(exercise.masters_mark())
-    shown.hand_in()
-  }
-
-  shown
-}
 
 pub view Replay(exercise: Exercise, line_count: Int, on.show: Int, on.close) {
   step = exercise.steps[line_count - 1]

@@ -3,9 +3,9 @@ import router
 import ./lessons/course
 import ./picture/sketch
 import ./picture/thumb { smear_time }
-import ./replay { masters_attempt }
 import ./rules/attempt { Attempt }
 import ./rules/exercise { Exercise }
+import ./rules/master { masters_attempt }
 import ./rules/tablet { Refusal, Stroke, Tablet }
 import ./saved
 import ./sound

@@ -1,5 +1,6 @@
 // All of the homework, in the order that it's set.
 import ../rules/exercise { Exercise }
+import ../rules/master { is_replayable }
 import ./centers
 import ./halves
 import ./thirds
@@ -13,6 +14,14 @@ pub const lessons: List<Lesson> = [
 ]
 
 pub const exercises: List<Exercise> = lessons.flat_map(lesson => lesson.exercises)
+
+// The build works these out, with the rules' own code, for the exercises that it ships.
+const are_all_replayable: Bool = exercises.all(is_replayable)
+const id_count: Int = Set.of(exercises.map(exercise => exercise.id)).size
+
+// Every target comes from a construction that the page can replay, and each exercise has a place of
+// its own on the shelf.
+pub proof fn is_sound() { claim are_all_replayable and id_count == exercises.size }
 
 pub fn find(id: Str) -> Exercise? { exercises.first_where(exercise => exercise.id == id) }
 

@@ -90,7 +90,7 @@ pub fn Exercise.replay(self, lines: [Stroke]) -> Tablet {
 }
 
 pub fn Exercise.masters_lines(self) -> List<Stroke> {
-  claim result.size == @target()
+  claim result.size == @steps.size and result.size == @target()
 
   @steps.map(step => Stroke { from: mark_named(step.from), to: mark_named(step.to) })
 }

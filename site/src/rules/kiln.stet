@@ -49,7 +49,12 @@ pub fn bake(exercise: Exercise, tablet: Tablet, mark: Int?) -> Baked {
 
 pub fn Baked.line_count(self) -> Int { @tablet.lines.size }
 
-pub fn Baked.earns_seal(self) -> Bool { @line_count() <= @exercise.target() }
+pub fn Baked.earns_seal(self) -> Bool {
+  // It has no more lines than the master takes steps.
+  claim result == (@tablet.lines.size <= @exercise.steps.size)
+
+  @line_count() <= @exercise.target()
+}
 
 // What's saved of a baked tablet: just enough to make it again.
 pub data Construction { lines: List<Stroke>, mark: Int? = none }
