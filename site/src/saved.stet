@@ -16,6 +16,7 @@ live drafts = storage.slot("taut-string.drafts", Drafts {})
 // The baked tablets by their exercises' ids. Each has just been pressed and judged again.
 pub live baked = Map.of(course.exercises.filter_map(it => kept_for(it)), kept => kept)
 pub live seal_count = course.exercises.count(it => is_sealed(it))
+pub live is_shelf_unsaved = @shelf.has_failed
 
 fn kept_for(exercise: Exercise) -> (Text, Baked)? { (exercise.id, try @shelf.value.find(exercise)) }
 
@@ -35,7 +36,13 @@ pub fn resume(exercise: Exercise) -> Attempt {
 // A failed attempt isn't saved, so leaving the page flattens it too.
 pub fn save(attempt: Attempt) {
   id = attempt.exercise.id
-  if attempt.stage is :baked(made) { @shelf.change(it => it.keep(made)) }
+  if attempt.stage is :baked(made) {
+    @shelf.change(it => it.keep(made))
+
+    // The wet lines are then all that the browser has of this construction.
+    if @shelf.has_failed { return }
+  }
+
   if attempt.is_wet() and not attempt.tablet.lines.is_empty() {
     @drafts.change(it => it.lines[id] = copy attempt.tablet.lines)
   } else {

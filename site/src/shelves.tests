@@ -94,3 +94,43 @@ test "copying the master earns every seal, once a wasted line has been mended" {
     == [2, 3, 3, 5, 6, 4, 4, 5, 5, 6, 2, 5, 6, 5, 7].map(n => "Sealed in {n} lines")
   expect tab.has_text(css(".colophon"), "every tablet bears the master's seal")
 }
+
+// A browser that's nearly full refuses a longer text, but still takes a shorter one.
+// `set_storage_full` refuses both, so this fills Chromium's real 5 MB, all but about 100
+// characters.
+test "a construction isn't lost if the browser has no room to shelve it" {
+  tab = open_tab("/")
+  touch(tab, "AB BC CD DA AC BD E")
+  drafts = tab.stored(:local, "taut-string.drafts") else panic("the wet lines are saved")
+  tab.store(:local, "clutter", "x".repeat(5 * 1024 * 1024 - drafts.size - 220))
+  tab.click("Hand in mark E")
+  expect tab.stored(:local, "taut-string.shelf") is none
+  expect tab.is_visible("Exact, but this browser couldn't save your shelf.")
+  tab.store(:local, "clutter", none)
+  tab.reload()
+  expect tally(tab) == "6 lines, target 2"
+  bake_well(tab, "")
+  expect tab.is_visible("Exact. It's baked and kept.")
+  tab.reload()
+  expect statuses(tab)[0] == "Baked in 6 lines"
+}
+
+test "a tablet is still kept if what was saved before can't be read" {
+  tab = open_tab("/")
+  tab.store(:local, "taut-string.shelf", "clay")
+  tab.store(:local, "taut-string.drafts", "straw")
+  tab.reload()
+  bake_well(tab, "AC BD")
+  tab.reload()
+  expect statuses(tab)[0] == "Sealed in 2 lines"
+}
+
+test "a longer construction in an older tab doesn't replace a shorter one" {
+  (first, second) = (open_tab("/"), open_tab("/"))
+  touch(second, "AB AC BD E")
+  bake_well(first, "AC BD")
+  second.click("Hand in mark E")
+  expect second.is_visible("Exact, but your 2-line tablet stays on the shelf.")
+  first.reload()
+  expect statuses(first)[0] == "Sealed in 2 lines"
+}
