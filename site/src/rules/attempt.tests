@@ -37,16 +37,70 @@ test "whatever is done, the tablet is just what its lines would make" (deeds: Li
   exercise = course.exercises[2]
   var attempt = Attempt(exercise)
   for deed in deeds {
-    match deed {
-      :hold(mark) => attempt.hold(mark)
-      :press(from, to) => _ = attempt.press(Stroke { from, to })
-      :undo => attempt.undo()
-      :redo => attempt.redo()
-      :hand_in => attempt.hand_in()
-      :flatten => attempt.flatten()
-    }
-
+    perform(edit attempt, deed)
     expect attempt.tablet == exercise.replay(attempt.tablet.lines)
     if attempt.held is some(mark) { expect 0 <= mark < attempt.tablet.marks.size }
+  }
+}
+
+// A lucky deed presses the master's next line or holds his mark, so that some runs end well.
+type Move = deed(Deed) | lucky
+
+test "an attempt agrees with a plain list of the versions of its lines" (
+  moves: List<Move>,
+  is_fence: Bool,
+) {
+  exercise = course.exercises[if is_fence { 1 } else { 0 }]
+  var attempt = Attempt(exercise)
+  var versions: List<List<Stroke>> = [[]], now = 0, is_judged = false
+  for move in moves {
+    lines = copy versions[now]
+    next = exercise.masters_lines().first_where(line => not lines.has(line))
+    deed = match (move, next) {
+      (:deed(chosen), _) => chosen
+      (:lucky, some(line)) => :press(line.from, line.to)
+      (:lucky, none) => if is_fence or attempt.held == 4 { Deed.hand_in } else { :hold(4) }
+    }
+
+    var made: List<Stroke>? = none
+    match deed {
+      :flatten if is_judged => (versions, now, is_judged) = ([[]], 0, false)
+      _ if is_judged => {}
+      :flatten => if not lines.is_empty() { made = [] }
+      :press(from, to) => if can_replay(exercise, lines + [Stroke { from, to }]) {
+        made = lines + [Stroke { from, to }]
+      }
+      :undo => now = max(now - 1, 0)
+      :redo => now = min(now + 1, versions.size - 1)
+      :hand_in => is_judged = if is_fence { not lines.is_empty() } else { attempt.held is not none }
+      :hold(_) => {}
+    }
+
+    if made is some(version) {
+      versions = versions[..now + 1] + [version]
+      now += 1
+    }
+
+    perform(edit attempt, deed)
+    expect (attempt.tablet.lines, attempt.is_wet()) == (versions[now], not is_judged)
+    expect attempt.can_undo() == (not is_judged and now > 0)
+    expect attempt.can_redo() == (not is_judged and now < versions.size - 1)
+    if attempt.stage is :baked(baked) { expect baked.tablet == exercise.replay(versions[now]) }
+  }
+}
+
+fn can_replay(exercise: Exercise, lines: [Stroke]) -> Bool {
+  _ = exercise.replay(lines) catch _ { return false }
+  true
+}
+
+fn perform(edit attempt: Attempt, deed: Deed) {
+  match deed {
+    :hold(mark) => attempt.hold(mark)
+    :press(from, to) => _ = attempt.press(Stroke { from, to })
+    :undo => attempt.undo()
+    :redo => attempt.redo()
+    :hand_in => attempt.hand_in()
+    :flatten => attempt.flatten()
   }
 }
