@@ -55,6 +55,15 @@ spec fn one_in(whole: Shares) -> Ratio { Ratio { top: 1, bottom: whole } }
 pub fn Goal.miss(self, answer: Answer) -> Miss? {
   claim (result is none) == is_correct(self, answer)
 
+  // The master never gives a false figure for how far along a mark is, or for a fence's share.
+  claim match (self, answer, result) {
+    (:way(way), :mark(spot), some(:wrong_part(found, _))) =>
+      lies_part_way(spot, way.from, way.to, found.top.value(), found.bottom.value())
+    (:fence(fence), :line(a, b), some(:wrong_share(at, found, _))) =>
+      0 <= at < fence.plots.size and cuts_off(found.value(), fence.plots[at], a, b)
+    else => true
+  }
+
   match (self, answer) {
     (:way(way), :mark(spot)) => way.miss(spot)
     (:canal(canal), :line(a, b)) if not a.is_at(b) => canal.miss(a, b)
@@ -77,6 +86,9 @@ fn Canal.miss(self, a: Point, b: Point) -> Miss? {
 
 fn Fence.miss(self, a: Point, b: Point) -> Miss? {
   claim (result is none) == is_fair(self, a, b)
+  claim if result is some(:wrong_share(at, found, _)) {
+    0 <= at < @plots.size and cuts_off(found.value(), @plots[at], a, b)
+  }
 
   if @through is some(gate) and not side(a, b, gate).is_zero() { return :not_through }
   wanted = Fraction(1, @whole)

@@ -1,6 +1,7 @@
 // Exact points, and the few things that a straight string can do with them.
 import big { Integer }
 import ./fraction { Fraction, divide_exactly }
+import ./ratio { Ratio }
 
 // The point x/w to the east and y/w to the south. The numbers have no limit, so nothing is rounded.
 pub type Point { pub readonly x: Integer, pub readonly y: Integer, pub readonly w: Integer }
@@ -63,10 +64,46 @@ pub fn Point.is_part_way(self, from: Point, to: Point, part: Int, whole: Int) ->
 
 // How far along the way from `from` to `to` this point is, if it's on their line.
 pub fn Point.part_of_way(self, from: Point, to: Point) -> Fraction? {
+  claim (result is none) == (coincide(from, to) or not are_in_line(from, to, self))
+  claim if result is some(found) {
+    lies_part_way(self, from, to, found.top.value(), found.bottom.value())
+  }
+
   if from.is_at(to) or not side(from, to, self).is_zero() { return none }
   (gone, all) = (offset(from, self), offset(from, to))
   (part, whole) = if all.0.is_zero() { (gone.1, all.1) } else { (gone.0, all.0) }
-  Fraction.ratio(part.mul(to.w), whole.mul(@w))
+  found = Fraction.ratio(part.mul(to.w), whole.mul(@w))
+  proof {
+    spread_by_slopes(from, to, self)
+    in_same_part(
+      part.value(),
+      whole.value(),
+      run(from, self),
+      run(from, to),
+      to.w.value(),
+      @w.value(),
+      found.value(),
+    )
+    in_same_part(
+      part.value(),
+      whole.value(),
+      rise(from, self),
+      rise(from, to),
+      to.w.value(),
+      @w.value(),
+      found.value(),
+    )
+  }
+
+  found
+}
+
+proof fn in_same_part(part: Int, whole: Int, gone: Int, all: Int, to_w: Int, w: Int, found: Ratio) {
+  require whole != 0 and gone * whole == all * part
+  require found.top * (whole * w) == part * to_w * found.bottom
+  claim gone * to_w * found.bottom == all * w * found.top
+
+  prove (gone * to_w * found.bottom) * whole == (all * w * found.top) * whole
 }
 
 // The nearest floats. They're for drawing, and no rule reads them.
@@ -132,7 +169,11 @@ pub proof fn lines_cross_once(a: Point, b: Point, c: Point, d: Point, p: Point, 
 pub proof fn one_point_has_no_sides(a: Point, b: Point, c: Point) {
   claim if coincide(a, b) { are_in_line(a, b, c) }
 
-  prove spread(a, b, c) * a.w.value() == run(a, b) * rise(a, c) - rise(a, b) * run(a, c)
+  spread_by_slopes(a, b, c)
+}
+
+proof fn spread_by_slopes(a: Point, b: Point, c: Point) {
+  claim spread(a, b, c) * a.w.value() == run(a, b) * rise(a, c) - rise(a, b) * run(a, c)
 }
 
 pub proof fn line_has_no_area(a: Point, b: Point, p: Point, q: Point) {
