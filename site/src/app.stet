@@ -8,6 +8,9 @@ import ./shelves { Shelves }
 import ./sound { MuteButton }
 import ./work
 
+// Nothing on the page writes to the browser's storage behind the shelf's back.
+claim never uses Storage.set except [saved.save, sound.toggle]
+
 view Page() {
   <div id="top" class="school dark" on.keydown={keys.press(event)}>
     <header class="masthead">

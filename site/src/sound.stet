@@ -37,11 +37,13 @@ fn pluck(pitch: F64, seconds: F64 = 1.0, delay: F64 = 0.0) {
   tone.stop(start + seconds)
 }
 
+pub fn toggle() { @is_muted.set(not @is_muted.value) }
+
 pub view MuteButton() {
   <button
     class="ghost icon"
     aria-label={if @is_muted.value { "Turn sound on" } else { "Turn sound off" }}
-    on.click={@is_muted.set(not @is_muted.value)}
+    on.click={toggle()}
   >
     <Icon name={if @is_muted.value { icons.volume_x } else { icons.volume_2 }}/>
   </button>

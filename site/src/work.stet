@@ -27,6 +27,12 @@ pub var watched: Int? = none
 pub live is_watching = @watched is not none
 pub live shown = if @watched is some(count) { masters_attempt(@exercise, count) } else { @attempt }
 
+// A tablet that the page shows as baked is on the shelf, or a shorter one is. That takes it that
+// nobody clears the browser's storage while the page is open.
+tested claim if @attempt.stage is :baked(made) {
+  saved.baked.get(@exercise.id) is some(kept) and kept.line_count() <= made.line_count()
+}
+
 task follow_address {
   restart on @addressed.id
 
