@@ -59,7 +59,6 @@ pub fn Attempt.new(exercise: Exercise, lines: [Stroke] = []) -> Attempt {
   fresh = exercise.fresh_tablet()
   var attempt = Attempt { exercise, tablet: fresh, fresh }
   for at, line in lines {
-    invariant attempt.exercise == exercise and attempt.is_wet() and attempt.held is none
     invariant attempt.tablet.lines == lines[..at]
 
     proof tablet.needs_every_line(exercise.given_marks(), exercise.given_banks(), lines, at + 1)

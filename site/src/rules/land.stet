@@ -15,18 +15,13 @@ pub fn part_beside(plot: [Point], a: Point, b: Point) -> List<Point> {
   spec path = way_round(plot)
   var part = List<Point>()
   for at, corner in plot {
-    invariant every kept_corner in part { spread(a, b, kept_corner) >= 0 }
     invariant if plot.size > 0 { follows(kept(part, path[at], a, b), path[..at + 1], a, b) }
 
     next = plot[(at + 1) % plot.size]
-    prove corner == path[at] and next == path[at + 1]
-    prove path[..at + 2] == path[..at + 1] + [next]
     spec piece = kept(part, corner, a, b)
-    prove follows(piece, path[..at + 1], a, b)
     (here, there) = (sign_of_side(a, b, corner), sign_of_side(a, b, next))
     prove (here * there < 0) == (spread(a, b, corner) * spread(a, b, next) < 0)
     if here >= 0 { part.push(corner) }
-    prove part == piece
     if here * there < 0 {
       cut = crossing(a, b, corner, next) else panic("a bank that changes sides crosses")
       proof follows_cut_bank(piece, path[..at + 1], cut, next, a, b)
@@ -55,11 +50,7 @@ pub fn smaller_share(plot: [Point], a: Point, b: Point) -> Fraction {
   (right, all) = (doubled_area(part), doubled_area(plot))
   share = right.over(all)
   spec (true_right, true_all) = (swept_beside(a, b, way_round(plot)), swept(a, way_round(plot)))
-  proof {
-    ratio.equal_in_turn(right.value(), swept(a, way_round(part)), true_right)
-    is_true_share(share.value(), right.value(), all.value(), true_right, true_all)
-  }
-
+  proof is_true_share(share.value(), right.value(), all.value(), true_right, true_all)
   if not share.is_over_half() { return share }
   rest = share.rest()
   proof rest_is_other_side(rest.value(), share.value(), true_right, true_all)
@@ -79,8 +70,6 @@ fn doubled_area(plot: [Point]) -> Fraction {
     spec before = total.value()
     proof sweeps_on(a, plot[..at], c, before, added.value())
     total = total.plus(added)
-    prove plot[..at + 1] == plot[..at] + [c]
-    proof ratio.equal_in_turn(total.value(), sum(before, added.value()), swept(a, plot[..at + 1]))
   }
 
   prove every peg: Point { are_equal(total.value(), swept(peg, way_round(plot))) } by {
@@ -90,8 +79,7 @@ fn doubled_area(plot: [Point]) -> Fraction {
   total
 }
 
-// Of the two shares, the smaller is 1/count whenever either is, so the judge only has to look at
-// it.
+// If either share is 1/count then the smaller one is, so that's all that the judge has to look at.
 pub proof fn smaller_share_decides(share: Ratio, count: Int, plot: [Point], a: Point, b: Point) {
   require count >= 2 and share.bottom > 0 and 2 * share.top <= share.bottom
   require swept(a, way_round(plot)).top != 0 and cuts_off(share, plot, a, b)

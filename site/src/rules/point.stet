@@ -102,8 +102,6 @@ proof fn in_same_part(part: Int, whole: Int, gone: Int, all: Int, to_w: Int, w: 
   require whole != 0 and gone * whole == all * part
   require found.top * (whole * w) == part * to_w * found.bottom
   claim gone * to_w * found.bottom == all * w * found.top
-
-  prove (gone * to_w * found.bottom) * whole == (all * w * found.top) * whole
 }
 
 // The nearest floats. They're for drawing, and no rule reads them.
@@ -168,8 +166,6 @@ pub proof fn lines_cross_once(a: Point, b: Point, c: Point, d: Point, p: Point, 
 
 pub proof fn one_point_has_no_sides(a: Point, b: Point, c: Point) {
   claim if coincide(a, b) { are_in_line(a, b, c) }
-
-  spread_by_slopes(a, b, c)
 }
 
 proof fn spread_by_slopes(a: Point, b: Point, c: Point) {

@@ -85,9 +85,7 @@ pub fn Tablet.with_givens(givens: [Point], banks: [Stroke]) -> Tablet? {
   }
 
   var marks = List<Point>()
-  for at, given in givens {
-    invariant marks == givens[..at] and are_distinct(marks)
-
+  for given in givens {
     if marks.any(mark => mark.is_at(given)) { return none }
     marks.push(given)
   }

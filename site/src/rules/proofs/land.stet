@@ -29,13 +29,10 @@ proof fn follows_uncut_bank(piece: [Point], path: [Point], next: Point, a: Point
 
   corner = path[path.size - 1]
   (before, added) = (swept_beside(a, b, path), wedge(a, b, corner, next))
-  prove swept_beside(a, b, path + [next]) == sum(before, added)
   if spread(a, b, corner) >= 0 and spread(a, b, next) >= 0 {
-    prove added == triangle(a, corner, next)
     sweeps_on(a, piece, next, before, added)
   } else {
     prove added == whole(0)
-    prove sum(before, added) == before
     if spread(a, b, next) == 0 { sweeps_along_line(piece, next, before, a, b, corner) }
   }
 }
@@ -58,7 +55,6 @@ proof fn follows_cut_bank(
   prove swept_beside(a, b, path + [next]) == sum(before, added)
   cut_bank(a, b, corner, next, cut)
   if spread(a, b, corner) > 0 {
-    prove spread(a, b, next) < 0
     sweeps_on(a, piece, cut, before, added)
   } else {
     prove spread(a, b, corner) < 0 and spread(a, b, next) > 0
@@ -81,8 +77,6 @@ proof fn sweeps_on(peg: Point, path: [Point], next: Point, before: Ratio, added:
   require are_equal(triangle(peg, path[path.size - 1], next), added)
   claim are_equal(swept(peg, path + [next]), sum(before, added))
 
-  prove swept(peg, path + [next]) == sum(swept(peg, path), triangle(peg, path[path.size - 1], next))
-
   ratio.equal_sums(swept(peg, path), triangle(peg, path[path.size - 1], next), before, added)
 }
 
@@ -102,8 +96,6 @@ proof fn sweeps_along_line(
   if path.size > 0 {
     point.one_point_has_no_sides(a, b, aside)
     point.line_has_no_area(a, b, path[path.size - 1], next)
-    sweeps_on(a, path, next, before, whole(0))
-    prove sum(before, whole(0)) == before
   }
 }
 
@@ -115,28 +107,20 @@ proof fn fan_is_area(total: Ratio, plot: [Point], peg: Point) {
   (first, last) = (plot[0], plot[plot.size - 1])
   moves_peg(first, peg, plot)
   closing = triangle(peg, last, first)
-  prove triangle(peg, first, first).top == 0
-  adds_nothing(triangle(peg, first, first), closing)
   ratio.equal_sums(
     swept(peg, plot),
     sum(triangle(peg, first, first), closing),
     swept(peg, plot),
     closing,
   )
-  prove swept(peg, way_round(plot)) == sum(swept(peg, plot), closing)
   ratio.equal_in_turn(
     swept(first, plot),
     sum(swept(peg, plot), sum(triangle(peg, first, first), closing)),
     swept(peg, way_round(plot)),
   )
-  ratio.equal_in_turn(total, swept(first, plot), swept(peg, way_round(plot)))
 }
 
-proof fn adds_nothing(zero: Ratio, other: Ratio) {
-  require zero.top == 0
-  claim are_equal(sum(zero, other), other)
-}
-
+// Moving the peg only changes what's swept by a triangle at each end of the path.
 proof fn moves_peg(from: Point, to: Point, path: [Point]) {
   require path.size > 0
 
@@ -168,7 +152,6 @@ proof fn either_diagonal(a: Point, b: Point, c: Point, d: Point) {
   )
 
   (aw, bw, cw, dw) = (a.w.value(), b.w.value(), c.w.value(), d.w.value())
-  prove spread(a, b, d) * cw + spread(d, b, c) * aw == spread(a, b, c) * dw + spread(a, c, d) * bw
   over_common_bottom(
     spread(a, b, d),
     spread(d, b, c),
@@ -208,12 +191,12 @@ proof fn regroup(x: Ratio, y: Ratio, f: Ratio, a: Ratio, b: Ratio, c: Ratio, d: 
   claim are_equal(sum(x, b), sum(sum(y, c), sum(f, d)))
 
   ratio.equal_sums(x, b, sum(y, sum(f, a)), b)
-  ratio.equal_sums(sum(y, f), sum(a, b), sum(y, f), sum(c, d))
   prove sum(sum(y, sum(f, a)), b) == sum(sum(y, f), sum(a, b))
   prove sum(sum(y, f), sum(c, d)) == sum(sum(y, c), sum(f, d))
   ratio.equal_in_turn(sum(x, b), sum(sum(y, f), sum(a, b)), sum(sum(y, f), sum(c, d)))
 }
 
+// Where a bank is cut, the triangle on the part that's kept is the bank's wedge.
 proof fn cut_bank(a: Point, b: Point, from: Point, to: Point, cut: Point) {
   require spread(a, b, from) * spread(a, b, to) < 0
   require spread(a, b, cut) == 0 and spread(from, to, cut) == 0
@@ -221,7 +204,11 @@ proof fn cut_bank(a: Point, b: Point, from: Point, to: Point, cut: Point) {
   claim if spread(a, b, to) > 0 { are_equal(triangle(a, cut, to), wedge(a, b, from, to)) }
 
   (first, second, both) = (spread(a, from, cut), spread(a, cut, to), spread(a, from, to))
+
+  // The two triangles are in proportion to the distances of the bank's ends from the line.
   prove spread(a, b, from) * second + spread(a, b, to) * first == spread(a, b, cut) * both
+
+  // Together they make the triangle on the whole bank.
   prove first * to.w.value() + second * from.w.value() + spread(from, to, cut) * a.w.value()
     == both * cut.w.value()
   in_proportion(
@@ -265,10 +252,9 @@ proof fn in_proportion(
       bottom: far * from - near * to,
     }))
   }
-
-  prove first * (near * to - far * from) == both * cut * near
-  prove second * (far * from - near * to) == both * cut * far
 }
+
+// The rest is arithmetic, with no points in it.
 
 proof fn is_true_share(share: Ratio, right: Ratio, all: Ratio, true_right: Ratio, true_all: Ratio) {
   require all.top != 0 and are_equal(product(share, all), right)
@@ -276,8 +262,6 @@ proof fn is_true_share(share: Ratio, right: Ratio, all: Ratio, true_right: Ratio
   claim true_all.top != 0 and are_equal(product(share, true_all), true_right)
 
   ratio.equal_products(share, true_all, share, all)
-  ratio.equal_in_turn(product(share, true_all), product(share, all), right)
-  ratio.equal_in_turn(product(share, true_all), right, true_right)
 }
 
 proof fn rest_is_other_side(rest: Ratio, share: Ratio, right: Ratio, all: Ratio) {
@@ -288,19 +272,7 @@ proof fn rest_is_other_side(rest: Ratio, share: Ratio, right: Ratio, all: Ratio)
   }
 
   ratio.equal_sums(product(rest, all), right, product(rest, all), product(share, all))
-  ratio.equal_products(sum(rest, share), all, whole(1), all)
   prove product(whole(1), all) == all
-  prove are_equal(sum(product(rest, all), product(share, all)), product(sum(rest, share), all))
-  ratio.equal_in_turn(
-    sum(product(rest, all), product(share, all)),
-    product(sum(rest, share), all),
-    all,
-  )
-  ratio.equal_in_turn(
-    sum(product(rest, all), right),
-    sum(product(rest, all), product(share, all)),
-    all,
-  )
 }
 
 proof fn only_two_shares(share: Ratio, right: Ratio, all: Ratio) {
