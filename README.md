@@ -31,43 +31,73 @@ The brief left these open, so they were decided here:
 - Every exercise is open from the start, and hints and replays cost nothing.
 - The browser keeps your shortest construction for each exercise, and your unfinished lines. Saved
   constructions are pressed and judged again when they're loaded.
+- If the browser can't save the shelf, the page says so, and leaves the wet lines that it had saved,
+  so that they can be handed in again.
 
 ### Proved
 
-These hold for every input, in any call that returns. The claims are in site/src/rules.
+These hold for every input, in any call that returns. The claims are in site/src/rules, and they
+rely on those of Stet's libraries for big integers, undo and JSON.
 
 - **A line goes only through two distinct points that are already marked.** It's accepted whenever
-  it does, unless it's there already or the clay is full. A refused line changes nothing.
+  it does, unless it's there already or the clay is full. A refused line only lets go of the string.
+  That's proved of the attempt that the page calls, as well as of the tablet.
 - **Every crossing gets a mark, and nothing else does.** A new mark is exactly on the new line and
-  on an earlier line or bank. No mark moves, and no two are in the same place. Reducing a fraction
-  uses a library's gcd that isn't proved, so that division is checked on every call.
+  on an earlier line or bank. No mark moves, and no two are in the same place.
+- **Fresh clay has just the exercise's own marks and banks.** Every later tablet is just what its
+  lines make from those, whether it was pressed, brought back by Undo or loaded.
 - **A near miss never passes.** A mark passes if and only if it's exactly the asked part of the way,
   and only one point is. A canal passes if and only if it's exactly parallel and through its point.
-  A fence passes if and only if it goes through its gate, where there is one, and the share worked
-  out for each plot is exactly the asked fraction. Working out that share is only tested.
-- **A tablet is baked if and only if the answer handed in passes.** Picking that mark or last line
-  off the tablet is only tested. Once it's judged, no line can be pressed, undone or redone on it,
-  and the thumb leaves wet clay with no lines.
-- **Putting a tablet on the shelf records its construction,** unless a shorter correct one is found
-  there, and never disturbs another exercise's. Saving the shelf in the browser is only tested.
+  A fence passes if and only if it goes through its gate, where there is one, and leaves exactly the
+  asked fraction of each plot on one side. The figure that the master finds for a wrong mark or
+  fence is exact too. Area is defined in area.stet, in a different way from how the code finds it.
+- **A tablet is baked if and only if the answer handed in passes.** That's the held mark if a mark
+  is asked for, and otherwise the last line. Once it's judged, only the thumb can change it, and
+  that leaves fresh clay, with nothing to undo or redo.
+- **Undo brings back the tablet from before a line was pressed,** or before wet clay was flattened,
+  and Redo reverses that. This is proved a step at a time, and longer runs are only tested.
+- **A baked tablet that's put on the shelf is found there again,** the very same, unless a shorter
+  correct one is there. It goes under its own exercise, and disturbs no other. Nothing is found but
+  a correct tablet for that exercise, and the shelf reads back from its JSON unchanged.
+- **Each target comes from a construction that can be replayed.** The replay shows the master's
+  first so many lines, pressed and judged by the player's rules. The build runs all fifteen, and the
+  claim in site/src/lessons/course.stet is refused unless each is baked in just its target number
+  of lines, and has an id of its own. A seal is earned if and only if no more lines were used.
+
+The proofs stop at the page. That a gesture calls the right rule, that what's drawn and said is what
+the rules gave, and that the browser keeps what it's given are only tested. The compiler does check
+that the page writes to storage only when it saves the work, or turns the sound on or off.
+
+### Checked on every call
+
+- Reducing a fraction uses a library's gcd that isn't proved, so that division is checked.
+- A claim can't see into the library's undo history, so Undo and Redo check that the tablet that
+  comes back began with this exercise's marks and banks.
 
 ### Only tested
 
-- **Each target comes from a construction that the page replays.** The target is just the length of
-  that construction. Tests replay all fifteen, by the rules and on the page, and see them pass.
+- The stories tell the truth: each stone is at the middle of its bank, each gate is in a bank, banks
+  that are called parallel are, and each task asks for just what the judge looks for. The words are
+  matched to those facts by hand, in site/src/lessons/stories.tests.
+- The claims' area is the everyday one. Shares are compared with figures worked out by hand, and
+  with counting grains of sand, and no exercise has banks that cross each other.
 - No exercise has a shortcut of three lines or fewer. Beyond that, the tests don't show that a
   target is the least possible, and the page has a word of praise for anyone who beats one.
-- Shares of land are compared with figures worked out by hand, and with counting grains of sand.
-- Page tests cover dragging, touch, keys, zoom, undo, saving, two tabs, forged saves, the master's
-  verdicts and what's drawn. The drawing uses floats, which no rule reads.
+- Which reason is given for a refused line or a wrong answer.
+- Page tests cover dragging, touch, keys, zoom, undo, all fifteen replays, saving, two tabs, forged
+  saves, a full browser, the master's verdicts and what's drawn. After each event, they check that a
+  tablet that's shown as baked is on the shelf, or a shorter one is. The drawing uses floats, which
+  no rule reads.
 
-The sounds and the animations aren't tested, and nor is the wording of the hints and explanations.
+The sounds and the animations aren't tested. Nor are the hints and explanations, except that a hint
+or a remark on one of the master's lines names only marks that are there.
 
 ## The code
 
 | In site/ | |
 |-|-|
 | src/rules | Exact geometry, the tablet, the judge and the kiln, with no vars or views |
+| src/rules/area.stet, ratio.stet, proofs | What the claims mean by an area, and why the code finds it |
 | src/lessons | The exercises, each with the master's construction |
 | src/picture | The drawing of a tablet |
 | src/work.stet, src/saved.stet | The work in hand, and what the browser keeps |
