@@ -134,3 +134,13 @@ test "a longer construction in an older tab doesn't replace a shorter one" {
   first.reload()
   expect statuses(first)[0] == "Sealed in 2 lines"
 }
+
+test "a tab that was left open doesn't erase the wet lines from another" {
+  (forgotten, used) = (open_tab("/?tablet=pond"), open_tab("/?tablet=pond"))
+  touch(used, "AC BD EG FH")
+  used.close()
+  touch(forgotten, "AB")
+  forgotten.click("Undo")
+  forgotten.reload()
+  expect tally(forgotten) == "4 lines, target 5"
+}
