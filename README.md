@@ -31,6 +31,8 @@ The brief left these open, so they were decided here:
 - Every exercise is open from the start, and hints and replays cost nothing.
 - The browser keeps your shortest construction for each exercise, and your unfinished lines. Saved
   constructions are pressed and judged again when they're loaded.
+- An exercise has one wet tablet, however many tabs it's open in, and each tab follows the others.
+  A tab that was frozen catches up at its first move, and that move is dropped, unless it bakes.
 - If the browser can't save the shelf, the page says so, and leaves the wet lines that it had saved,
   so that they can be handed in again.
 

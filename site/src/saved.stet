@@ -13,6 +13,9 @@ Drafts is Json
 live shelf = storage.slot("taut-string.shelf", Shelf {})
 live drafts = storage.slot("taut-string.drafts", Drafts {})
 
+// The drafts as this tab last knew them, by which it can tell that another tab has changed one.
+var known = @drafts.value
+
 // The baked tablets by their exercises' ids. Each has just been pressed and judged again.
 pub live baked = Map.of(course.exercises.filter_map(it => kept_for(it)), kept => kept)
 pub live seal_count = course.exercises.count(it => is_sealed(it))
@@ -33,6 +36,17 @@ pub fn resume(exercise: Exercise) -> Attempt {
   Attempt.already_baked(kept)
 }
 
+// Whether another tab has changed the exercise's wet lines.
+pub fn is_behind(exercise: Exercise) -> Bool {
+  @known.lines.get(exercise.id) != @drafts.value.lines.get(exercise.id)
+}
+
+// Resumes from the drafts as they are now, so that this tab may save over them.
+pub fn catch_up(exercise: Exercise) -> Attempt {
+  @known = @drafts.value
+  resume(exercise)
+}
+
 // A failed attempt isn't saved, so leaving the page flattens it too.
 pub fn save(attempt: Attempt) {
   id = attempt.exercise.id
@@ -43,9 +57,15 @@ pub fn save(attempt: Attempt) {
     if @shelf.has_failed { return }
   }
 
+  // A tab that was frozen hasn't heard what the others saved, and mustn't write over it.
+  @drafts.read_again()
+  if is_behind(attempt.exercise) { return }
+
   if attempt.is_wet() and not attempt.tablet.lines.is_empty() {
     @drafts.change(it => it.lines[id] = copy attempt.tablet.lines)
   } else {
     @drafts.change(it => _ = it.lines.swap_remove(id))
   }
+
+  @known = @drafts.value
 }

@@ -126,13 +126,15 @@ test "a tablet is still kept if what was saved before can't be read" {
 }
 
 test "a longer construction in an older tab doesn't replace a shorter one" {
-  (first, second) = (open_tab("/"), open_tab("/"))
-  touch(second, "AB AC BD E")
-  bake_well(first, "AC BD")
-  second.click("Hand in mark E")
-  expect second.is_visible("Exact, but your 2-line tablet stays on the shelf.")
-  first.reload()
-  expect statuses(first)[0] == "Sealed in 2 lines"
+  (newer, older) = (open_tab("/", browser: "other"), open_tab("/"))
+  touch(older, "AB AC BD E")
+  bake_well(newer, "AC BD")
+  shelf = newer.stored(:local, "taut-string.shelf")
+  older.store(:local, "taut-string.shelf", shelf, is_heard: false)
+  older.click("Hand in mark E")
+  expect older.is_visible("Exact, but your 2-line tablet stays on the shelf.")
+  older.reload()
+  expect statuses(older)[0] == "Sealed in 2 lines"
 }
 
 test "a tab that was left open doesn't erase the wet lines from another" {
@@ -143,4 +145,37 @@ test "a tab that was left open doesn't erase the wet lines from another" {
   forgotten.click("Undo")
   forgotten.reload()
   expect tally(forgotten) == "4 lines, target 5"
+}
+
+test "a tab that was frozen takes up the wet lines that it missed, and doesn't write over them" {
+  tab = open_tab("/")
+  diagonals = `{"lines":{"well":[{"from":0,"to":2},{"from":1,"to":3}]}}`
+  tab.store(:local, "taut-string.drafts", diagonals, is_heard: false)
+  touch(tab, "AB")
+  expect (marks(tab), tally(tab)) == ("ABCDE", "2 lines, target 2")
+  expect tab.stored(:local, "taut-string.drafts") == diagonals
+}
+
+test "work on another exercise in another tab leaves the string and Redo as they were" {
+  (first, second) = (open_tab("/"), open_tab("/?tablet=heirs"))
+  touch(first, "AC BD")
+  first.click("Undo")
+  touch(first, "B")
+  touch(second, "AC")
+  expect first.is_visible("Hand in mark B") and first.is_enabled("Redo")
+}
+
+test "lines that couldn't be saved stay in hand when another tab saves" {
+  tab = open_tab("/")
+  touch(tab, "AC")
+  tab.set_storage_full(true)
+  touch(tab, "BD AB")
+  for title in ["The Dowry", "The Well"] { tab.click(css(".shelves span", text: title)) }
+  tab.set_storage_full(false)
+  other = open_tab("/?tablet=heirs")
+  touch(other, "AC")
+  expect tally(tab) == "3 lines, target 2"
+  touch(tab, "CD")
+  expect tally(tab) == "4 lines, target 2"
+  expect tab.is_visible("Your changes couldn't be saved on this device.")
 }

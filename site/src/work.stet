@@ -39,8 +39,16 @@ task follow_address {
   if @addressed.id != @exercise.id { open(@addressed) }
 }
 
+// An exercise has one wet tablet, however many tabs it's open in.
+task follow_other_tabs {
+  run while saved.is_behind(@exercise)
+
+  @attempt = saved.catch_up(@exercise)
+  @refusal = none
+}
+
 fn open(next: Exercise) {
-  @attempt = saved.resume(next)
+  @attempt = saved.catch_up(next)
   @refusal = none
   @smeared = none
   @watched = none
