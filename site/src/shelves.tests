@@ -98,11 +98,15 @@ test "copying the master earns every seal, once a wasted line has been mended" {
 // A browser that's nearly full refuses a longer text, but still takes a shorter one.
 // `set_storage_full` refuses both, so this fills Chromium's real 5 MB, all but about 100
 // characters.
+fn leave_no_room_for_shelf(tab: BrowserTab) {
+  drafts = tab.stored(:local, "taut-string.drafts") else panic("the wet lines are saved")
+  tab.store(:local, "clutter", "x".repeat(5 * 1024 * 1024 - drafts.size - 220))
+}
+
 test "a construction isn't lost if the browser has no room to shelve it" {
   tab = open_tab("/")
   touch(tab, "AB BC CD DA AC BD E")
-  drafts = tab.stored(:local, "taut-string.drafts") else panic("the wet lines are saved")
-  tab.store(:local, "clutter", "x".repeat(5 * 1024 * 1024 - drafts.size - 220))
+  leave_no_room_for_shelf(tab)
   tab.click("Hand in mark E")
   expect tab.stored(:local, "taut-string.shelf") is none
   expect tab.is_visible("Exact, but this browser couldn't save your shelf.")
@@ -113,6 +117,29 @@ test "a construction isn't lost if the browser has no room to shelve it" {
   expect tab.is_visible("Exact. It's baked and kept.")
   tab.reload()
   expect statuses(tab)[0] == "Baked in 6 lines"
+}
+
+test "fresh clay doesn't cost a construction that the browser still has no room to shelve" {
+  tab = open_tab("/")
+  touch(tab, "AB BC CD DA AC BD E")
+  leave_no_room_for_shelf(tab)
+  tab.click("Hand in mark E")
+  tab.click("Take fresh clay")
+  touch(tab, "AB")
+  expect tab.stored(:local, "taut-string.shelf") is none
+  tab.reload()
+  expect tally(tab) == "6 lines, target 2"
+}
+
+test "fresh clay doesn't cost a construction that there's now room to shelve" {
+  tab = open_tab("/")
+  touch(tab, "AC BD E")
+  tab.set_storage_full(true)
+  tab.click("Hand in mark E")
+  tab.set_storage_full(false)
+  tab.click("Take fresh clay")
+  tab.reload()
+  expect statuses(tab)[0] == "Sealed in 2 lines"
 }
 
 test "a tablet is still kept if what was saved before can't be read" {
