@@ -71,3 +71,25 @@ test "every tab shows the wet lines that a new tab would" {
 
   expect wet_lines(open_well()) == wet_lines(tabs[0])
 }
+
+test "a construction that was saved and baked can always be had back" {
+  set_time_limit(120s)
+  var rng = random.new(each(0..20))
+  tab = open_well()
+  touch(tab, "AC BD E")
+  tab.set_storage_full(true)
+  tab.press("shift+enter")
+  for _ in 0..5 {
+    tab.set_storage_full(rng.below(2) == 0)
+    deed = Deed.all[rng.below(Deed.all.size)]
+
+    // After a reload, they're just wet lines, which the player is free to flatten.
+    if deed == :reload { break }
+    perform(tab, deed)
+  }
+
+  tab.set_storage_full(false)
+  tab.reload()
+  if tab.is_visible("0 of 15 baked") { hand_in(tab, "E") }
+  expect tab.texts(css(".shelves small"))[0] == "Sealed in 2 lines"
+}
