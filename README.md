@@ -33,8 +33,8 @@ The brief left these open, so they were decided here:
   constructions are pressed and judged again when they're loaded.
 - An exercise has one wet tablet, however many tabs it's open in, and each tab follows the others.
   A tab that was frozen catches up at its first move, and that move is dropped, unless it bakes.
-- If the browser can't save the shelf, the page says so, and leaves the wet lines that it had saved,
-  so that they can be handed in again.
+- If the browser can't save the shelf, the page says so, and tries again at each move. Until then it
+  leaves a baked exercise's wet lines as it had saved them, so that they can be handed in again.
 
 ### Proved
 

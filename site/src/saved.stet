@@ -52,10 +52,13 @@ pub fn save(attempt: Attempt) {
   id = attempt.exercise.id
   if attempt.stage is :baked(made) {
     @shelf.change(it => it.keep(made))
-
-    // The wet lines are then all that the browser has of this construction.
-    if @shelf.has_failed { return }
+  } else if @shelf.has_failed {
+    // There may be room for it by now.
+    @shelf.change(_ => {})
   }
+
+  // Until the shelf is saved, the wet lines may be all that the browser has of a tablet on it.
+  if @shelf.has_failed and @baked.has(id) { return }
 
   // A tab that was frozen hasn't heard what the others saved, and mustn't write over it.
   @drafts.read_again()
