@@ -1,5 +1,5 @@
 import test_tabs { BrowserTab, css, open_tab }
-import ./player { marks, prompt, start_drag, tally }
+import ./player { marks, prompt, start_drag, tally, touch }
 
 with test_tabs
 
@@ -40,4 +40,14 @@ test "undoing the mark that's being dragged drops the string" {
   tab.press("ctrl+z")
   tab.pointer_up()
   expect (tally(tab), tab.count(css(".string"))) == ("1 line, target 3", 0)
+}
+
+// The master's seventh, with enough wasted lines that it's the 29th mark, C2.
+const long_seventh = "DE CF AC EF GA KB NI SC MS IG"
+
+test "a mark past Z is typed by its letter and its number" {
+  tab = open_tab("/?tablet=seventh")
+  touch(tab, long_seventh)
+  type_keys(tab, "c 2 shift+enter")
+  expect tab.texts(css(".verdict h3")) == ["Exact. It's baked and kept."]
 }
