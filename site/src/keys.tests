@@ -1,4 +1,5 @@
-import test_tabs { BrowserTab, css, open_tab }
+import random
+import test_tabs { BrowserTab, css, open_tab, role }
 import ./player { marks, prompt, start_drag, tally, touch }
 
 with test_tabs
@@ -50,4 +51,32 @@ test "a mark past Z is typed by its letter and its number" {
   touch(tab, long_seventh)
   type_keys(tab, "c 2 shift+enter")
   expect tab.texts(css(".verdict h3")) == ["Exact. It's baked and kept."]
+}
+
+test "typing a name does just what choosing the mark of that name does, if there's one" {
+  set_time_limit(120s)
+  var rng = random.new(each(0..4))
+  (typist, chooser) = (open_crowded("typist"), open_crowded("chooser"))
+  for _ in 0..30 {
+    // A few letters, so that names often share one, and some of the names have no mark.
+    name = ["A", "C", "F", "Z"][rng.below(4)] + ["", "2", "2", "3"][rng.below(4)]
+    for key in name.lower_ascii().chars { typist.press("{key}") }
+    if chooser.count(role(:button, "Mark {name}")) == 1 { chooser.press_in("Mark {name}", "enter") }
+    if rng.below(6) == 0 {
+      for tab in [typist, chooser] { tab.press("ctrl+z") }
+    }
+
+    expect (name, typist.texts(css(".desk"))) == (name, chooser.texts(css(".desk")))
+    expect typist.is_enabled("Redo") == chooser.is_enabled("Redo")
+    expect typist.stored(:local, drafts_key) == chooser.stored(:local, drafts_key)
+  }
+}
+
+const drafts_key = "taut-string.drafts"
+
+fn open_crowded(browser: Str) -> BrowserTab {
+  tab = open_tab("/?tablet=seventh", browser: browser)
+  player.mute(tab)
+  touch(tab, long_seventh)
+  tab
 }

@@ -8,6 +8,9 @@ pub fn touch(tab: BrowserTab, marks: Str) {
   }
 }
 
+// Sound would move a test to Chromium, which is much slower.
+pub fn mute(tab: BrowserTab) { tab.store(:local, "taut-string.muted", "true") }
+
 pub fn clay() -> Text { css(".board > svg") }
 pub fn marks(tab: BrowserTab) -> Text { tab.texts(css(".board .mark")).join("") }
 pub fn tally(tab: BrowserTab) -> Text { tab.texts(css(".tally p")).join("") }

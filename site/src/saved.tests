@@ -43,10 +43,9 @@ fn hand_in(tab: BrowserTab, marks: Str) {
   tab.press("shift+enter")
 }
 
-// Sound would move these tests to Chromium, which is much slower.
 fn open_well() -> BrowserTab {
   tab = open_tab("/?tablet=well")
-  tab.store(:local, "taut-string.muted", "true")
+  player.mute(tab)
   tab
 }
 
