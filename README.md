@@ -4,7 +4,8 @@ A puzzle in fifteen clay tablets. You're a student in Sumer, with a string and n
 with, and your homework is to divide fields exactly: find a center, halve an inheritance, mark a
 seventh of a bank. The exercises are invented.
 
-- **Press a line** through two marks. Drag between them, tap them in turn, or type their letters.
+- **Press a line** through two marks. Drag between them, tap them in turn, or type their names,
+  such as A, or B2 on a crowded tablet.
 - **Each crossing is a new mark** to build on. Zoom in if they get crowded.
 - **Hand in** a mark, or your last line. If it's exact, the tablet is baked and goes on your shelf.
   If not, the master says what's wrong with it, and a thumb flattens it.

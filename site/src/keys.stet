@@ -22,8 +22,9 @@ pub fn explain() { @is_explaining = true }
 pub fn press(event: KeyEvent) {
   if @listener.press(event, commands) is some(key) { return run(key) }
   if event.ctrl or event.meta or event.alt or event.repeat or event.key.size != 1 { return }
-  letter = event.key.upper_ascii()[0]
-  if letter is 'A'..='Z' { work.touch(Int(letter - 'A')) }
+  key = event.key.upper_ascii()
+  if key[0] is 'A'..='Z' { work.type_letter(key) }
+  if key[0] is '2'..='9' { work.type_digit(key) }
 }
 
 fn run(key: Key) {
@@ -45,7 +46,7 @@ pub view Instructions() {
       <ol>
         <li>
           <b>"Stretch the string between two marks."</b>
-          " Drag it, tap them in turn, or type their letters. It presses a line right across the "
+          " Drag it, tap them in turn, or type their names. It presses a line right across the "
           "tablet, which has room for {max_lines}."
         </li>
         <li>

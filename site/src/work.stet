@@ -4,7 +4,7 @@ import ./lessons/course
 import ./picture/sketch
 import ./picture/thumb { smear_time }
 import ./rules/attempt { Attempt }
-import ./rules/exercise { Exercise }
+import ./rules/exercise { Exercise, mark_name }
 import ./rules/master { masters_attempt }
 import ./rules/tablet { Refusal, Stroke, Tablet }
 import ./saved
@@ -23,6 +23,12 @@ pub var smeared: Tablet? = none
 
 // How many of the master's lines are showing, while the player watches him.
 pub var watched: Int? = none
+
+// A letter acts at once, though a digit may yet make it the name of another mark, such as A2. This
+// is what it takes to go back.
+data TypedLetter { letter: Text, before: Attempt, refusal_before: Refusal?, after: Attempt }
+
+var typed: TypedLetter? = none
 
 pub live is_watching = @watched is not none
 pub live shown = if @watched is some(count) { masters_attempt(@exercise, count) } else { @attempt }
@@ -61,9 +67,30 @@ pub fn hold(mark: Int?) {
 
 // The first touch pins the string, and the second presses a line or lets go.
 pub fn touch(mark: Int) {
-  if @is_watching or mark >= @attempt.tablet.marks.size { return }
+  if @is_watching { return }
   from = @attempt.held else return hold(mark)
   if from == mark { hold(none) } else { press(Stroke { from, to: mark }) }
+}
+
+pub fn type_letter(letter: Str) {
+  (before, refusal_before) = (copy @attempt, copy @refusal)
+  touch_named(letter)
+  @typed = TypedLetter { letter, before, refusal_before, after: @attempt }
+}
+
+pub fn type_digit(digit: Str) {
+  last = @typed.take() else return
+  if @is_watching or @attempt != last.after { return }
+  @attempt = last.before
+  if @attempt.tablet != last.after.tablet { settle() }
+  @refusal = last.refusal_before
+  touch_named(last.letter + digit)
+}
+
+fn touch_named(name: Str) {
+  for mark in 0..@attempt.tablet.marks.size {
+    if mark_name(mark) == name { return touch(mark) }
+  }
 }
 
 pub fn press(line: Stroke) {
