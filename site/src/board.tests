@@ -1,4 +1,4 @@
-import test_tabs { css, open_tab, wait }
+import test_tabs { BoundingBox, css, open_tab, wait }
 import ./player { clay, click, drag, marks, prompt, start_drag, tally, touch }
 
 with test_tabs
@@ -108,4 +108,23 @@ test "two taps of a finger press a line, even if it wobbles" {
   }
 
   expect (tally(tab), tab.count(css(".string"))) == ("1 line, target 2", 0)
+}
+
+fn is_within(inner: BoundingBox, outer: BoundingBox) -> Bool {
+  outer.x <= inner.x
+    and inner.x + inner.width <= outer.x + outer.width
+    and outer.y <= inner.y
+    and inner.y + inner.height <= outer.y + outer.height
+}
+
+test "tabbing to a mark on a zoomed tablet brings it into view, and leaves the page where it is" {
+  tab = open_tab("/?tablet=pond")
+  for _ in 0..2 { tab.click("Zoom in") }
+  wait(1s)
+  frame = tab.bounding_box(css(".zoomable"))
+  tab.focus("Mark B")
+  tab.press("tab")
+  wait(1s)
+  expect tab.is_focused("Mark C") and tab.bounding_box(css(".zoomable")) == frame
+  expect is_within(tab.bounding_box("Mark C"), frame)
 }
