@@ -128,3 +128,17 @@ test "tabbing to a mark on a zoomed tablet brings it into view, and leaves the p
   expect tab.is_focused("Mark C") and tab.bounding_box(css(".zoomable")) == frame
   expect is_within(tab.bounding_box("Mark C"), frame)
 }
+
+test "the mark that has the focus can be seen, at every zoom" {
+  set_time_limit(120s)
+  tab = open_tab("/?tablet=pond")
+  touch(tab, "AC BD EG")
+  for _ in 0..each(0..4) { tab.click("Zoom in") }
+  wait(1s)
+  frame = tab.bounding_box(css(".zoomable"))
+  for name in marks(tab).chars {
+    if name == 'A' { tab.focus("Mark A") } else { tab.press("tab") }
+    expect tab.is_focused("Mark {name}") and tab.bounding_box(css(".zoomable")) == frame
+    expect (name, is_within(tab.bounding_box("Mark {name}"), frame)) == (name, true)
+  }
+}
