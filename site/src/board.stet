@@ -16,6 +16,9 @@ import ./rules/tablet { Stroke, Tablet }
 const reach = 30.0
 const slop = 8.0
 
+// A mark has room for its letter within this much of the frame's size from its middle.
+const well_in_view = 0.45
+
 data Pointer { spot: Spot, reach: F64 }
 
 // A press on a mark, which becomes a drag once it has left that mark.
@@ -109,7 +112,17 @@ pub view Board(
     @pointer = none
   }
 
-  <Zoomable label="Zoom" zoom={edit @zoom}>
+  fn bring_into_view(spot: Spot) {
+    (x, y) = sketch.part_across(spot)
+    if max((x - @zoom.x).abs(), (y - @zoom.y).abs()) * @zoom.scale > well_in_view {
+      @zoom = Zoom.new(scale: @zoom.scale, x: x, y: y)
+
+      // The browser has already scrolled the whole page toward where the mark was hidden.
+      Window.scroll_into_view("zoom")
+    }
+  }
+
+  <Zoomable id="zoom" label="Zoom" zoom={edit @zoom}>
     <div
       class="tablet board"
       style.--zoom={@zoom.scale}
@@ -154,6 +167,7 @@ pub view Board(
             aria-label="Mark {mark_name(mark)}"
             aria-pressed={attempt.held == mark}
             aria-disabled={not @is_open}
+            on.focus={bring_into_view(spot)}
             on.click={on.touch(mark)}
             on.keydown.enter.prevent={on.touch(mark)}
             on.keydown.space.prevent={on.touch(mark)}

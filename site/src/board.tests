@@ -1,4 +1,4 @@
-import test_tabs { BoundingBox, css, open_tab, wait }
+import test_tabs { BoundingBox, BrowserTab, css, open_tab, wait }
 import ./player { clay, click, drag, marks, prompt, start_drag, tally, touch }
 
 with test_tabs
@@ -117,16 +117,23 @@ fn is_within(inner: BoundingBox, outer: BoundingBox) -> Bool {
     and inner.y + inner.height <= outer.y + outer.height
 }
 
-test "tabbing to a mark on a zoomed tablet brings it into view, and leaves the page where it is" {
+// The whole tablet is in the window, and the mark is in the part of it that's showing.
+fn can_see(tab: BrowserTab, mark: Str) -> Bool {
+  frame = tab.bounding_box(css(".zoomable"))
+
+  // A page scrolls by whole pixels, but the tablet's edges needn't be on one.
+  window = BoundingBox { x: 0.0, y: -1.0, width: 1280.0, height: 802.0 }
+  is_within(frame, window) and is_within(tab.bounding_box(mark), frame)
+}
+
+test "tabbing to a mark on a zoomed tablet brings it into view" {
   tab = open_tab("/?tablet=pond")
   for _ in 0..2 { tab.click("Zoom in") }
   wait(1s)
-  frame = tab.bounding_box(css(".zoomable"))
   tab.focus("Mark B")
   tab.press("tab")
   wait(1s)
-  expect tab.is_focused("Mark C") and tab.bounding_box(css(".zoomable")) == frame
-  expect is_within(tab.bounding_box("Mark C"), frame)
+  expect tab.is_focused("Mark C") and can_see(tab, "Mark C")
 }
 
 test "the mark that has the focus can be seen, at every zoom" {
@@ -135,10 +142,9 @@ test "the mark that has the focus can be seen, at every zoom" {
   touch(tab, "AC BD EG")
   for _ in 0..each(0..4) { tab.click("Zoom in") }
   wait(1s)
-  frame = tab.bounding_box(css(".zoomable"))
   for name in marks(tab).chars {
     if name == 'A' { tab.focus("Mark A") } else { tab.press("tab") }
-    expect tab.is_focused("Mark {name}") and tab.bounding_box(css(".zoomable")) == frame
-    expect (name, is_within(tab.bounding_box("Mark {name}"), frame)) == (name, true)
+    expect tab.is_focused("Mark {name}")
+    expect (name, can_see(tab, "Mark {name}")) == (name, true)
   }
 }

@@ -23,6 +23,11 @@ pub fn place(point: Point) -> Spot {
 // The spot that's this far from the drawing's top left corner.
 pub fn from_corner(x: F64, y: F64) -> Spot { Spot { x: x - margin, y: y - margin } }
 
+// How far across and down the whole drawing the spot is, from 0 to 1.
+pub fn part_across(spot: Spot) -> (F64, F64) {
+  ((spot.x + margin) / full_width, (spot.y + margin) / full_height)
+}
+
 // Which of the spots is closest to the pointer, if any is within reach.
 pub fn nearest(spots: [Spot], pointer: Spot, reach: F64) -> Int? {
   var found: Int? = none, least = reach
