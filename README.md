@@ -19,6 +19,19 @@ It's written in Stet, whose pages are experimental. It has been tried only in Ch
     stet test           # runs the tests, some of them in Chromium
     stet release        # writes the site to site/dist
 
+## Questions for the owner
+
+- **Should a flattened tablet outlast leaving it?** Undo brings back wet clay that you flattened,
+  but not after a reload or a look at another exercise. That would mean saving the history too.
+- **Should the shelf outlast a crash?** It's in the browser's ordinary storage, where Stet's guide
+  says that a killed browser can lose its last minute. Stet has a safer area, but the shelves that
+  people already have would need moving to it.
+- **Should The Well have its own words for a wrong mark?** Its center is judged as half way from A
+  to C, which the task doesn't say. So A is "none of the way along", and B "isn't on the line where
+  the answer lies", though the center is on BD too. The verdicts themselves are right.
+- **Is zooming eight times enough?** Six or seven stray lines can put two marks under a pixel apart
+  even then. The keyboard can choose either, but a finger can't tell them apart.
+
 ## The rules that it keeps
 
 The brief left these open, so they were decided here:
@@ -28,7 +41,8 @@ The brief left these open, so they were decided here:
 - The same line can't be pressed twice, and the clay holds 16. That keeps the fractions, which have
   no limit, quick to work with. The longest target is 7.
 - Nothing passes until it's handed in, and any exact construction passes, not just the master's.
-- Undo can bring back clay that you flattened yourself, but not an attempt that failed.
+- Undo can bring back clay that you flattened yourself, until you leave the exercise or another tab
+  changes it. It can't bring back an attempt that failed.
 - Every exercise is open from the start, and hints and replays cost nothing.
 - The browser keeps your shortest construction for each exercise, and your unfinished lines. Saved
   constructions are pressed and judged again when they're loaded.
@@ -53,7 +67,8 @@ rely on those of Stet's libraries for big integers, undo and JSON.
   and only one point is. A canal passes if and only if it's exactly parallel and through its point.
   A fence passes if and only if it goes through its gate, where there is one, and leaves exactly the
   asked fraction of each plot on one side. The figure that the master finds for a wrong mark or
-  fence is exact too. Area is defined in area.stet, in a different way from how the code finds it.
+  fence is exact too, though he rounds a long one and says "about". Area is defined in area.stet, in
+  a different way from how the code finds it.
 - **A tablet is baked if and only if the answer handed in passes.** That's the held mark if a mark
   is asked for, and otherwise the last line. Once it's judged, only the thumb can change it, and
   that leaves fresh clay, with nothing to undo or redo.
@@ -85,12 +100,15 @@ that the page writes to storage only when it saves the work, or turns the sound 
 - The claims' area is the everyday one. Shares are compared with figures worked out by hand, and
   with counting grains of sand, and no exercise has banks that cross each other.
 - No exercise has a shortcut of three lines or fewer. Beyond that, the tests don't show that a
-  target is the least possible, and the page has a word of praise for anyone who beats one.
+  target is the least possible, and the page has a word of praise for anyone who beats one. A search
+  of every shorter construction found none, but it was run just once, in floats, and isn't kept.
 - Which reason is given for a refused line or a wrong answer.
 - Page tests cover dragging, touch, keys, zoom, undo, all fifteen replays, saving, two tabs, forged
   saves, a full browser, the master's verdicts and what's drawn. After each event, they check that a
-  tablet that's shown as baked is on the shelf, or a shorter one is. The drawing uses floats, which
-  no rule reads.
+  tablet that's shown as baked is on the shelf, or a shorter one is. That's the shelf in memory,
+  whether or not it could be saved. The drawing uses floats, which no rule reads.
+- Random sessions check that two tabs show the same wet lines, that a baked construction outlasts a
+  failed save, and that typing a name chooses the mark that has it.
 
 The sounds and the animations aren't tested. Nor are the hints and explanations, except that a hint
 or a remark on one of the master's lines names only marks that are there.
