@@ -206,3 +206,49 @@ test "lines that couldn't be saved stay in hand when another tab saves" {
   expect tally(tab) == "4 lines, target 2"
   expect tab.is_visible("Your changes couldn't be saved on this device.")
 }
+
+// Presses the lines on The Well, and hands in E while the browser is full. Then it makes room.
+fn bake_well_unsaved(tab: BrowserTab, lines: Str) {
+  touch(tab, lines)
+  tab.set_storage_full(true)
+  bake_well(tab, "")
+  expect tab.is_visible("Exact, but this browser couldn't save your shelf.")
+  tab.set_storage_full(false)
+}
+
+test "a shelf that couldn't be saved is saved once there's room, though another tab has saved" {
+  (first, second) = (open_tab("/"), open_tab("/?tablet=heirs"))
+  bake_well_unsaved(first, "AC BD")
+  touch(second, "AC BD EF")
+  second.click("Hand in line EF")
+  first.click(css(".shelves span", text: "The Stolen Stone"))
+  touch(first, "BD CE AF G")
+  first.click("Hand in mark G")
+  expect first.is_visible("Exact. It's baked and kept.")
+  first.reload()
+  expect statuses(first)[..3] == ["Sealed in 2 lines", "Sealed in 3 lines", "Sealed in 3 lines"]
+}
+
+test "of a tablet that waited for room and another tab's, the shorter stays" {
+  (waiting, saved_first) = each(("AC BD", "AB AC BD"), ("AB AC BD", "AC BD"))
+  (first, second) = (open_tab("/"), open_tab("/"))
+  bake_well_unsaved(first, waiting)
+  second.click("Flatten")
+  bake_well(second, saved_first)
+  expect second.is_visible("Exact. It's baked and kept.")
+  first.click(css(".shelves span", text: "Two Heirs"))
+  touch(first, "AC")
+  first.reload()
+  expect statuses(first)[0] == "Sealed in 2 lines"
+}
+
+test "wet lines that couldn't be saved are saved once there's room, though another tab has saved" {
+  (first, second) = (open_tab("/"), open_tab("/?tablet=heirs"))
+  first.set_storage_full(true)
+  touch(first, "AC")
+  first.set_storage_full(false)
+  touch(second, "AC")
+  touch(first, "BD")
+  for tab in [first, second] { tab.reload() }
+  expect (tally(first), tally(second)) == ("2 lines, target 2", "1 line, target 3")
+}
