@@ -1,4 +1,5 @@
 // Whatever a player does, in whichever tab, the browser doesn't lose what was made.
+import json
 import random
 import test_tabs { BrowserTab, css, open_tab }
 import ./player { touch }
@@ -91,4 +92,74 @@ test "a construction that was saved and baked can always be had back" {
   tab.reload()
   if tab.is_visible("0 of 15 baked") { hand_in(tab, "E") }
   expect tab.texts(css(".shelves small"))[0] == "Sealed in 2 lines"
+}
+
+// Ways to mark the answer on The Well and on The Wayside Shrine. Some are as long as each other.
+const solutions: List<(Text, Text, Text)> = [
+  ("well", "AC BD", "E"), ("well", "BD AC", "E"), ("well", "AB AC BD", "E"),
+  ("well", "CD AC BD", "E"), ("shrine", "AC DE", "F"), ("shrine", "DE AC", "F"),
+  ("shrine", "AB AC DE", "F"),
+]
+
+fn turn_to(tab: BrowserTab, id: Str) { tab.click(css(".shelves a[href='?tablet={id}']")) }
+
+// The lines that the browser has on its shelf for the exercise, as in "AC BD".
+fn shelved_lines(tab: BrowserTab, id: Str) -> Text? {
+  stored = try json.try_decode<Shelf>(try tab.stored(:local, "taut-string.shelf"))
+  lines = (try stored.constructions.get(id)).lines
+  lines.map(line => "{Char(u8(65 + line.from))}{Char(u8(65 + line.to))}").join(" ")
+}
+
+test "a move that has room shelves the shortest that any tab has baked, and the last of equals" {
+  set_time_limit(120s)
+  var rng = random.new(each(0..10))
+  tabs = [open_well(), open_well(), open_well()]
+  var waiting = List.filled(tabs.size, List<(Text, Text)>()), shelved = Map<Text, Text>()
+  for _ in 0..12 {
+    (at, is_full) = (rng.below(tabs.size), rng.below(2) == 0)
+    tab = tabs[at]
+    tab.set_storage_full(is_full)
+    (id, lines, mark) = solutions[rng.below(solutions.size)]
+    turn_to(tab, id)
+    perform(tab, :flatten)
+    touch(tab, lines)
+    if rng.below(3) > 0 {
+      hand_in(tab, mark)
+      waiting[at].push((id, lines))
+    }
+
+    tab.set_storage_full(false)
+    if not is_full {
+      for (baked_id, baked_lines) in replace(edit waiting[at], []) {
+        is_beaten = shelved.get(baked_id) is some(other) and other.size < baked_lines.size
+        if not is_beaten { shelved[baked_id] = baked_lines }
+      }
+    }
+
+    for each_id in ["well", "shrine"] { expect shelved_lines(tab, each_id) == shelved.get(each_id) }
+  }
+}
+
+fn saved_line_count(tab: BrowserTab, id: Str) -> Int {
+  text = tab.stored(:local, "taut-string.drafts") else return 0
+  json.decode<Drafts>(text).lines.get(id)?.size else 0
+}
+
+test "a move that has room saves its wet lines, and leaves those of another exercise" {
+  set_time_limit(120s)
+  var rng = random.new(each(0..10))
+  (tabs, ids) = ([open_well(), open_well(), open_well()], ["well", "well", "shrine"])
+  turn_to(tabs[2], "shrine")
+  for _ in 0..15 {
+    (at, is_full) = (rng.below(tabs.size), rng.below(2) == 0)
+    (tab, other_id) = (tabs[at], if ids[at] == "well" { "shrine" } else { "well" })
+    (before, other_count) = (wet_lines(tab), saved_line_count(tab, other_id))
+    tab.set_storage_full(is_full)
+    perform(tab, [Deed.press_bank, :press_diagonal, :undo, :flatten][rng.below(4)])
+    tab.set_storage_full(false)
+    expect saved_line_count(tab, other_id) == other_count
+    if not is_full and wet_lines(tab) != before {
+      expect saved_line_count(tab, ids[at]) == wet_lines(tab).size
+    }
+  }
 }
