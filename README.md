@@ -50,6 +50,9 @@ The brief left these open, so they were decided here:
   A tab that was frozen catches up at its first move, and that move is dropped, unless it bakes.
 - If the browser can't save the shelf, the page says so, and tries again at each move. Until then it
   leaves a baked exercise's wet lines as it had saved them, so that they can be handed in again.
+- Once there's room, a tab's next move adds what it baked to whatever other tabs have shelved. Of
+  two tablets for one exercise, the one with fewer lines stays, and on a tie the one saved last.
+  That move saves the tab's wet lines too, unless another tab has since saved some for that exercise.
 
 ### Proved
 
@@ -77,6 +80,8 @@ rely on those of Stet's libraries for big integers, undo and JSON.
 - **A baked tablet that's put on the shelf is found there again,** the very same, unless a shorter
   correct one is there. It goes under its own exercise, and disturbs no other. Nothing is found but
   a correct tablet for that exercise, and the shelf reads back from its JSON unchanged.
+- **Adding a tab's unsaved tablets to a shelf loses none from either,** except to a correct one for
+  that exercise with no more lines. That the page adds them to the newest shelf is only tested.
 - **Each target comes from a construction that can be replayed.** The replay shows the master's
   first so many lines, pressed and judged by the player's rules. The build runs all fifteen, and the
   claim in site/src/lessons/course.stet is refused unless each is baked in just its target number
@@ -108,7 +113,8 @@ that the page writes to storage only when it saves the work, or turns the sound 
   tablet that's shown as baked is on the shelf, or a shorter one is. That's the shelf in memory,
   whether or not it could be saved. The drawing uses floats, which no rule reads.
 - Random sessions check that two tabs show the same wet lines, that a baked construction outlasts a
-  failed save, and that typing a name chooses the mark that has it.
+  failed save, and that typing a name chooses the mark that has it. Others have three tabs save with
+  and without room, and compare the stored shelf with a plain model's.
 
 The sounds and the animations aren't tested. Nor are the hints and explanations, except that a hint
 or a remark on one of the master's lines names only marks that are there.

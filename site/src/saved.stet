@@ -10,8 +10,19 @@ import ./rules/tablet { Stroke }
 data Drafts { lines: Map<Text, List<Stroke>> = Map() }
 Drafts is Json
 
+// These are only read, so they're always what the browser has.
 live shelf = storage.slot("taut-string.shelf", Shelf {})
 live drafts = storage.slot("taut-string.drafts", Drafts {})
+
+// These are only set. Once a slot's save has failed, it no longer takes in what other tabs save,
+// and its `change` never gets past that.
+live shelf_writer = storage.slot("taut-string.shelf", Shelf {})
+live drafts_writer = storage.slot("taut-string.drafts", Drafts {})
+
+// What this tab has made, and the browser hasn't yet had room for. The oldest tablet is first, and
+// an exercise with no lines is one whose draft is to be removed.
+var unsaved_tablets = List<Baked>()
+var unsaved_lines = Map<Text, List<Stroke>>()
 
 // The drafts as this tab last knew them, by which it can tell that another tab has changed one.
 var known = @drafts.value
@@ -19,9 +30,22 @@ var known = @drafts.value
 // The baked tablets by their exercises' ids. Each has just been pressed and judged again.
 pub live baked = Map.of(course.exercises.filter_map(it => kept_for(it)), kept => kept)
 pub live seal_count = course.exercises.count(it => is_sealed(it))
-pub live is_shelf_unsaved = @shelf.has_failed
+pub live is_shelf_unsaved = not @unsaved_tablets.is_empty()
 
-fn kept_for(exercise: Exercise) -> (Text, Baked)? { (exercise.id, try @shelf.value.find(exercise)) }
+// These are what this tab shows, and what it would save.
+live whole_shelf = @shelf.value.keeping(@unsaved_tablets)
+live whole_drafts = @drafts.value.changed_to(@unsaved_lines)
+
+fn Drafts.changed_to(self, changes: Map<Text, List<Stroke>>) -> Drafts {
+  var changed = self
+  for id, lines in changes {
+    if lines.is_empty() { _ = changed.lines.swap_remove(id) } else { changed.lines[id] = lines }
+  }
+
+  changed
+}
+
+fn kept_for(exercise: Exercise) -> (Text, Baked)? { (exercise.id, try @whole_shelf.find(exercise)) }
 
 pub fn is_sealed(exercise: Exercise) -> Bool {
   @baked.get(exercise.id) is some(kept) and kept.earns_seal()
@@ -31,7 +55,7 @@ pub fn first_unbaked() -> Exercise? { course.exercises.first_where(it => not @ba
 
 // Unfinished work comes first, then a baked tablet, and then fresh clay.
 pub fn resume(exercise: Exercise) -> Attempt {
-  if @drafts.value.lines.get(exercise.id) is some(lines) { return Attempt(exercise, lines: lines) }
+  if @whole_drafts.lines.get(exercise.id) is some(lines) { return Attempt(exercise, lines: lines) }
   kept = @baked.get(exercise.id) else return Attempt(exercise)
   Attempt.already_baked(kept)
 }
@@ -43,32 +67,44 @@ pub fn is_behind(exercise: Exercise) -> Bool {
 
 // Resumes from the drafts as they are now, so that this tab may save over them.
 pub fn catch_up(exercise: Exercise) -> Attempt {
-  @known = @drafts.value
+  follow_drafts()
   resume(exercise)
+}
+
+// The lines that another tab has saved for an exercise replace any that this one couldn't.
+fn follow_drafts() {
+  (before, now) = (copy @known.lines, copy @drafts.value.lines)
+  @unsaved_lines.retain((id, _) => before.get(id) == now.get(id))
+  @known = @drafts.value
 }
 
 // A failed attempt isn't saved, so leaving the page flattens it too.
 pub fn save(attempt: Attempt) {
-  id = attempt.exercise.id
-  if attempt.stage is :baked(made) {
-    @shelf.change(it => it.keep(made))
-  } else if @shelf.has_failed {
-    // There may be room for it by now.
-    @shelf.change(_ => {})
-  }
+  if attempt.stage is :baked(made) { @unsaved_tablets.push(made) }
+  if @is_shelf_unsaved { save_shelf() }
 
   // Until the shelf is saved, the wet lines may be all that the browser has of a tablet on it.
-  if @shelf.has_failed and @baked.has(id) { return }
+  if @is_shelf_unsaved and @baked.has(attempt.exercise.id) { return }
+  save_draft(attempt)
+}
 
-  // A tab that was frozen hasn't heard what the others saved, and mustn't write over it.
+// A tab that was frozen hasn't heard what the others saved, so this and `save_draft` read first.
+fn save_shelf() {
+  @shelf.read_again()
+  @shelf_writer.set(@whole_shelf)
+  if @shelf_writer.has_failed { return }
+  @shelf.read_again()
+  @unsaved_tablets.clear()
+}
+
+fn save_draft(attempt: Attempt) {
   @drafts.read_again()
   if is_behind(attempt.exercise) { return }
-
-  if attempt.is_wet() and not attempt.tablet.lines.is_empty() {
-    @drafts.change(it => it.lines[id] = copy attempt.tablet.lines)
-  } else {
-    @drafts.change(it => _ = it.lines.swap_remove(id))
-  }
-
+  follow_drafts()
+  @unsaved_lines[attempt.exercise.id] = if attempt.is_wet() { attempt.tablet.lines } else { [] }
+  @drafts_writer.set(@whole_drafts)
+  if @drafts_writer.has_failed { return }
+  @drafts.read_again()
+  @unsaved_lines.clear()
   @known = @drafts.value
 }

@@ -150,6 +150,7 @@ test "a tablet is still kept if what was saved before can't be read" {
   bake_well(tab, "AC BD")
   tab.reload()
   expect statuses(tab)[0] == "Sealed in 2 lines"
+  expect tab.stored(:local, "taut-string.shelf.unread") == "clay"
 }
 
 test "a longer construction in an older tab doesn't replace a shorter one" {
@@ -202,9 +203,22 @@ test "lines that couldn't be saved stay in hand when another tab saves" {
   other = open_tab("/?tablet=heirs")
   touch(other, "AC")
   expect tally(tab) == "3 lines, target 2"
+  expect tab.is_visible("Your changes couldn't be saved on this device.")
   touch(tab, "CD")
   expect tally(tab) == "4 lines, target 2"
-  expect tab.is_visible("Your changes couldn't be saved on this device.")
+  expect not tab.is_visible("Your changes couldn't be saved on this device.")
+}
+
+test "lines that couldn't be saved give way to those that another tab saves for that exercise" {
+  (first, second) = (open_tab("/"), open_tab("/"))
+  first.set_storage_full(true)
+  touch(first, "AB CD")
+  first.set_storage_full(false)
+  first.click(css(".shelves span", text: "Two Heirs"))
+  touch(second, "AC")
+  touch(first, "BD")
+  second.reload()
+  expect tally(second) == "1 line, target 2"
 }
 
 // Presses the lines on The Well, and hands in E while the browser is full. Then it makes room.
@@ -251,4 +265,16 @@ test "wet lines that couldn't be saved are saved once there's room, though anoth
   touch(first, "BD")
   for tab in [first, second] { tab.reload() }
   expect (tally(first), tally(second)) == ("2 lines, target 2", "1 line, target 3")
+}
+
+test "a frozen tab that waited for room keeps all that was shelved meanwhile" {
+  tab = open_tab("/")
+  bake_well_unsaved(tab, "AC BD")
+  shrine = `"shrine":{"lines":[{"from":0,"to":2},{"from":3,"to":4}],"mark":5}`
+  unknown = `"ziggurat":{"lines":[{"from":0,"to":1}],"mark":2}`
+  well = `"well":{"lines":[{"from":0,"to":2},{"from":1,"to":3}],"mark":4}`
+  shelf = `{"constructions":{` + "{shrine},{unknown}"
+  tab.store(:local, "taut-string.shelf", shelf + `}}`, is_heard: false)
+  tab.click("Take fresh clay")
+  expect tab.stored(:local, "taut-string.shelf") == shelf + ",{well}" + `}}`
 }

@@ -116,6 +116,45 @@ pub fn Shelf.keep(edit self, baked: Baked) {
   @constructions[baked.exercise.id] = Construction { lines: baked.tablet.lines, mark: baked.mark }
 }
 
+// This shelf, with each of the tablets put on it in turn.
+pub fn Shelf.keeping(self, tablets: [Baked]) -> Shelf {
+  // No tablet is lost, whether it was on the shelf or is one of these, except to one that's no
+  // longer. That's for any exercise whose id isn't also another's.
+  claim every baked: Baked {
+    if (@holds(baked.exercise, baked) or tablets.has(baked)) and has_own_id(baked.exercise, tablets) {
+      result.does_as_well_as(baked)
+    }
+  }
+
+  claim every id: Text {
+    tablets.any(it => it.exercise.id == id) or result.constructions.get(id) == @constructions.get(id)
+  }
+
+  var shelf = self
+  for at, made in tablets {
+    invariant every baked: Baked {
+      if (@holds(baked.exercise, baked) or tablets[..at].has(baked)) and has_own_id(baked.exercise, tablets) {
+        shelf.does_as_well_as(baked)
+      }
+    }
+    invariant every id: Text {
+      tablets[..at].any(it => it.exercise.id == id) or shelf.constructions.get(id) == @constructions.get(id)
+    }
+
+    shelf.keep(made)
+  }
+
+  shelf
+}
+
+spec fn has_own_id(exercise: Exercise, tablets: [Baked]) -> Bool {
+  every other in tablets { other.exercise.id != exercise.id or other.exercise == exercise }
+}
+
+spec fn Shelf.does_as_well_as(self, baked: Baked) -> Bool {
+  any kept: Baked { @holds(baked.exercise, kept) and is_no_longer(kept, baked) }
+}
+
 spec fn is_no_longer(a: Baked, b: Baked) -> Bool { a.tablet.lines.size <= b.tablet.lines.size }
 
 // The browser keeps the shelf as JSON.
