@@ -110,3 +110,22 @@ test "a fence that halves the field but misses the pond fails, and so does a slo
   tab.click("Hand in line EB")
   expect verdict(tab) == "That line would meet the bank, if both went far enough."
 }
+
+test "a wrong mark on The Well is told only that it isn't the center" {
+  tab = open_tab("/")
+  corner = each("A", "B", "C", "D")
+  touch(tab, corner)
+  tab.click("Hand in mark {corner}")
+  expect verdict(tab) == "That mark isn't the center of the field."
+}
+
+test "The Wayside Shrine names its path, so a wrong mark is measured along that" {
+  tab = open_tab("/?tablet=shrine")
+  touch(tab, "B")
+  tab.click("Hand in mark B")
+  expect verdict(tab) == "That mark isn't on the line where the answer lies."
+  tab.click("Flatten it and try again")
+  touch(tab, "C")
+  tab.click("Hand in mark C")
+  expect verdict(tab) == "That mark is the whole way along. He asked for 1/3 of the way, exactly."
+}
