@@ -1,10 +1,11 @@
 // What the stories and tasks tell the player, checked against the marks. The geometry here is in
 // whole numbers, and shares no code with the rules.
 import ../rules/exercise { Exercise, Feature, Landmark }
-import ../rules/goal { Canal, Fence, Goal, Way }
+import ../rules/goal { Answer, Canal, Fence, Goal, Way }
 import ../rules/master { is_replayable }
 import ../rules/point { Point }
 import ../rules/tablet { height, width }
+import ../words
 import ./course
 
 type Compass = north | south | west
@@ -132,6 +133,32 @@ fn asked_in(it: Exercise) -> Goal {
 
 test "each task asks for just what the judge looks for" {
   for it in course.exercises { expect (it.id, asked_in(it)) == (it.id, it.goal) }
+}
+
+// What the master says of each wrong mark on his finished tablet, or each wrong line through two.
+fn reasons_given(it: Exercise) -> List<Text> {
+  marks = it.replay(it.masters_lines()).marks
+  var answers = List<Answer>()
+  for at, spot in marks {
+    if it.goal.wants_mark() {
+      answers.push(:mark(spot))
+    } else {
+      for other in marks[..at] { answers.push(:line(other, spot)) }
+    }
+  }
+
+  answers.filter_map(answer => it.goal.miss(answer)).map(wrong => words.miss(wrong))
+}
+
+test "the master speaks of a way or its line if and only if the task names both of its ends" {
+  for it in course.exercises {
+    :way(asked) = it.goal else continue
+    named = letters_in(it.task).map(letter => mark(it, letter))
+    for reason in reasons_given(it) {
+      expect (it.id, reason, reason.contains("way") or reason.contains("line"))
+        == (it.id, reason, named.has(asked.from) and named.has(asked.to))
+    }
+  }
 }
 
 test "whatever a story says about its field is so" {
