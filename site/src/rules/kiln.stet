@@ -121,24 +121,29 @@ pub fn Shelf.keeping(self, tablets: [Baked]) -> Shelf {
   // No tablet is lost, whether it was on the shelf or is one of these, except to one that's no
   // longer. That's for any exercise whose id isn't also another's.
   claim every baked: Baked {
-    if (@holds(baked.exercise, baked) or tablets.has(baked)) and has_own_id(baked.exercise, tablets) {
+    if (@holds(baked.exercise, baked) or tablets.has(baked))
+        and has_own_id(baked.exercise, tablets) {
       result.does_as_well_as(baked)
     }
   }
 
   claim every id: Text {
-    tablets.any(it => it.exercise.id == id) or result.constructions.get(id) == @constructions.get(id)
+    tablets.any(it => it.exercise.id == id)
+      or result.constructions.get(id) == @constructions.get(id)
   }
 
   var shelf = self
   for at, made in tablets {
     invariant every baked: Baked {
-      if (@holds(baked.exercise, baked) or tablets[..at].has(baked)) and has_own_id(baked.exercise, tablets) {
+      if (@holds(baked.exercise, baked) or tablets[..at].has(baked))
+          and has_own_id(baked.exercise, tablets) {
         shelf.does_as_well_as(baked)
       }
     }
+
     invariant every id: Text {
-      tablets[..at].any(it => it.exercise.id == id) or shelf.constructions.get(id) == @constructions.get(id)
+      tablets[..at].any(it => it.exercise.id == id)
+        or shelf.constructions.get(id) == @constructions.get(id)
     }
 
     shelf.keep(made)
@@ -148,7 +153,9 @@ pub fn Shelf.keeping(self, tablets: [Baked]) -> Shelf {
 }
 
 spec fn has_own_id(exercise: Exercise, tablets: [Baked]) -> Bool {
-  every other in tablets { other.exercise.id != exercise.id or other.exercise == exercise }
+  every other in tablets {
+    other.exercise.id != exercise.id or other.exercise == exercise
+  }
 }
 
 spec fn Shelf.does_as_well_as(self, baked: Baked) -> Bool {
