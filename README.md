@@ -41,6 +41,8 @@ The brief left these open, so they were decided here:
 - The same line can't be pressed twice, and the clay holds 16. That keeps the fractions, which have
   no limit, quick to work with. The longest target is 7.
 - Nothing passes until it's handed in, and any exact construction passes, not just the master's.
+- A wrong mark is told how far it is along the way that the task names. The Well names none, so
+  there it's told only that it isn't the center.
 - Undo can bring back clay that you flattened yourself, until you leave the exercise or another tab
   changes it. It can't bring back an attempt that failed.
 - Every exercise is open from the start, and hints and replays cost nothing.

@@ -46,6 +46,7 @@ pub fn hand_in_label(attempt: Attempt) -> Text {
 pub fn miss(miss: Miss) -> Text {
   match miss {
     :wrong_kind => "That isn't the kind of answer that he asked for."
+    :not_the_center => "That mark isn't the center of the field."
     :off_the_way => "That mark isn't on the line where the answer lies."
     :wrong_part(found, wanted) => {
       "That mark is {way(found)} along. He asked for {way(wanted)}, exactly."

@@ -16,7 +16,7 @@ fn well() -> Exercise {
     hint: "Stretch the string from a corner to the corner that's farthest from it.",
     reason: "The diagonals of a field with parallel sides cut each other in half.",
     field,
-    goal: :way(Way { from: field[0], to: field[2], part: 1, whole: 2 }),
+    goal: :way(Way { from: field[0], to: field[2], part: 1, whole: 2, is_center: true }),
     steps: [
       Step { from: "A", to: "C", remark: "The center is somewhere on this diagonal." },
       Step { from: "B", to: "D", remark: "It's on this one too, so it's where they cross." },

@@ -112,7 +112,8 @@ fn told_in(id: Str) -> List<(Text, List<Fact>)> {
 // The goal that a player would read in the task.
 fn asked_in(it: Exercise) -> Goal {
   match it.task {
-    "Mark the center of the field." => way(it, "AC", 1, 2)
+    "Mark the center of the field." =>
+      :way(Way { from: mark(it, 'A'), to: mark(it, 'C'), part: 1, whole: 2, is_center: true })
     "Mark the middle of the south bank, from C to B." => way(it, "CB", 1, 2)
     "Mark the middle of the south bank, from D to C." => way(it, "DC", 1, 2)
     "Mark the point in line with D and C that's twice as far from D as C is." => way(it, "DC", 2, 1)

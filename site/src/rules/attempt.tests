@@ -23,7 +23,7 @@ test "undo brings back wet clay that was flattened, but not a failed attempt" {
   expect attempt.tablet.lines.size == 2
   attempt.hold(1)
   attempt.hand_in()
-  expect attempt.stage == :failed(:off_the_way)
+  expect attempt.stage == :failed(:not_the_center)
   attempt.flatten()
   expect not attempt.can_undo() and not attempt.can_redo()
 }

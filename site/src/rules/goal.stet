@@ -9,8 +9,9 @@ import ./ratio { Ratio }
 pub type Parts = Int where it >= 1
 pub type Shares = Int where it >= 2
 
-// A mark that's part/whole of the way from one point to another.
-pub data Way { from: Point, to: Point, part: Parts, whole: Parts }
+// A mark that's part/whole of the way from one point to another. A field's center is judged like
+// that too, but the player isn't told of any way, so a wrong mark isn't measured along it.
+pub data Way { from: Point, to: Point, part: Parts, whole: Parts, is_center: Bool = false }
 
 // A line through a point, which runs beside the bank from `from` to `to`.
 pub data Canal { through: Point, from: Point, to: Point }
@@ -23,6 +24,7 @@ pub type Answer = mark(Point) | line(Point, Point)
 
 pub type Miss =
   | wrong_kind
+  | not_the_center
   | off_the_way
   | wrong_part(found: Fraction, wanted: Fraction)
   | not_through
@@ -74,6 +76,7 @@ pub fn Goal.miss(self, answer: Answer) -> Miss? {
 
 fn Way.miss(self, spot: Point) -> Miss? {
   if spot.is_part_way(@from, @to, @part, @whole) { return none }
+  if @is_center { return :not_the_center }
   found = spot.part_of_way(@from, @to) else return :off_the_way
   :wrong_part(found, Fraction(@part, @whole))
 }

@@ -13,7 +13,7 @@ fn baked_well(lines: [(Int, Int)]) -> Baked {
 test "only the right mark is baked" {
   tablet = well().replay(well().masters_lines())
   expect bake(well(), tablet, 4).line_count() == 2
-  expect bake(well(), tablet, 1) fails Miss.off_the_way
+  expect bake(well(), tablet, 1) fails Miss.not_the_center
   expect bake(well(), tablet, 5) fails Miss.wrong_kind
   expect bake(well(), tablet, none) fails Miss.wrong_kind
 }
