@@ -74,6 +74,8 @@ rely on those of Stet's libraries for big integers, undo and JSON.
   asked fraction of each plot on one side. The figure that the master finds for a wrong mark or
   fence is exact too, though he rounds a long one and says "about". Area is defined in area.stet, in
   a different way from how the code finds it.
+- **The asked-for figure in a verdict is the one that the judge looks for,** and a center's verdict
+  has none. That it's the figure in the task's words, and is put into words rightly, is only tested.
 - **A tablet is baked if and only if the answer handed in passes.** That's the held mark if a mark
   is asked for, and otherwise the last line. Once it's judged, only the thumb can change it, and
   that leaves fresh clay, with nothing to undo or redo.
@@ -109,7 +111,8 @@ that the page writes to storage only when it saves the work, or turns the sound 
 - No exercise has a shortcut of three lines or fewer. Beyond that, the tests don't show that a
   target is the least possible, and the page has a word of praise for anyone who beats one. A search
   of every shorter construction found none, but it was run just once, in floats, and isn't kept.
-- Which reason is given for a refused line or a wrong answer.
+- Which reason is given for a refused line or a wrong answer. What the master says he asked for is
+  compared with the task for every wrong mark, or line through two, on his finished tablets.
 - Page tests cover dragging, touch, keys, zoom, undo, all fifteen replays, saving, two tabs, forged
   saves, a full browser, the master's verdicts and what's drawn. After each event, they check that a
   tablet that's shown as baked is on the shelf, or a shorter one is. That's the shelf in memory,

@@ -129,3 +129,14 @@ test "The Wayside Shrine names its path, so a wrong mark is measured along that"
   tab.click("Hand in mark C")
   expect verdict(tab) == "That mark is the whole way along. He asked for 1/3 of the way, exactly."
 }
+
+test "the master repeats what the task asked for, where that isn't one part or isn't a half" {
+  tab = open_tab("/?tablet=dowry")
+  touch(tab, "C")
+  tab.click("Hand in mark C")
+  expect verdict(tab) == "That mark is the whole way along. He asked for twice the way, exactly."
+  tab.visit("/?tablet=temple")
+  touch(tab, "AC")
+  tab.click("Hand in line AC")
+  expect verdict(tab) == "That cuts the field into 1/2 and 1/2. He asked for 1/3, exactly."
+}

@@ -162,6 +162,30 @@ test "the master speaks of a way or its line if and only if the task names both 
   }
 }
 
+// How the master would put the figure that's in the task, if it has one.
+fn figure_in(task: Str) -> Text? {
+  figures = [
+    ("Mark the middle of", "1/2 of the way"),
+    ("twice as far", "twice the way"),
+    ("a third of the way", "1/3 of the way"),
+    ("a third of the south bank", "1/3 of the way"),
+    ("a seventh of the south bank", "1/7 of the way"),
+    ("halves", "1/2"),
+    ("cuts off a third", "1/3"),
+  ]
+
+  figures.first_where(((phrase, _)) => task.contains(phrase))?.1
+}
+
+test "when the master says what he asked for, it's what the task asked for" {
+  for it in course.exercises {
+    quoted = reasons_given(it).filter_map(reason => reason.cut_text("He asked for ").1.map(Text))
+    expect (it.id, quoted.is_empty()) == (it.id, figure_in(it.task) is none)
+    figure = figure_in(it.task) else continue
+    for said in quoted { expect (it.id, said) == (it.id, "{figure}, exactly.") }
+  }
+}
+
 test "whatever a story says about its field is so" {
   for it in course.exercises {
     for (phrase, facts) in told_in(it.id) {

@@ -1,7 +1,7 @@
 // One try at an exercise, from fresh clay until it's baked or flattened.
 import extra/undo
 import ./exercise { Exercise }
-import ./goal { Miss }
+import ./goal { Miss, quotes_truly }
 import ./kiln { Baked, is_solved }
 import ./tablet { Refusal, Stroke, Tablet, is_pressed }
 
@@ -25,7 +25,8 @@ pub type Attempt {
   // A verdict is always about the very tablet and mark that are in hand.
   claim match @stage {
     :wet => true
-    :failed(_) => not is_solved(@exercise.goal, @tablet, @held)
+    :failed(miss) =>
+      not is_solved(@exercise.goal, @tablet, @held) and quotes_truly(miss, @exercise.goal)
     :baked(baked) => baked.exercise == @exercise and baked.tablet == @tablet and baked.mark == @held
   }
 

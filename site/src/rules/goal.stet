@@ -53,9 +53,21 @@ spec fn is_fair(fence: Fence, a: Point, b: Point) -> Bool {
 
 spec fn one_in(whole: Shares) -> Ratio { Ratio { top: 1, bottom: whole } }
 
+// Any figure that the miss gives as the one that was asked for is the goal's own.
+pub spec fn quotes_truly(miss: Miss, goal: Goal) -> Bool {
+  match (miss, goal) {
+    (:wrong_part(_, wanted), :way(way)) => not way.is_center
+      and wanted.value() == Ratio { top: way.part, bottom: way.whole }
+    (:wrong_share(_, _, wanted), :fence(fence)) => wanted.value() == one_in(fence.whole)
+    (:wrong_part(_, _) | :wrong_share(_, _, _), _) => false
+    else => true
+  }
+}
+
 // Returns what's wrong with the answer, or none if nothing is.
 pub fn Goal.miss(self, answer: Answer) -> Miss? {
   claim (result is none) == is_correct(self, answer)
+  claim if result is some(miss) { quotes_truly(miss, self) }
 
   // The master never gives a false figure for how far along a mark is, or for a fence's share.
   claim match (self, answer, result) {
@@ -89,6 +101,7 @@ fn Canal.miss(self, a: Point, b: Point) -> Miss? {
 
 fn Fence.miss(self, a: Point, b: Point) -> Miss? {
   claim (result is none) == is_fair(self, a, b)
+  claim if result is some(miss) { quotes_truly(miss, :fence(self)) }
   claim if result is some(:wrong_share(at, found, _)) {
     0 <= at < @plots.size and cuts_off(found.value(), @plots[at], a, b)
   }

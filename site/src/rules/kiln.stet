@@ -1,7 +1,7 @@
 // Baking a tablet, and keeping it.
 import json { Json }
 import ./exercise { Exercise }
-import ./goal { Answer, Goal, Miss, is_correct }
+import ./goal { Answer, Goal, Miss, is_correct, quotes_truly }
 import ./tablet { Stroke, Tablet }
 
 // Only a correct answer is ever baked. Nothing outside this file can make one of these.
@@ -38,6 +38,7 @@ pub fn answer_on(tablet: Tablet, chosen: Int?) -> Answer? {
 pub fn bake(exercise: Exercise, tablet: Tablet, mark: Int?) -> Baked {
   proved require exercise.is_set_on(tablet)
   claim succeeds == is_solved(exercise.goal, tablet, mark)
+  claim if fails Miss(miss) { quotes_truly(miss, exercise.goal) }
   claim if succeeds {
     result.exercise == exercise and result.tablet == tablet and result.mark == mark
   }
