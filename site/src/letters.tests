@@ -1,5 +1,6 @@
 // The marks' letters, as Chromium lays them out.
 import test_tabs { BoundingBox, BrowserTab, css, open_tab }
+import ./lessons/course
 import ./player { marks, touch }
 import ./rules/exercise { mark_name }
 
@@ -37,4 +38,52 @@ test "all of the pond's letters can be read on a phone" {
   touch(tab, "AC BD EG FH KR")
   expect marks(tab) == "ABCDEFGHIJKLMNOPQRSTUV" and letter_boxes(tab).size == 22
   expect overlaps(tab) == []
+}
+
+// From the middle of one to the middle of the other.
+fn distance(a: BoundingBox, b: BoundingBox) -> F64 {
+  (a.x - b.x + (a.width - b.width) / 2.0).hypot(a.y - b.y + (a.height - b.height) / 2.0)
+}
+
+// A letter is plainly its mark's if it's close by, every other mark is a quarter as far again from
+// it, and no other letter is as close to that mark.
+fn doubts(tab: BrowserTab) -> List<Text> {
+  (letters, pits) = (letter_boxes(tab), mark_boxes(tab))
+  var found = List<Text>()
+  for at, letter in letters {
+    own = distance(letter, pits[at])
+    if own > 2.0 * letter.height { found.push("{mark_name(at)} is far from its mark") }
+    for other, pit in pits {
+      if other == at { continue }
+      if distance(letter, pit) < 1.25 * own
+          or distance(letter, pit) <= distance(letters[other], pit) {
+        found.push("{mark_name(at)} could be mark {mark_name(other)}'s")
+      }
+    }
+  }
+
+  found
+}
+
+test "each of the master's letters is clear of the rest, and plainly its own mark's" {
+  set_time_limit(120s)
+
+  // No room may be made by shrinking the letters. These are pixels.
+  (width, least_height) = each((390, 13.5), (1280, 17.6))
+  tab = open_at(width, "well")
+  for exercise in course.exercises {
+    tab.click(css(".shelves span", text: exercise.title))
+    for count in 0..=exercise.target() {
+      if count > 0 {
+        tab.click(if count == 1 { "Watch the master" } else { "Next line" })
+      }
+
+      expect (exercise.id, count, overlaps(tab) + doubts(tab)) == (exercise.id, count, [])
+
+      // The style sheet hides the letters that come after Z.
+      letters = letter_boxes(tab)
+      expect letters.size == tab.count(css(".mark")) and letters.size <= 26
+      expect letters.all(letter => letter.height >= least_height)
+    }
+  }
 }
