@@ -117,6 +117,9 @@ that the page writes to storage only when it saves the work, or turns the sound 
   saves, a full browser, the master's verdicts and what's drawn. After each event, they check that a
   tablet that's shown as baked is on the shelf, or a shorter one is. That's the shelf in memory,
   whether or not it could be saved. The drawing uses floats, which no rule reads.
+- On the master's fifteen constructions, after each line, unzoomed, at 390 and 1280 pixels wide, no
+  letter overlaps another or covers a mark, and each is clearly nearest to its own. That's measured
+  in Chromium, with whichever serif font it has.
 - Random sessions check that two tabs show the same wet lines, that a baked construction outlasts a
   failed save, and that typing a name chooses the mark that has it. Others have three tabs save with
   and without room, and compare the stored shelf with a plain model's.

@@ -3,6 +3,7 @@ import extra/zoomable { Zoom, Zoomable }
 import ./lessons/course
 import ./picture/drawing { Dent, Grooves, Land, Landmarks }
 import ./picture/judgment { Judgment, Seal }
+import ./picture/lettering
 import ./picture/numeral { Numeral }
 import ./picture/sketch { Segment, Spot, between, place }
 import ./picture/string { String, Twang }
@@ -51,7 +52,7 @@ pub view Board(
   live is_open = attempt.is_wet() and not is_masters
   live is_baked = attempt.stage is :baked(_) and not is_masters
   live spots = @tablet.marks.map(place)
-  live labels = sketch.label_offsets(@tablet, exercise.landmarks.map(it => place(it.at)))
+  live labels = lettering.offsets(@tablet, exercise.landmarks)
   live near = if @is_open and @pointer is some(at) {
     sketch.nearest(@spots, at.spot, at.reach)
   } else {

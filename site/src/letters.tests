@@ -87,3 +87,11 @@ test "each of the master's letters is clear of the rest, and plainly its own mar
     }
   }
 }
+
+test "the seal covers no letter" {
+  tab = open_at(390, "seventh")
+  touch(tab, "DE CF AC EF IG K")
+  tab.click("Hand in mark K")
+  seal = tab.bounding_box(css(".board .seal"))
+  expect letter_boxes(tab).filter(letter => letter.overlaps(seal)) == []
+}

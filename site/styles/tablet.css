@@ -88,6 +88,7 @@
 .seal circle { fill: #1f4b94; stroke: #122c59; stroke-width: 3 }
 .seal .rim { fill: none; stroke: #f3c560; stroke-width: 1.5 }
 
+/* src/picture/lettering.stet leaves room for letters of this bulk. */
 @media (max-width: 34rem) {
   .board { --bulk: 1.6 }
 }

@@ -43,9 +43,9 @@ view Shares(fence: Fence, a: Point, b: Point) {
 
 // The master's seal is the eight-pointed star, in a corner of the clay.
 pub view Seal() {
-  <g transform="translate({sketch.width - 22.0} 22)">
+  <g transform="translate({sketch.seal_middle.coordinates()})">
     <g class="seal">
-      <circle r="46"/>
+      <circle r={sketch.seal_radius}/>
       <circle class="rim" r="39"/>
       for turn in 0..8 {
         <path transform="rotate({turn * 45})" d="M0-34 6-12 0-3-6-12Z"/>

@@ -1,5 +1,4 @@
 // Where things go in the drawing. This is all in floats, which the rules never read.
-import math { tau }
 import ../rules/point { Point }
 import ../rules/tablet { Stroke, Tablet }
 
@@ -14,6 +13,9 @@ pub const view_box = "{-margin} {-margin} {full_width} {full_height}"
 
 pub data Spot { x: F64, y: F64 }
 pub data Segment { from: Spot, to: Spot }
+
+pub const seal_middle = Spot { x: width - 22.0, y: 22.0 }
+pub const seal_radius = 46.0
 
 pub fn place(point: Point) -> Spot {
   (x, y) = point.rounded()
@@ -77,50 +79,11 @@ fn span(from: F64, to: F64, limit: F64) -> (F64, F64) {
   (min(start, end), max(start, end))
 }
 
-fn Segment.distance(self, spot: Spot) -> F64 {
+pub fn Segment.distance(self, spot: Spot) -> F64 {
   length = @from.distance(@to)
   if length == 0.0 { return @from.distance(spot) }
   along = (spot.x - @from.x) * (@to.x - @from.x) + (spot.y - @from.y) * (@to.y - @from.y)
   @from.toward(@to, (along / length / length).clamp(0.0, 1.0)).distance(spot)
-}
-
-const label_distance = 27.0
-const label_directions = 16
-
-// For each mark, the offset that keeps its letter clearest of grooves, marks and earlier letters.
-// A letter stands further off from a landmark, and never above one, where its picture is.
-pub fn label_offsets(tablet: Tablet, landmarks: [Spot]) -> List<Spot> {
-  marks = tablet.marks.map(place)
-  grooves = tablet.banks.map(bank => between(tablet, bank))
-    + tablet.lines.map(line => between(tablet, line).across())
-
-  pictures = landmarks.map(foot => Spot { x: foot.x, y: foot.y - 35.0 })
-  var taken = marks + pictures, offsets = List<Spot>()
-  for mark in marks {
-    distance = if landmarks.has(mark) { label_distance * 1.45 } else { label_distance }
-    choices = List.filled_by(label_directions, turn => beside(mark, turn, distance))
-    best = choices.max_by(choice => clearance(choice, taken, grooves)) else mark
-    offsets.push(Spot { x: best.x - mark.x, y: best.y - mark.y })
-    taken.push(best)
-  }
-
-  offsets
-}
-
-fn beside(mark: Spot, turn: Int, distance: F64) -> Spot {
-  angle = tau * F64(turn) / F64(label_directions)
-  Spot { x: mark.x - distance * angle.sin(), y: mark.y - distance * angle.cos() }
-}
-
-// A letter can bear being near a groove better than being near a mark or another letter.
-fn clearance(label: Spot, taken: [Spot], grooves: [Segment]) -> Int {
-  var room = 2.0 * label_distance
-  for spot in taken {
-    room = min(room, label.distance(spot) * 2.0 - label_distance)
-  }
-
-  for groove in grooves { room = min(room, groove.distance(label) + 4.0) }
-  room.round().to_int_clamped(-100, 100)
 }
 
 fn segment(x1: F64, y1: F64, x2: F64, y2: F64) -> Segment {
