@@ -1,4 +1,6 @@
 // The marks' letters, as Chromium lays them out.
+import colors { Color }
+import palette
 import test_tabs { BoundingBox, BrowserTab, css, open_tab }
 import ./lessons/course
 import ./player { marks, touch }
@@ -94,4 +96,19 @@ test "the seal covers no letter" {
   tab.click("Hand in mark K")
   seal = tab.bounding_box(css(".board .seal"))
   expect letter_boxes(tab).filter(letter => letter.overlaps(seal)) == []
+}
+
+// No page test can read a pixel of an SVG, so this goes by the style sheet.
+const styles: Str = embed "../styles/tablet.css"
+
+fn color_after(start: Str) -> Color {
+  rest = styles.cut_text(start).1 else panic("the style sheet has {start}")
+  colors.parse(rest[..7]) else panic("a color follows {start}")
+}
+
+test "ink stands out from the water at least as well as from the field" {
+  // The soil lets the clay show through, so this was taken from a screenshot.
+  field = colors.rgb(182, 168, 120)
+  (ink, water) = (color_after("--ink: "), color_after(".water \{ fill: "))
+  expect palette.contrast(ink, water) >= palette.contrast(ink, field)
 }
