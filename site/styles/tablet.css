@@ -33,13 +33,13 @@
 .patterns { position: absolute; width: 0; height: 0 }
 .patterns path { fill: none; stroke-width: 1.6; stroke-linecap: round }
 #barley path { stroke: #4c5016 }
-#ripples path { stroke: #d9f0f2 }
+#ripples path { stroke: #f0fafb }
 
 .frame { fill: none; stroke: var(--ink); stroke-width: 1.5; opacity: 0.25 }
 .numeral { fill: var(--ink); opacity: 0.7; filter: drop-shadow(1px 1.5px 0 var(--lip)) }
 .soil { fill: #7f8a35; opacity: 0.26 }
 .barley { fill: url(#barley); opacity: 0.24 }
-.water { fill: #5d93a3; opacity: 0.9 }
+.water { fill: #98c6d2 }
 .ripples { fill: url(#ripples); opacity: 0.5 }
 
 .lip {
@@ -64,8 +64,12 @@
 .dent .lip { fill: var(--lip); stroke: none; translate: 1px 1.8px }
 .dent .pit { fill: var(--ink) }
 
+/* A pale rim keeps a letter apart from any groove or ripple that runs behind it. */
 .dent text {
   fill: var(--ink);
+  stroke: #ecdcbc;
+  stroke-width: 3.5;
+  paint-order: stroke;
   font-size: 23px;
   font-weight: 700;
   text-anchor: middle;
