@@ -19,18 +19,15 @@ It's written in Stet, whose pages are experimental. It has been tried only in Ch
     stet test           # runs the tests, some of them in Chromium
     stet release        # writes the site to site/dist
 
-## Questions for the owner
+## Limits
 
-- **Should a flattened tablet outlast leaving it?** Undo brings back wet clay that you flattened,
-  but not after a reload or a look at another exercise. That would mean saving the history too.
-- **Should the shelf outlast a crash?** It's in the browser's ordinary storage, where Stet's guide
-  says that a killed browser can lose its last minute. Stet has a safer area, but the shelves that
-  people already have would need moving to it.
-- **Should The Well have its own words for a wrong mark?** Its center is judged as half way from A
-  to C, which the task doesn't say. So A is "none of the way along", and B "isn't on the line where
-  the answer lies", though the center is on BD too. The verdicts themselves are right.
-- **Is zooming eight times enough?** Six or seven stray lines can put two marks under a pixel apart
-  even then. The keyboard can choose either, but a finger can't tell them apart.
+- Undo can't bring back flattened clay after you leave the exercise, or reload the page.
+- The shelf is in the browser's ordinary storage, where Stet's guide says that a killed browser can
+  lose its last minute of saves. That storage has no lock either, so if two tabs save within a few
+  milliseconds of each other, one save may be lost.
+- The tablet zooms to eight times its size, and stray lines can put two marks under a pixel apart
+  even then. A tap chooses the nearest mark, and the keyboard can choose any.
+- Your own lines can crowd marks without limit, so letters may overlap there.
 
 ## The rules that it keeps
 
@@ -119,7 +116,7 @@ that the page writes to storage only when it saves the work, or turns the sound 
   whether or not it could be saved. The drawing uses floats, which no rule reads.
 - On the master's fifteen constructions, after each line, unzoomed, at 390 and 1280 pixels wide, no
   letter overlaps another or covers a mark, and each is clearly nearest to its own. That's measured
-  in Chromium, with whichever serif font it has.
+  in Chromium, with whichever serif font it has. The ink has as much contrast on water as on soil.
 - Random sessions check that two tabs show the same wet lines, that a baked construction outlasts a
   failed save, and that typing a name chooses the mark that has it. Others have three tabs save with
   and without room, and compare the stored shelf with a plain model's.
