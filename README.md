@@ -51,7 +51,7 @@ The brief left these open, so they were decided here:
   leaves a baked exercise's wet lines as it had saved them, so that they can be handed in again.
 - Once there's room, a tab's next move adds what it baked to whatever other tabs have shelved. Of
   two tablets for one exercise, the one with fewer lines stays, and on a tie the one saved last.
-  That move saves the tab's wet lines too, unless another tab has since saved some for that exercise.
+  That move saves the tab's wet lines too, unless another tab has since changed that exercise's.
 
 ### Proved
 

@@ -8,7 +8,7 @@ import ./sketch { Segment, Spot, between, place }
 // one place that suits both.
 const bulks = [1.0, 1.6]
 
-// These are at a bulk of 1. A letter's box has room for an M, whichever serif font is used.
+// These are at a bulk of 1. A letter's box has room for an M, with a little to spare.
 const pit_radius = 7.5
 const letter_size = Spot { x: 24.0, y: 27.0 }
 const usual_distance = 27.0
@@ -66,12 +66,17 @@ fn choices_for(mark: Mark, marks: [Mark], grooves: [Segment]) -> List<Choice> {
   near = nearest(marks, other => other.spot.distance(mark.spot))
   near_grooves = nearest(grooves, groove => groove.distance(mark.spot))
   var choices = List<Choice>()
+
+  // In a tight corner, a letter can be drawn in closer to its mark.
   for drawn_in in [0.0, 5.0] {
     for turn in 0..directions {
       (angle, distance) = (tau * F64(turn) / F64(directions), mark.distance - drawn_in)
       offset = Spot { x: -distance * angle.sin(), y: -distance * angle.cos() }
       var trouble = drawn_in
-      for bulk in bulks { trouble += trouble_at(bulk, mark, offset, near, near_grooves) }
+      for bulk in bulks {
+        trouble += trouble_at(bulk, mark, offset, near, near_grooves)
+      }
+
       choices.push(Choice { offset, trouble })
     }
   }
@@ -87,6 +92,11 @@ fn nearest<T: Copy>(things: [T], distance: fn(T) -> F64) -> List<T> {
 // Covering something is worst, then being nearly as close to another mark, and then a groove.
 const overlap_weight = 100.0
 const doubt_weight = 10.0
+const groove_weight = 2.0
+
+// There's no doubt once every other mark is this many times as far from a letter as its own is.
+const plain_ratio = 1.6
+const groove_room = 18.0
 
 fn trouble_at(bulk: F64, mark: Mark, offset: Spot, marks: [Mark], grooves: [Segment]) -> F64 {
   middle = beside(mark.spot, offset, bulk)
@@ -95,16 +105,20 @@ fn trouble_at(bulk: F64, mark: Mark, offset: Spot, marks: [Mark], grooves: [Segm
   for other in marks {
     trouble += overlap_weight * overlap(bulk, mark.spot, letter(offset), other.spot, other.body)
     if other.spot == mark.spot { continue }
-    trouble += doubt_weight * max(0.0, 1.6 * own - middle.distance(other.spot)) / bulk
+    trouble += doubt_weight * max(0.0, plain_ratio * own - middle.distance(other.spot)) / bulk
   }
 
-  for groove in grooves { trouble += 2.0 * max(0.0, 18.0 - groove.distance(middle) / bulk) }
+  for groove in grooves {
+    trouble += groove_weight * max(0.0, groove_room - groove.distance(middle) / bulk)
+  }
+
   trouble
 }
 
 fn best(choices: [Choice], at: Int, marks: [Mark], placed: [Spot]) -> Spot {
   spot = marks[at].spot
-  others = List.filled_by(min(placed.size, always_shown), other => other).filter(other => other != at)
+  others =
+    List.filled_by(min(placed.size, always_shown), other => other).filter(other => other != at)
   rivals = nearest(others, other => marks[other].spot.distance(spot))
   var found = choices[0].offset, least = F64.infinity()
   for choice in choices {
