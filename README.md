@@ -53,6 +53,28 @@ The brief left these open, so they were decided here:
   two tablets for one exercise, the one with fewer lines stays, and on a tie the one saved last.
   That move saves the tab's wet lines too, unless another tab has since changed that exercise's.
 
+Choosing lines, and dividing a field among many heirs:
+
+- **A division is baked if and only if** its fences all cut the field, and leave just the asked
+  number of shares, exactly equal, each with what the task promises it. The order of choosing never
+  matters.
+- **What's judged, baked and found again on the shelf is just the lines that you chose,** and each is
+  a line on that tablet.
+- Where the answer is a line or fences, a line is chosen by its button, or by stretching the string
+  along it again, even on full clay. Either lets go of the string. Choosing costs no line, isn't a
+  step for Undo, and can't be done once the tablet is judged.
+- Where the answer is one line, just one is chosen, and any change to the lines chooses the last.
+  Where it's fences, choosing again unchooses, and a line that's new or brought back is unchosen.
+- The choice is saved with wet lines and baked tablets. A save from before there was a choice has
+  its last line chosen. A tab that follows only another's choice keeps its own Undo and Redo.
+- A fence runs right across, and each piece of the field that the fences leave is a share. A share
+  reaches a mark on its edge or corner. All pressed lines count toward the target.
+- The master gives the first fault of these: a fence that doesn't cut the field (the earliest
+  pressed), the number of shares, the smallest share, the mark to reach, a fence through a palm, and
+  a share with no palm. Running along a bank or touching a corner isn't cutting.
+- Judged shares have two tints, and those on the two sides of a fence always differ. Shares that
+  meet only at a point may have the same.
+
 ### Proved
 
 These hold for every input, in any call that returns. The claims are in site/src/rules, and they
