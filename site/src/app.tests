@@ -31,7 +31,7 @@ test "turning the sound off is remembered" {
 
 // These lines were chosen to make long fractions, and the marks were counted with Python's
 // Fraction.
-test "a full tablet is drawn, refuses another line, and can still be judged" {
+test "a full tablet is drawn, refuses another line, and can still be chosen from and judged" {
   froms = [0, 0, 1, 5, 2, 3, 4, 13, 15, 19, 24, 34, 41, 49, 60, 70]
   tos = [1, 2, 4, 7, 8, 10, 14, 18, 21, 27, 32, 38, 48, 54, 67, 78]
   lines = List.filled_by(16, at => `{"from":` + "{froms[at]}" + `,"to":` + "{tos[at]}" + `}`)
@@ -42,6 +42,9 @@ test "a full tablet is drawn, refuses another line, and can still be judged" {
   expect (tab.count(css(".wedges .used")), tab.count(css(".wedges .extra"))) == (16, 10)
   touch(tab, "CD")
   expect prompt(tab) == "The clay holds only 16 lines. Undo one, or flatten it."
+  touch(tab, "CA")
+  expect tab.is_visible("Hand in line AC") and prompt(tab).starts_with("Each crossing")
+  tab.click(css(".choices > :last-child"))
   tab.click(css(".panel > .primary"))
   expect tab.is_visible("The master frowns.")
   tab.resize(340, 700)

@@ -127,7 +127,7 @@ pub view Board(
     <div
       class="tablet board"
       style.--zoom={@zoom.scale}
-      class.shows-last={attempt.is_wet() and (is_masters or not exercise.goal.wants_mark())}
+      class.shows-last={attempt.is_wet() and is_masters}
       class.baked={@is_baked}
       class.is-near={@near is not none}
     >
@@ -143,10 +143,10 @@ pub view Board(
       >
         <Numeral number={course.number(exercise)}/>
         <Land exercise={exercise}/>
-        if not attempt.is_wet() and answer_on(@tablet, attempt.held) is some(answer) {
+        if not attempt.is_wet() and answer_on(@tablet, attempt.held, attempt.chosen) is some(answer) {
           <Judgment goal={exercise.goal} answer={answer} is_correct={attempt.stage is :baked(_)}/>
         }
-        <Grooves tablet={@tablet}/>
+        <Grooves tablet={@tablet} chosen={if @is_open { attempt.chosen } else { [] }}/>
         <Landmarks landmarks={exercise.landmarks}/>
         for at, line in @tablet.lines key at { <Twang ends={between(@tablet, line)}/> }
         if @is_open

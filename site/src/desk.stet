@@ -19,7 +19,7 @@ pub view Desk() {
         is_masters={work.is_watching}
         smeared={work.smeared}
         on.touch={work.touch(value)}
-        on.stretch={work.press(value)}
+        on.stretch={work.stretch(value)}
         on.let_go={work.hold(none)}
       />
       <Prompt/>
@@ -68,7 +68,19 @@ view Prompt() {
   </p>
 }
 
+view Choices() {
+  <div class="choices" role="group" aria-label="Lines to hand in">
+    if work.attempt.tablet.lines.is_empty() { <span>"No lines to choose from yet."</span> }
+    for at, line in work.attempt.tablet.lines key at {
+      <button aria-pressed={work.attempt.chosen.has(line)} on.click={work.choose(line)}>
+        {words.line_name(line)}
+      </button>
+    }
+  </div>
+}
+
 view Tools() {
+  if not work.exercise.goal.wants_mark() { <Choices/> }
   <button class="primary" disabled={not work.attempt.can_hand_in()} on.click={work.hand_in()}>
     {words.hand_in_label(work.attempt)}
   </button>

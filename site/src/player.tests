@@ -1,5 +1,5 @@
 // What a player does, for the page tests.
-import test_tabs { BrowserTab, css }
+import test_tabs { BrowserTab, css, open_tab }
 
 // Touches each of these marks in turn, by the keyboard. "AC BD" presses two lines.
 pub fn touch(tab: BrowserTab, marks: Str) {
@@ -8,8 +8,22 @@ pub fn touch(tab: BrowserTab, marks: Str) {
   }
 }
 
+// Uses the buttons of these lines, as in "AC BD".
+pub fn choose(tab: BrowserTab, lines: Str) {
+  for name in lines.words() { tab.click(name) }
+}
+
+pub fn chosen(tab: BrowserTab) -> Text { tab.texts(css(".choices [aria-pressed=true]")).join(" ") }
+pub fn choices(tab: BrowserTab) -> Text { tab.texts(css(".choices button")).join(" ") }
+
 // Sound would move a test to Chromium, which is much slower.
 pub fn mute(tab: BrowserTab) { tab.store(:local, "taut-string.muted", "true") }
+
+pub fn open_muted(id: Str) -> BrowserTab {
+  tab = open_tab("/?tablet={id}")
+  mute(tab)
+  tab
+}
 
 pub fn clay() -> Text { css(".board > svg") }
 pub fn marks(tab: BrowserTab) -> Text { tab.texts(css(".board .mark")).join("") }

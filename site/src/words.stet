@@ -5,7 +5,7 @@ import ./rules/fraction { Fraction }
 import ./rules/goal { Miss }
 import ./rules/tablet { Refusal, Stroke, max_lines }
 
-fn line_name(line: Stroke) -> Text { mark_name(line.from) + mark_name(line.to) }
+pub fn line_name(line: Stroke) -> Text { mark_name(line.from) + mark_name(line.to) }
 
 pub fn refusal(refusal: Refusal) -> Text {
   match refusal {
@@ -29,7 +29,7 @@ pub fn prompt(attempt: Attempt) -> Text {
   } else if attempt.exercise.goal.wants_mark() {
     "Each crossing is a new mark. When you have the answer, tap it and hand it in."
   } else {
-    "Each crossing is a new mark. When your last line is the answer, hand it in."
+    "Each crossing is a new mark. When you have the answer, choose that line and hand it in."
   }
 }
 
@@ -39,7 +39,7 @@ pub fn hand_in_label(attempt: Attempt) -> Text {
     return "Hand in mark {mark_name(mark)}"
   }
 
-  line = attempt.tablet.lines.last() else return "Press a line to hand in"
+  line = attempt.chosen.first() else return "Press a line to hand in"
   "Hand in line {line_name(line)}"
 }
 

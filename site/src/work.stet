@@ -65,11 +65,11 @@ pub fn hold(mark: Int?) {
   @attempt.hold(mark)
 }
 
-// The first touch pins the string, and the second presses a line or lets go.
+// The first touch pins the string, and the second stretches it or lets go.
 pub fn touch(mark: Int) {
   if @is_watching { return }
   from = @attempt.held else return hold(mark)
-  if from == mark { hold(none) } else { press(Stroke { from, to: mark }) }
+  if from == mark { hold(none) } else { stretch(Stroke { from, to: mark }) }
 }
 
 pub fn type_letter(letter: Str) {
@@ -93,13 +93,18 @@ fn touch_named(name: Str) {
   }
 }
 
-pub fn press(line: Stroke) {
+pub fn stretch(line: Stroke) {
   if not @attempt.is_wet() { return }
-  @refusal = @attempt.press(line)
+  @refusal = @attempt.stretch(line)
   if @refusal is not none { return }
   settle()
   string = sketch.between(@attempt.tablet, line)
   sound.twang(string.from.distance(string.to))
+}
+
+pub fn choose(line: Stroke) {
+  @attempt.choose(line)
+  settle()
 }
 
 pub fn undo() {
@@ -136,7 +141,7 @@ pub action flatten() {
   @smeared = none
 }
 
-// This follows every change to the clay.
+// This follows every change to the clay, or to the choice of lines.
 fn settle() {
   @refusal = none
   saved.save(@attempt)

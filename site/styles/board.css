@@ -15,10 +15,18 @@
 /* Past Z the clay is crowded, so a mark shows its name only when it's wanted. */
 .mark:nth-child(n + 27 of .mark):not(.near, .held, :focus-visible) text { opacity: 0 }
 
-/* The last line stands out when it's what would be handed in, or what the master is explaining. */
-.shows-last > svg:first-child .line:nth-last-child(1 of .line) .cut {
+/* A line stands out when it would be handed in, or when the master is explaining it. */
+.line.chosen .cut, .shows-last > svg:first-child .line:nth-last-child(1 of .line) .cut {
   stroke: #9c2a14;
   stroke-width: calc(3.6px * var(--size));
+}
+
+/* A chosen line has fence posts too, so that it doesn't take an eye for color to find it. */
+.line .posts {
+  stroke: #9c2a14;
+  stroke-width: calc(14px * var(--size));
+  stroke-dasharray: calc(3.6px * var(--size)) calc(20px * var(--size));
+  stroke-linecap: butt;
 }
 
 .baked .twang { display: none }

@@ -14,6 +14,11 @@
 .tools { display: flex; gap: 0.5rem }
 .tools > * { flex: 1 1 auto }
 
+.choices { display: flex; flex-wrap: wrap; align-items: center; gap: 0.4rem; min-height: 2.6rem }
+.choices > span { color: var(--faded) }
+.choices button { min-width: 2.9rem; padding-inline: 0.5rem }
+.choices [aria-pressed="true"] { background: #9c2a14; color: #fff6e0; box-shadow: inset 0 0 0 2px var(--gold); text-decoration: underline }
+
 .tally { display: flex; align-items: center; justify-content: space-between; gap: 1rem }
 .tally p { white-space: nowrap }
 .wedges { display: flex; gap: 3px; min-width: 0 }

@@ -1,10 +1,13 @@
+import ../rules/choice { choice_of, last_of }
 import ../rules/kiln { answer_on }
 import ../rules/tablet { Stroke, Tablet }
 
 test "the master's construction is legal and correct, and uses the target number of lines" {
   for exercise in exercises {
     tablet = exercise.replay(exercise.masters_lines())
-    answer = answer_on(tablet, exercise.masters_mark()) else panic("{exercise.id} has no answer")
+    chosen = choice_of(exercise.goal, tablet.lines, [])
+    answer =
+      answer_on(tablet, exercise.masters_mark(), chosen) else panic("{exercise.id} has no answer")
     expect (exercise.id, exercise.goal.miss(answer)) == (exercise.id, none)
     expect tablet.lines.size == exercise.target()
   }
@@ -28,7 +31,11 @@ test "that search does find a construction where there is one" {
 
 fn can_solve(exercise: Exercise, tablet: Tablet, lines: Int) -> Bool {
   if tablet.marks.any(mark => exercise.goal.miss(:mark(mark)) is none) { return true }
-  if answer_on(tablet, none) is some(line) and exercise.goal.miss(line) is none { return true }
+  if answer_on(tablet, none, last_of(tablet.lines)) is some(line)
+      and exercise.goal.miss(line) is none {
+    return true
+  }
+
   if lines == 0 { return false }
   for to in 0..tablet.marks.size {
     for from in 0..to {

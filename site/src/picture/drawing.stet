@@ -1,6 +1,6 @@
 // What's been pressed into a tablet. These views all go inside an <svg>.
 import ../rules/exercise { Exercise, Landmark, mark_name }
-import ../rules/tablet { Tablet }
+import ../rules/tablet { Stroke, Tablet }
 import ./sketch { Spot, between, outline, place }
 
 // The field and what stands in it, inside the ruled frame where crossings count.
@@ -14,17 +14,21 @@ pub view Land(exercise: Exercise) {
   }
 }
 
-pub view Grooves(tablet: Tablet) {
+pub view Grooves(tablet: Tablet, chosen: [Stroke] = []) {
   for at, bank in tablet.banks key at {
     <g class="bank"><Groove path={between(tablet, bank).path()}/></g>
   }
 
-  <Lines tablet={tablet}/>
+  <Lines tablet={tablet} chosen={chosen}/>
 }
 
-pub view Lines(tablet: Tablet) {
+pub view Lines(tablet: Tablet, chosen: [Stroke] = []) {
   for at, line in tablet.lines key at {
-    <g class="line"><Groove path={between(tablet, line).across().path()}/></g>
+    path = between(tablet, line).across().path()
+    <g class="line" class.chosen={chosen.has(line)}>
+      <Groove path={path}/>
+      if chosen.has(line) { <path class="posts" d={path}/> }
+    </g>
   }
 }
 

@@ -1,5 +1,6 @@
 // One try at an exercise, from fresh clay until it's baked or flattened.
 import extra/undo
+import ./choice { after_change, choice_of, is_choice, last_of }
 import ./exercise { Exercise }
 import ./goal { Miss, quotes_truly }
 import ./kiln { Baked, is_solved }
@@ -15,24 +16,37 @@ pub type Attempt {
   pub readonly stage: Stage = :wet,
   // The mark that one end of the string is pinned to, which is also the mark to hand in.
   pub readonly held: Int? = none,
+  // The lines to hand in.
+  pub readonly chosen: List<Stroke> = [],
   fresh: Tablet,
   history: undo.History<Tablet> = undo.History<Tablet>.new(),
 }
   claim @exercise.is_set_on(@tablet) and @exercise.is_set_on(@fresh) and @fresh.lines.is_empty()
   claim if @held is some(mark) { 0 <= mark < @tablet.marks.size }
+  claim is_choice(@exercise.goal, @tablet.lines, @chosen)
   claim @history.max_steps > 0
 
-  // A verdict is always about the very tablet and mark that are in hand.
+  // A verdict is always about the very tablet, mark and lines that are in hand.
   claim match @stage {
     :wet => true
     :failed(miss) =>
-      not is_solved(@exercise.goal, @tablet, @held) and quotes_truly(miss, @exercise.goal)
-    :baked(baked) => baked.exercise == @exercise and baked.tablet == @tablet and baked.mark == @held
+      not is_solved(@exercise.goal, @tablet, @held, @chosen) and quotes_truly(miss, @exercise.goal)
+    :baked(baked) => baked.exercise == @exercise
+      and baked.tablet == @tablet
+      and baked.mark == @held
+      and baked.chosen == @chosen
   }
 
   claim every pub method { @exercise == old @exercise }
   claim every pub method except [flatten] {
     if not old @is_wet() { identical(self, old self) }
+  }
+
+  // Where the answer is one line, any change to the lines chooses the last again.
+  claim every pub method {
+    if @exercise.goal.wants_line() and @tablet.lines != old @tablet.lines {
+      @chosen == last_of(@tablet.lines)
+    }
   }
 
 // The tablet that Undo would bring back, if there's one.
@@ -77,6 +91,7 @@ pub fn Attempt.already_baked(baked: Baked) -> Attempt {
     tablet: baked.tablet,
     stage: :baked(baked),
     held: baked.mark,
+    chosen: baked.chosen,
     fresh: baked.exercise.fresh_tablet(),
   }
 }
@@ -111,7 +126,50 @@ pub fn Attempt.press(edit self, line: Stroke) -> Refusal? {
   before = copy @tablet
   @tablet.press(line) catch refusal { return refusal }
   @history.record(before)
+  @chosen = after_change(@exercise.goal, @tablet.lines)
   none
+}
+
+// Stretching the string along a line that's there chooses it, unless a mark is asked for. Anywhere
+// else it presses one, and returns why that was refused, if it was.
+pub fn Attempt.stretch(edit self, string: Stroke) -> Refusal? {
+  claim if old @is_wet() {
+    if not @exercise.goal.wants_mark() and old @tablet.line_along(string) is some(line) {
+      result is none and has_chosen(old self, line, self)
+    } else if old @tablet.allows(string) {
+      result is none and is_pressed(old @tablet, string, @tablet) and @behind() == old @tablet
+    } else {
+      result is not none and identical(self, Attempt { ..old self, held: none })
+    }
+  }
+
+  if not @exercise.goal.wants_mark() and @tablet.line_along(string) is some(line) {
+    @choose(line)
+    return none
+  }
+
+  @press(string)
+}
+
+pub fn Attempt.choose(edit self, line: Stroke) {
+  claim if old @is_wet() and not @exercise.goal.wants_mark() and old @tablet.lines.has(line) {
+    has_chosen(old self, line, self)
+  } else {
+    identical(self, old self)
+  }
+
+  if not @is_wet() or @exercise.goal.wants_mark() or not @tablet.lines.has(line) { return }
+  @held = none
+  @chosen = [line]
+}
+
+// Choosing lets go of the string, and leaves the clay and its history alone.
+spec fn has_chosen(before: Attempt, line: Stroke, after: Attempt) -> Bool {
+  after.held is none
+    and after.is_wet()
+    and after.tablet == before.tablet
+    and identical(after.history, before.history)
+    and after.chosen == [line]
 }
 
 pub fn Attempt.can_undo(self) -> Bool { @is_wet() and @history.can_undo() }
@@ -128,6 +186,7 @@ pub fn Attempt.undo(edit self) {
   @held = none
   @history.undo(edit @tablet)
   check_same_start(@tablet, @fresh)
+  @chosen = after_change(@exercise.goal, @tablet.lines)
 }
 
 pub fn Attempt.redo(edit self) {
@@ -141,6 +200,7 @@ pub fn Attempt.redo(edit self) {
   @held = none
   @history.redo(edit @tablet)
   check_same_start(@tablet, @fresh)
+  @chosen = after_change(@exercise.goal, @tablet.lines)
 }
 
 // A History keeps its steps private, so no claim can say that they're all this exercise's.
@@ -150,27 +210,26 @@ fn check_same_start(clay: Tablet, fresh: Tablet) {
   }
 }
 
-// The player hands in the held mark if a mark is asked for, and otherwise the last line.
+// The player hands in the held mark if a mark is asked for, and otherwise what's chosen.
 pub spec fn Attempt.is_right(self) -> Bool {
-  is_solved(@exercise.goal, @tablet, if @exercise.goal is :way(_) { @held } else { none })
+  is_solved(@exercise.goal, @tablet, if @exercise.goal is :way(_) { @held } else { none }, @chosen)
 }
 
 pub fn Attempt.can_hand_in(self) -> Bool {
   claim if @is_wet() and @is_right() { result }
 
-  @is_wet()
-    and if @exercise.goal.wants_mark() { @held is not none } else { not @tablet.lines.is_empty() }
+  @is_wet() and if @exercise.goal.wants_mark() { @held is not none } else { not @chosen.is_empty() }
 }
 
 pub fn Attempt.hand_in(edit self) {
   claim if old @can_hand_in() { not @is_wet() } else { identical(self, old self) }
   claim if old @is_wet() { (@stage is :baked(_)) == (old self).is_right() }
   claim if @exercise.goal is :way(_) { @held == old @held }
-  claim @tablet == old @tablet
+  claim @tablet == old @tablet and @chosen == old @chosen
 
   if not @can_hand_in() { return }
   if not @exercise.goal.wants_mark() { @held = none }
-  baked = kiln.bake(@exercise, @tablet, @held) catch miss {
+  baked = kiln.bake(@exercise, @tablet, @held, chosen: @chosen) catch miss {
     @stage = :failed(miss)
     return
   }
@@ -194,4 +253,5 @@ pub fn Attempt.flatten(edit self) {
   @tablet = @fresh
   @stage = :wet
   @held = none
+  @chosen = []
 }

@@ -32,6 +32,7 @@ pub type Miss =
   | wrong_share(plot: Int, found: Fraction, wanted: Fraction)
 
 pub fn Goal.wants_mark(self) -> Bool { self is :way(_) }
+pub fn Goal.wants_line(self) -> Bool { self is :canal(_) | :fence(_) }
 
 pub spec fn is_correct(goal: Goal, answer: Answer) -> Bool {
   match (goal, answer) {

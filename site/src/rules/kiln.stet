@@ -1,5 +1,6 @@
 // Baking a tablet, and keeping it.
 import json { Json }
+import ./choice { last_of }
 import ./exercise { Exercise }
 import ./goal { Answer, Goal, Miss, is_correct, quotes_truly }
 import ./tablet { Stroke, Tablet }
@@ -9,43 +10,51 @@ pub type Baked {
   pub readonly exercise: Exercise,
   pub readonly tablet: Tablet,
   pub readonly mark: Int?,
+  pub readonly chosen: List<Stroke>,
 }
-  claim @exercise.is_set_on(@tablet) and is_solved(@exercise.goal, @tablet, @mark)
+  claim @exercise.is_set_on(@tablet) and is_solved(@exercise.goal, @tablet, @mark, @chosen)
+  claim every line in @chosen { @tablet.lines.has(line) }
 
-pub spec fn is_solved(goal: Goal, tablet: Tablet, mark: Int?) -> Bool {
-  handed_in(tablet, mark) is some(answer) and is_correct(goal, answer)
+pub spec fn is_solved(goal: Goal, tablet: Tablet, mark: Int?, chosen: [Stroke]) -> Bool {
+  handed_in(tablet, mark, chosen) is some(answer) and is_correct(goal, answer)
 }
 
-// A tablet's answer is the chosen mark, or if there's none, the line that was pressed last.
-spec fn handed_in(tablet: Tablet, chosen: Int?) -> Answer? {
-  (marks, lines) = (tablet.marks, tablet.lines)
-  match chosen {
-    some(mark) if 0 <= mark < marks.size => :mark(marks[mark])
-    none if lines.size > 0 =>
-      :line(marks[lines[lines.size - 1].from], marks[lines[lines.size - 1].to])
+// A tablet's answer is a mark or the chosen line, and never anything that isn't on that tablet.
+spec fn handed_in(tablet: Tablet, mark: Int?, chosen: [Stroke]) -> Answer? {
+  marks = tablet.marks
+  if not every line in chosen { tablet.lines.has(line) } { return none }
+  match mark {
+    some(at) if 0 <= at < marks.size and chosen.is_empty() => :mark(marks[at])
+    none if chosen.size == 1 => :line(marks[chosen[0].from], marks[chosen[0].to])
     else => none
   }
 }
 
-pub fn answer_on(tablet: Tablet, chosen: Int?) -> Answer? {
-  claim result == handed_in(tablet, chosen)
+pub fn answer_on(tablet: Tablet, mark: Int?, chosen: [Stroke]) -> Answer? {
+  claim result == handed_in(tablet, mark, chosen)
 
-  if chosen is some(mark) { return :mark(try tablet.marks.get(mark)) }
-  line = try tablet.lines.last()
-  :line(tablet.marks[line.from], tablet.marks[line.to])
+  if not chosen.all(line => tablet.lines.has(line)) { return none }
+  match (mark, chosen) {
+    (some(at), []) => :mark(try tablet.marks.get(at))
+    (none, [line]) => :line(tablet.marks[line.from], tablet.marks[line.to])
+    else => none
+  }
 }
 
-pub fn bake(exercise: Exercise, tablet: Tablet, mark: Int?) -> Baked {
+pub fn bake(exercise: Exercise, tablet: Tablet, mark: Int?, chosen: [Stroke] = []) -> Baked {
   proved require exercise.is_set_on(tablet)
-  claim succeeds == is_solved(exercise.goal, tablet, mark)
+  claim succeeds == is_solved(exercise.goal, tablet, mark, chosen)
   claim if fails Miss(miss) { quotes_truly(miss, exercise.goal) }
   claim if succeeds {
-    result.exercise == exercise and result.tablet == tablet and result.mark == mark
+    result.exercise == exercise
+      and result.tablet == tablet
+      and result.mark == mark
+      and result.chosen == chosen
   }
 
-  answer = answer_on(tablet, mark) else fail Miss.wrong_kind
+  answer = answer_on(tablet, mark, chosen) else fail Miss.wrong_kind
   if exercise.goal.miss(answer) is some(miss) { fail miss }
-  Baked { exercise, tablet, mark }
+  Baked { exercise, tablet, mark, chosen }
 }
 
 pub fn Baked.line_count(self) -> Int { @tablet.lines.size }
@@ -58,11 +67,20 @@ pub fn Baked.earns_seal(self) -> Bool {
 }
 
 // What's saved of a baked tablet: just enough to make it again.
-pub data Construction { lines: List<Stroke>, mark: Int? = none }
+pub data Construction { lines: List<Stroke>, mark: Int? = none, chosen: List<Stroke>? = none }
 Construction is Json
 
+// Before lines could be chosen, a tablet with no mark was judged by its last line.
+fn Construction.choice(self) -> List<Stroke> {
+  if @chosen is some(chosen) { return chosen }
+  if @mark is none { last_of(@lines) } else { [] }
+}
+
 spec fn Construction.describes(self, exercise: Exercise, baked: Baked) -> Bool {
-  baked.exercise == exercise and baked.tablet.lines == @lines and baked.mark == @mark
+  baked.exercise == exercise
+    and baked.tablet.lines == @lines
+    and baked.mark == @mark
+    and baked.chosen == @choice()
 }
 
 // A saved construction isn't trusted. It's pressed and judged afresh, and is none if it fails.
@@ -75,7 +93,7 @@ pub fn Construction.baked_for(self, exercise: Exercise) -> Baked? {
   }
 
   tablet = exercise.replay(@lines) catch _ { return none }
-  bake(exercise, tablet, @mark) catch _ { return none }
+  bake(exercise, tablet, @mark, chosen: @choice()) catch _ { return none }
 }
 
 // The best construction so far for each exercise, by its id.
@@ -114,7 +132,11 @@ pub fn Shelf.keep(edit self, baked: Baked) {
   }
 
   if @find(baked.exercise) is some(kept) and kept.line_count() < baked.line_count() { return }
-  @constructions[baked.exercise.id] = Construction { lines: baked.tablet.lines, mark: baked.mark }
+  @constructions[baked.exercise.id] = Construction {
+    lines: baked.tablet.lines,
+    mark: baked.mark,
+    chosen: if baked.mark is none { baked.chosen } else { none },
+  }
 }
 
 // This shelf, with each of the tablets put on it in turn.

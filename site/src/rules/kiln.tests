@@ -40,11 +40,27 @@ test "a forged construction doesn't count, or keep a true one off the shelf" {
   }
 }
 
-test "only the last line is judged, even if an earlier one is right" {
+test "only the chosen line is judged, even if another is right" {
   heirs = course.exercises[1]
   (fence, other) = (heirs.masters_lines(), [Stroke { from: 4, to: 2 }])
-  expect bake(heirs, heirs.replay(fence), none) succeeds
-  expect bake(heirs, heirs.replay(fence + other), none) fails Miss.wrong_share(_, _, _)
+  tablet = heirs.replay(fence + other)
+  expect bake(heirs, tablet, none, chosen: fence[2..]) succeeds
+  expect bake(heirs, tablet, none, chosen: other) fails Miss.wrong_share(_, _, _)
+  expect bake(heirs, tablet, none, chosen: fence[2..] + other) fails Miss.wrong_kind
+  expect bake(heirs, tablet, none) fails Miss.wrong_kind
+}
+
+test "the right line isn't baked unless it has been pressed" {
+  heirs = course.exercises[1]
+  lines = heirs.masters_lines()
+  expect bake(heirs, heirs.replay(lines[..2]), none, chosen: lines[2..]) fails Miss.wrong_kind
+}
+
+test "a construction that was saved with no choice is judged by its last line" {
+  heirs = course.exercises[1]
+  expect construction([(0, 2), (1, 3), (4, 5)], none).baked_for(heirs) is some(baked)
+    and baked.chosen == [Stroke { from: 4, to: 5 }]
+  expect construction([(0, 2), (1, 3), (4, 5), (4, 2)], none).baked_for(heirs) is none
 }
 
 test "each tablet is shelved under its own exercise, whatever order they're baked in" {

@@ -1,5 +1,6 @@
 // The master's own tablet, which is made by the same rules as a player's.
 import ./attempt { Attempt }
+import ./choice { last_of }
 import ./exercise { Exercise }
 import ./kiln { is_solved }
 import ./tablet
@@ -13,11 +14,13 @@ pub fn masters_attempt(exercise: Exercise, line_count: Int) -> Attempt {
   claim if exercise.allows(lines) { result.tablet.lines == lines[..line_count] }
   claim if line_count < exercise.target() { result.is_wet() }
   claim if line_count == exercise.target() and exercise.goal is :way(_) {
-    (result.stage is :baked(_)) == is_solved(exercise.goal, result.tablet, exercise.masters_mark())
+    (result.stage is :baked(_))
+      == is_solved(exercise.goal, result.tablet, exercise.masters_mark(), [])
   }
 
   claim if line_count == exercise.target() and exercise.goal is not :way(_) {
-    (result.stage is :baked(_)) == is_solved(exercise.goal, result.tablet, none)
+    (result.stage is :baked(_))
+      == is_solved(exercise.goal, result.tablet, none, last_of(result.tablet.lines))
   }
 
   var shown = Attempt(exercise, lines: exercise.masters_lines()[..line_count])

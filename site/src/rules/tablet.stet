@@ -100,12 +100,25 @@ pub fn Tablet.refusal(self, line: Stroke) -> Refusal? {
 
   if not (0 <= line.from < @marks.size and 0 <= line.to < @marks.size) { return :no_such_mark }
   if line.from == line.to { return :same_mark }
-  if @lines.any(other => @passes(other, line.from) and @passes(other, line.to)) {
-    return :already_pressed
-  }
-
+  if @line_along(line) is not none { return :already_pressed }
   if @lines.size == max_lines { return :clay_is_full }
   none
+}
+
+// The line that's already pressed through both of the string's marks, if they're two and there's
+// one.
+pub fn Tablet.line_along(self, string: Stroke) -> Stroke? {
+  claim if result is some(line) { @lines.has(line) and @runs_along(line, string) }
+  claim (result is none) == every line in @lines { not @runs_along(line, string) }
+
+  if not joins_two(string, @marks.size) { return none }
+  @lines.first_where(line => @passes(line, string.from) and @passes(line, string.to))
+}
+
+spec fn Tablet.runs_along(self, line: Stroke, string: Stroke) -> Bool {
+  joins_two(string, @marks.size)
+    and is_on(@marks, line, @marks[string.from])
+    and is_on(@marks, line, @marks[string.to])
 }
 
 pub spec fn Tablet.allows(self, line: Stroke) -> Bool { can_press(@marks, @lines, line) }

@@ -1,0 +1,32 @@
+// Which of a tablet's lines are chosen to be handed in.
+import ./goal { Goal }
+import ./tablet { Stroke }
+
+pub spec fn is_choice(goal: Goal, lines: [Stroke], chosen: [Stroke]) -> Bool {
+  (every line in chosen { lines.has(line) }) and match goal {
+    :way(_) => chosen.is_empty()
+    :canal(_) | :fence(_) => chosen.size == min(lines.size, 1)
+  }
+}
+
+// What's chosen if these lines are wanted. They may come from a save, and not be on the tablet.
+pub fn choice_of(goal: Goal, lines: [Stroke], wanted: [Stroke]) -> List<Stroke> {
+  claim is_choice(goal, lines, result)
+  claim if is_choice(goal, lines, wanted) { result == wanted }
+  claim if goal.wants_line() and wanted.is_empty() { result == last_of(lines) }
+
+  found = lines.filter(line => wanted.has(line))
+  match goal {
+    :way(_) => []
+    :canal(_) | :fence(_) => if found.is_empty() { last_of(lines) } else { last_of(found) }
+  }
+}
+
+// What's chosen once the tablet's lines have changed to these.
+pub fn after_change(goal: Goal, lines: [Stroke]) -> List<Stroke> { choice_of(goal, lines, []) }
+
+pub fn last_of(lines: [Stroke]) -> List<Stroke> {
+  claim result == lines[max(lines.size - 1, 0)..]
+
+  if lines.last() is some(line) { [line] } else { [] }
+}
