@@ -47,3 +47,42 @@ test "where a mark is asked for, no line can be chosen" {
   expect prompt(tab) == "There's already a line through those two marks."
   expect (tab.count(css(".choices")), tab.count(css(".chosen"))) == (0, 0)
 }
+
+test "the chosen line outlasts a reload, and another tab follows it without losing its Redo" {
+  (first, second) = (open_muted("heirs"), open_muted("heirs"))
+  touch(first, "AC BD EF AB")
+  first.click("Undo")
+  choose(second, "BD")
+  expect chosen(first) == "BD" and first.is_enabled("Redo")
+  first.reload()
+  expect (choices(first), chosen(first)) == ("AC BD EF", "BD")
+}
+
+const drafts_key = "taut-string.drafts"
+const heirs_lines = `"lines":{"heirs":[{"from":0,"to":2},{"from":1,"to":3},{"from":4,"to":5}]}`
+
+test "wet lines with no saved choice, or one that isn't among them, open with the last chosen" {
+  tab = open_muted("heirs")
+  choice = each("", `,"chosen":{"heirs":[{"from":0,"to":40}]}`)
+  tab.store(:local, drafts_key, `{` + heirs_lines + choice + `}`)
+  tab.reload()
+  expect (choices(tab), chosen(tab)) == ("AC BD EF", "EF")
+}
+
+test "a tab that was frozen takes up the choice that it missed, and doesn't write over it" {
+  tab = open_muted("heirs")
+  touch(tab, "AC BD EF")
+  missed = `{` + heirs_lines + `,"chosen":{"heirs":[{"from":1,"to":3}]}}`
+  tab.store(:local, drafts_key, missed, is_heard: false)
+  choose(tab, "AC")
+  expect chosen(tab) == "BD" and tab.stored(:local, drafts_key) == missed
+}
+
+test "a letter that turns out to begin a longer name leaves no choice behind" {
+  tab = open_muted("heirs")
+  touch(tab, "AC BD")
+  for key in ["a", "c", "2"] { tab.press(key) }
+  expect chosen(tab) == "BD"
+  tab.reload()
+  expect chosen(tab) == "BD"
+}

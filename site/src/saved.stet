@@ -7,8 +7,11 @@ import ./rules/exercise { Exercise }
 import ./rules/kiln { Baked, Shelf }
 import ./rules/tablet { Stroke }
 
-data Drafts { lines: Map<Text, List<Stroke>> = Map() }
+data Drafts { lines: Map<Text, List<Stroke>> = Map(), chosen: Map<Text, List<Stroke>> = Map() }
 Drafts is Json
+
+// One exercise's part of those.
+data Draft { lines: List<Stroke> = [], chosen: List<Stroke> = [] }
 
 // These are only read, so they're always what the browser has.
 live shelf = storage.slot("taut-string.shelf", Shelf {})
@@ -22,7 +25,7 @@ live drafts_writer = storage.slot("taut-string.drafts", Drafts {})
 // What this tab has made, and the browser hasn't yet had room for. The oldest tablet is first, and
 // an exercise with no lines is one whose draft is to be removed.
 var unsaved_tablets = List<Baked>()
-var unsaved_lines = Map<Text, List<Stroke>>()
+var unsaved_drafts = Map<Text, Draft>()
 
 // The drafts as this tab last knew them, by which it can tell that another tab has changed one.
 var known = @drafts.value
@@ -34,12 +37,22 @@ pub live is_shelf_unsaved = not @unsaved_tablets.is_empty()
 
 // These are what this tab shows, and what it would save.
 live whole_shelf = @shelf.value.keeping(@unsaved_tablets)
-live whole_drafts = @drafts.value.changed_to(@unsaved_lines)
+live whole_drafts = @drafts.value.changed_to(@unsaved_drafts)
 
-fn Drafts.changed_to(self, changes: Map<Text, List<Stroke>>) -> Drafts {
+fn Drafts.get(self, id: Str) -> Draft? {
+  Draft { lines: try @lines.get(id), chosen: @chosen.get(id) else [] }
+}
+
+fn Drafts.changed_to(self, changes: Map<Text, Draft>) -> Drafts {
   var changed = self
-  for id, lines in changes {
-    if lines.is_empty() { _ = changed.lines.swap_remove(id) } else { changed.lines[id] = lines }
+  for id, draft in changes {
+    if draft.lines.is_empty() {
+      _ = changed.lines.swap_remove(id)
+      _ = changed.chosen.swap_remove(id)
+    } else {
+      changed.lines[id] = draft.lines
+      changed.chosen[id] = draft.chosen
+    }
   }
 
   changed
@@ -55,14 +68,19 @@ pub fn first_unbaked() -> Exercise? { course.exercises.first_where(it => not @ba
 
 // Unfinished work comes first, then a baked tablet, and then fresh clay.
 pub fn resume(exercise: Exercise) -> Attempt {
-  if @whole_drafts.lines.get(exercise.id) is some(lines) { return Attempt(exercise, lines: lines) }
+  if @whole_drafts.get(exercise.id) is some(draft) {
+    var attempt = Attempt(exercise, lines: draft.lines)
+    attempt.choose_only(draft.chosen)
+    return attempt
+  }
+
   kept = @baked.get(exercise.id) else return Attempt(exercise)
   Attempt.already_baked(kept)
 }
 
-// Whether another tab has changed the exercise's wet lines.
+// Whether another tab has changed the exercise's wet lines, or which are chosen.
 pub fn is_behind(exercise: Exercise) -> Bool {
-  @known.lines.get(exercise.id) != @drafts.value.lines.get(exercise.id)
+  @known.get(exercise.id) != @drafts.value.get(exercise.id)
 }
 
 // Resumes from the drafts as they are now, so that this tab may save over them.
@@ -73,8 +91,8 @@ pub fn catch_up(exercise: Exercise) -> Attempt {
 
 // The lines that another tab has saved for an exercise replace any that this one couldn't.
 fn follow_drafts() {
-  (before, now) = (copy @known.lines, copy @drafts.value.lines)
-  @unsaved_lines.retain((id, _) => before.get(id) == now.get(id))
+  (before, now) = (copy @known, copy @drafts.value)
+  @unsaved_drafts.retain((id, _) => before.get(id) == now.get(id))
   @known = @drafts.value
 }
 
@@ -101,10 +119,10 @@ fn save_draft(attempt: Attempt) {
   @drafts.read_again()
   if is_behind(attempt.exercise) { return }
   follow_drafts()
-  @unsaved_lines[attempt.exercise.id] = if attempt.is_wet() { attempt.tablet.lines } else { [] }
+  @unsaved_drafts[attempt.exercise.id] = if attempt.is_wet() { Draft { lines: attempt.tablet.lines, chosen: attempt.chosen } } else { Draft {} }
   @drafts_writer.set(@whole_drafts)
   if @drafts_writer.has_failed { return }
   @drafts.read_again()
-  @unsaved_lines.clear()
+  @unsaved_drafts.clear()
   @known = @drafts.value
 }

@@ -49,7 +49,14 @@ task follow_address {
 task follow_other_tabs {
   run while saved.is_behind(@exercise)
 
-  @attempt = saved.catch_up(@exercise)
+  // Choosing isn't a step for Undo, so another tab's choice doesn't cost this one its steps.
+  latest = saved.catch_up(@exercise)
+  if latest.is_wet() and @attempt.is_wet() and latest.tablet == @attempt.tablet {
+    @attempt.choose_only(latest.chosen)
+  } else {
+    @attempt = latest
+  }
+
   @refusal = none
 }
 
@@ -82,7 +89,7 @@ pub fn type_digit(digit: Str) {
   last = @typed.take() else return
   if @is_watching or @attempt != last.after { return }
   @attempt = last.before
-  if @attempt.tablet != last.after.tablet { settle() }
+  if @attempt.tablet != last.after.tablet or @attempt.chosen != last.after.chosen { settle() }
   @refusal = last.refusal_before
   touch_named(last.letter + digit)
 }

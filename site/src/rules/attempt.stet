@@ -163,6 +163,14 @@ pub fn Attempt.choose(edit self, line: Stroke) {
   @chosen = [line]
 }
 
+// Takes up a whole choice that was made elsewhere, as far as it suits this tablet.
+pub fn Attempt.choose_only(edit self, wanted: [Stroke]) {
+  claim identical(self, Attempt { ..old self, chosen: @chosen })
+  claim if @is_wet() { @chosen == choice_of(@exercise.goal, @tablet.lines, wanted) }
+
+  if @is_wet() { @chosen = choice_of(@exercise.goal, @tablet.lines, wanted) }
+}
+
 // Choosing lets go of the string, and leaves the clay and its history alone.
 spec fn has_chosen(before: Attempt, line: Stroke, after: Attempt) -> Bool {
   after.held is none
