@@ -44,3 +44,9 @@ pub spec fn cuts_off(share: Ratio, plot: [Point], a: Point, b: Point) -> Bool {
   (all, right) = (swept(a, way_round(plot)), swept_beside(a, b, way_round(plot)))
   are_equal(product(share, all), right) or are_equal(sum(product(share, all), right), all)
 }
+
+// The piece has this much of the plot's land.
+pub spec fn is_part(part: Ratio, piece: [Point], plot: [Point]) -> Bool {
+  plot.size > 0
+    and are_equal(product(part, swept(plot[0], way_round(plot))), swept(plot[0], way_round(piece)))
+}

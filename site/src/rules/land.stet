@@ -1,5 +1,5 @@
 // How a line shares out a plot of land. A plot is a list of its corners, in order.
-import ./area { cuts_off, swept, swept_beside, triangle, way_round, wedge }
+import ./area { cuts_off, is_part, swept, swept_beside, triangle, way_round, wedge }
 import ./fraction { Fraction }
 import ./point { Point, are_in_line, crossing, side, spread }
 import ./ratio { Ratio, are_equal, product, sum, whole }
@@ -35,7 +35,7 @@ pub fn part_beside(plot: [Point], a: Point, b: Point) -> List<Point> {
   part
 }
 
-fn sign_of_side(a: Point, b: Point, corner: Point) -> Int {
+pub fn sign_of_side(a: Point, b: Point, corner: Point) -> Int {
   claim (result < 0) == (spread(a, b, corner) < 0) and (result > 0) == (spread(a, b, corner) > 0)
 
   side(a, b, corner).sign()
@@ -55,6 +55,13 @@ pub fn smaller_share(plot: [Point], a: Point, b: Point) -> Fraction {
   rest = share.rest()
   proof rest_is_other_side(rest.value(), share.value(), true_right, true_all)
   rest
+}
+
+// The fraction of the plot's land that the piece has.
+pub fn part_of(piece: [Point], plot: [Point]) -> Fraction {
+  claim every part: Ratio { is_part(part, piece, plot) == are_equal(part, result.value()) }
+
+  doubled_area(piece).over(doubled_area(plot))
 }
 
 // Its sign depends on which way round the corners go.
