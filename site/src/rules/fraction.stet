@@ -28,6 +28,12 @@ pub fn Fraction.equals(self, other: Fraction) -> Bool {
   @top.mul(other.bottom).compare(other.top.mul(@bottom)) == 0
 }
 
+pub fn Fraction.is_less_than(self, other: Fraction) -> Bool {
+  claim result == (@top.value() * other.bottom.value() < other.top.value() * @bottom.value())
+
+  @top.mul(other.bottom).compare(other.top.mul(@bottom)) < 0
+}
+
 pub fn Fraction.plus(self, other: Fraction) -> Fraction {
   claim are_equal(result.value(), sum(@value(), other.value()))
 

@@ -52,7 +52,7 @@ spec fn is_fair(fence: Fence, a: Point, b: Point) -> Bool {
     and every plot in fence.plots { cuts_off(one_in(fence.whole), plot, a, b) }
 }
 
-spec fn one_in(whole: Shares) -> Ratio { Ratio { top: 1, bottom: whole } }
+pub spec fn one_in(whole: Shares) -> Ratio { Ratio { top: 1, bottom: whole } }
 
 // Any figure that the miss gives as the one that was asked for is the goal's own.
 pub spec fn quotes_truly(miss: Miss, goal: Goal) -> Bool {
