@@ -1,5 +1,6 @@
 // The sentences that the page makes up as it goes.
 import ./rules/attempt { Attempt }
+import ./rules/division { Flaw }
 import ./rules/exercise { mark_name }
 import ./rules/fraction { Fraction }
 import ./rules/goal { Miss }
@@ -28,6 +29,8 @@ pub fn prompt(attempt: Attempt) -> Text {
     "Drag the string from one mark to another, or tap the two in turn."
   } else if attempt.exercise.goal.wants_mark() {
     "Each crossing is a new mark. When you have the answer, tap it and hand it in."
+  } else if attempt.exercise.goal.wants_fences() {
+    "Each crossing is a new mark. Choose the lines that are fences, and hand them in."
   } else {
     "Each crossing is a new mark. When you have the answer, choose that line and hand it in."
   }
@@ -37,6 +40,11 @@ pub fn hand_in_label(attempt: Attempt) -> Text {
   if attempt.exercise.goal.wants_mark() {
     mark = attempt.held else return "Choose a mark to hand in"
     return "Hand in mark {mark_name(mark)}"
+  }
+
+  if attempt.exercise.goal.wants_fences() {
+    if attempt.chosen.is_empty() { return "Choose your fences" }
+    return "Hand in {attempt.chosen.size.with_noun("fence", "fences")}"
   }
 
   line = attempt.chosen.first() else return "Press a line to hand in"
@@ -63,6 +71,20 @@ pub fn miss(miss: Miss) -> Text {
 
       "{cut} He asked for {wanted.words()}, exactly."
     }
+    :flawed(found) => flaw(found)
+  }
+}
+
+fn flaw(flaw: Flaw) -> Text {
+  match flaw {
+    :idle_fence(line) => "The fence {line_name(line)} doesn't cut the field."
+    :wrong_count(found, wanted) => "That makes {found} shares. He asked for {wanted}."
+    :unequal(smallest, wanted) => {
+      "The smallest share is {smallest.words()} of the field. " + "He asked for {wanted.words()}, exactly."
+    }
+    :out_of_reach(gate) => "Not every share reaches {gate}."
+    :through_palm => "A fence runs through a palm."
+    :without_palm => "Not every share has a palm."
   }
 }
 

@@ -5,9 +5,9 @@ import ../rules/tablet { Stroke, Tablet }
 test "the master's construction is legal and correct, and uses the target number of lines" {
   for exercise in exercises {
     tablet = exercise.replay(exercise.masters_lines())
-    chosen = choice_of(exercise.goal, tablet.lines, [])
-    answer =
-      answer_on(tablet, exercise.masters_mark(), chosen) else panic("{exercise.id} has no answer")
+    chosen = choice_of(exercise.goal, tablet.lines, exercise.masters_fences())
+    answer = answer_on(exercise.goal, tablet, exercise.masters_mark(), chosen)
+      else panic("{exercise.id} has no answer")
     expect (exercise.id, exercise.goal.miss(answer)) == (exercise.id, none)
     expect tablet.lines.size == exercise.target()
   }
@@ -31,7 +31,7 @@ test "that search does find a construction where there is one" {
 
 fn can_solve(exercise: Exercise, tablet: Tablet, lines: Int) -> Bool {
   if tablet.marks.any(mark => exercise.goal.miss(:mark(mark)) is none) { return true }
-  if answer_on(tablet, none, last_of(tablet.lines)) is some(line)
+  if answer_on(exercise.goal, tablet, none, last_of(tablet.lines)) is some(line)
       and exercise.goal.miss(line) is none {
     return true
   }

@@ -1,7 +1,8 @@
 // What the master draws on a tablet once he's judged it.
 import ../rules/goal { Answer, Fence, Goal, Way }
-import ../rules/land { part_beside }
+import ../rules/land { part_beside, sign_of_side }
 import ../rules/point { Point }
+import ../rules/shares { Line, shares_left }
 import ./sketch { Segment, outline, place }
 
 // This goes under the grooves. It never shows where the right answer is unless it's been found.
@@ -14,15 +15,17 @@ pub view Judgment(goal: Goal, answer: Answer, is_correct: Bool) {
       }
       :line(a, b) => {
         if goal is :fence(fence) { <Shares fence={fence} a={a} b={b}/> }
-        <path
-          class="answer"
-          class.canal={goal is :canal(_)}
-          d={Segment { from: place(a), to: place(b) }.across().path()}
-        />
+        <path class="answer" class.canal={goal is :canal(_)} d={right_across(a, b)}/>
+      }
+      :fences(fences) => {
+        if goal is :division(division) { <ManyShares field={division.field} fences={fences}/> }
+        for at, fence in fences key at { <path class="answer" d={right_across(fence.a, fence.b)}/> }
       }
     }
   </g>
 }
+
+fn right_across(a: Point, b: Point) -> Text { Segment { from: place(a), to: place(b) }.across().path() }
 
 view EqualParts(way: Way) {
   (from, to) = (place(way.from), place(way.to))
@@ -38,6 +41,14 @@ view Shares(fence: Fence, a: Point, b: Point) {
   if fence.plots.first() is some(field) {
     <path class="share" d={outline(part_beside(field, a, b))}/>
     <path class="share other" d={outline(part_beside(field, b, a))}/>
+  }
+}
+
+// Neighbors are on different sides of just one fence, so two tints always tell them apart.
+view ManyShares(field: [Point], fences: [Line]) {
+  for at, share in shares_left(field, fences) key at {
+    crossed = fences.count(fence => share.any(corner => sign_of_side(fence.a, fence.b, corner) < 0))
+    <path class="share" class.other={crossed % 2 == 1} d={outline(share)}/>
   }
 }
 

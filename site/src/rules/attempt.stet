@@ -1,6 +1,6 @@
 // One try at an exercise, from fresh clay until it's baked or flattened.
 import extra/undo
-import ./choice { after_change, choice_of, is_choice, last_of }
+import ./choice { after_change, after_choosing, choice_of, is_choice, last_of }
 import ./exercise { Exercise }
 import ./goal { Miss, quotes_truly }
 import ./kiln { Baked, is_solved }
@@ -48,6 +48,15 @@ pub type Attempt {
       @chosen == last_of(@tablet.lines)
     }
   }
+
+  // A fence is chosen only by choosing it, and stays so for as long as it's on the clay.
+  claim every pub method except [choose, choose_only, stretch] { keeps_fences(old self, self) }
+
+spec fn keeps_fences(before: Attempt, after: Attempt) -> Bool {
+  not before.exercise.goal.wants_fences() or every line: Stroke {
+    after.chosen.has(line) == (before.chosen.has(line) and after.tablet.lines.has(line))
+  }
+}
 
 // The tablet that Undo would bring back, if there's one.
 spec fn Attempt.behind(self) -> Tablet? {
@@ -126,7 +135,7 @@ pub fn Attempt.press(edit self, line: Stroke) -> Refusal? {
   before = copy @tablet
   @tablet.press(line) catch refusal { return refusal }
   @history.record(before)
-  @chosen = after_change(@exercise.goal, @tablet.lines)
+  @chosen = after_change(@exercise.goal, @tablet.lines, @chosen)
   none
 }
 
@@ -137,7 +146,10 @@ pub fn Attempt.stretch(edit self, string: Stroke) -> Refusal? {
     if not @exercise.goal.wants_mark() and old @tablet.line_along(string) is some(line) {
       result is none and has_chosen(old self, line, self)
     } else if old @tablet.allows(string) {
-      result is none and is_pressed(old @tablet, string, @tablet) and @behind() == old @tablet
+      result is none
+        and is_pressed(old @tablet, string, @tablet)
+        and @behind() == old @tablet
+        and keeps_fences(old self, self)
     } else {
       result is not none and identical(self, Attempt { ..old self, held: none })
     }
@@ -160,7 +172,7 @@ pub fn Attempt.choose(edit self, line: Stroke) {
 
   if not @is_wet() or @exercise.goal.wants_mark() or not @tablet.lines.has(line) { return }
   @held = none
-  @chosen = [line]
+  @chosen = after_choosing(@exercise.goal, @tablet.lines, @chosen, line)
 }
 
 // Takes up a whole choice that was made elsewhere, as far as it suits this tablet.
@@ -171,13 +183,20 @@ pub fn Attempt.choose_only(edit self, wanted: [Stroke]) {
   if @is_wet() { @chosen = choice_of(@exercise.goal, @tablet.lines, wanted) }
 }
 
-// Choosing lets go of the string, and leaves the clay and its history alone.
+// Choosing lets go of the string, and leaves the clay and its history alone. A fence that was
+// chosen is unchosen, and the other fences stay as they were.
 spec fn has_chosen(before: Attempt, line: Stroke, after: Attempt) -> Bool {
   after.held is none
     and after.is_wet()
     and after.tablet == before.tablet
     and identical(after.history, before.history)
-    and after.chosen == [line]
+    and if before.exercise.goal.wants_fences() {
+      every other: Stroke {
+        after.chosen.has(other) == (before.chosen.has(other) != (other == line))
+      }
+    } else {
+      after.chosen == [line]
+    }
 }
 
 pub fn Attempt.can_undo(self) -> Bool { @is_wet() and @history.can_undo() }
@@ -194,7 +213,7 @@ pub fn Attempt.undo(edit self) {
   @held = none
   @history.undo(edit @tablet)
   check_same_start(@tablet, @fresh)
-  @chosen = after_change(@exercise.goal, @tablet.lines)
+  @chosen = after_change(@exercise.goal, @tablet.lines, @chosen)
 }
 
 pub fn Attempt.redo(edit self) {
@@ -208,7 +227,7 @@ pub fn Attempt.redo(edit self) {
   @held = none
   @history.redo(edit @tablet)
   check_same_start(@tablet, @fresh)
-  @chosen = after_change(@exercise.goal, @tablet.lines)
+  @chosen = after_change(@exercise.goal, @tablet.lines, @chosen)
 }
 
 // A History keeps its steps private, so no claim can say that they're all this exercise's.

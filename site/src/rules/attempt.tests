@@ -1,4 +1,6 @@
+import random
 import ../lessons/course
+import ./division { Division }
 
 type Mark = Int where -1 <= it <= 8
 type Deed = hold(Mark) | press(Mark, Mark) | undo | redo | hand_in | flatten
@@ -103,4 +105,40 @@ fn perform(edit attempt: Attempt, deed: Deed) {
     :hand_in => attempt.hand_in()
     :flatten => attempt.flatten()
   }
+}
+
+// Only its two diagonals divide The Well's field in four.
+fn quarters() -> Exercise {
+  well = course.exercises[0]
+  Exercise { ..well, goal: :division(Division { field: well.field, heirs: 4 }) }
+}
+
+test "the fences that are judged and shelved agree with a plain set of those that were chosen" {
+  var rng = random.new(1), attempt = Attempt(quarters()), ticked = Set<Stroke>(), baked_count = 0
+  diagonals = Set.of([Stroke { from: 0, to: 2 }, Stroke { from: 1, to: 3 }])
+  for _ in 0..3000 {
+    (from, to) = [(0, 2), (1, 3), (0, 1)][rng.below(3)]
+    (line, deed) = (Stroke { from, to }, rng.below(12))
+    if deed < 8 and attempt.is_wet() and attempt.tablet.lines.has(line) {
+      if ticked.has(line) { _ = ticked.swap_remove(line) } else { ticked.add(line) }
+    }
+
+    match deed {
+      0..=3 => _ = attempt.stretch(line)
+      4..=7 => attempt.choose(line)
+      else => perform(edit attempt, [Deed.undo, :redo, :hand_in, :flatten][deed - 8])
+    }
+
+    ticked.retain(it => attempt.tablet.lines.has(it))
+    expect Set.of(attempt.chosen) == ticked and attempt.chosen.size == ticked.size
+    if not attempt.is_wet() { expect (attempt.stage is :baked(_)) == (ticked == diagonals) }
+    if attempt.stage is :baked(baked) {
+      var shelf = kiln.Shelf {}
+      shelf.keep(baked)
+      expect shelf.find(quarters())?.chosen == attempt.chosen
+      baked_count += 1
+    }
+  }
+
+  expect baked_count > 0
 }

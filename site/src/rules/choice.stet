@@ -6,7 +6,15 @@ pub spec fn is_choice(goal: Goal, lines: [Stroke], chosen: [Stroke]) -> Bool {
   (every line in chosen { lines.has(line) }) and match goal {
     :way(_) => chosen.is_empty()
     :canal(_) | :fence(_) => chosen.size == min(lines.size, 1)
+    :division(_) => chosen == as_pressed(lines, chosen)
   }
+}
+
+// Each of the lines that's wanted, in the order that they were pressed.
+pub fn as_pressed(lines: [Stroke], wanted: [Stroke]) -> List<Stroke> {
+  claim every line: Stroke { result.has(line) == (lines.has(line) and wanted.has(line)) }
+
+  lines.filter(line => wanted.has(line))
 }
 
 // What's chosen if these lines are wanted. They may come from a save, and not be on the tablet.
@@ -15,15 +23,23 @@ pub fn choice_of(goal: Goal, lines: [Stroke], wanted: [Stroke]) -> List<Stroke> 
   claim if is_choice(goal, lines, wanted) { result == wanted }
   claim if goal.wants_line() and wanted.is_empty() { result == last_of(lines) }
 
-  found = lines.filter(line => wanted.has(line))
+  found = as_pressed(lines, wanted)
   match goal {
     :way(_) => []
     :canal(_) | :fence(_) => if found.is_empty() { last_of(lines) } else { last_of(found) }
+    :division(_) => found
   }
 }
 
-// What's chosen once the tablet's lines have changed to these.
-pub fn after_change(goal: Goal, lines: [Stroke]) -> List<Stroke> { choice_of(goal, lines, []) }
+// What's chosen once the tablet's lines have changed to these. Only fences stay chosen.
+pub fn after_change(goal: Goal, lines: [Stroke], chosen: [Stroke]) -> List<Stroke> {
+  choice_of(goal, lines, if goal.wants_fences() { chosen } else { [] })
+}
+
+pub fn after_choosing(goal: Goal, lines: [Stroke], chosen: [Stroke], line: Stroke) -> List<Stroke> {
+  if not goal.wants_fences() { return choice_of(goal, lines, [line]) }
+  choice_of(goal, lines, if chosen.has(line) { chosen.filter(it => it != line) } else { chosen + [line] })
+}
 
 pub fn last_of(lines: [Stroke]) -> List<Stroke> {
   claim result == lines[max(lines.size - 1, 0)..]

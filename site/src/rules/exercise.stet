@@ -6,8 +6,9 @@ import ./tablet { Stroke, Tablet, marks_made }
 pub type Feature = stone | gate | palm
 pub data Landmark { feature: Feature, at: Point }
 
-// One of the master's lines, which goes through the two marks with these names.
-pub data Step { from: Text, to: Text, remark: Text }
+// One of the master's lines, which goes through the two marks with these names. In a division,
+// he hands in those that are fences.
+pub data Step { from: Text, to: Text, remark: Text, is_fence: Bool = false }
 
 pub data Exercise {
   key id: Text,
@@ -92,8 +93,14 @@ pub fn Exercise.replay(self, lines: [Stroke]) -> Tablet {
 pub fn Exercise.masters_lines(self) -> List<Stroke> {
   claim result.size == @steps.size and result.size == @target()
 
-  @steps.map(step => Stroke { from: mark_named(step.from), to: mark_named(step.to) })
+  @steps.map(step => step.line())
 }
+
+pub fn Exercise.masters_fences(self) -> List<Stroke> {
+  @steps.filter(step => step.is_fence).map(step => step.line())
+}
+
+fn Step.line(self) -> Stroke { Stroke { from: mark_named(@from), to: mark_named(@to) } }
 
 pub fn Exercise.masters_mark(self) -> Int? { @answer.map(name => mark_named(name)) }
 

@@ -1,10 +1,12 @@
 // What an exercise asks for, and whether an answer is exactly that. The judge goes by the field's
 // own geometry, and never by the master's construction, so any correct way of getting there passes.
 import ./area { cuts_off }
+import ./division { Division, Flaw }
 import ./fraction { Fraction }
 import ./land { smaller_share }
 import ./point { Point, are_in_line, are_parallel, coincide, have_same_slope, lies_part_way, side }
 import ./ratio { Ratio }
+import ./shares { Line }
 
 pub type Parts = Int where it >= 1
 pub type Shares = Int where it >= 2
@@ -19,8 +21,8 @@ pub data Canal { through: Point, from: Point, to: Point }
 // A line that cuts one part in `whole` off each of the plots.
 pub data Fence { plots: List<List<Point>>, whole: Shares, through: Point? = none }
 
-pub type Goal = way(Way) | canal(Canal) | fence(Fence)
-pub type Answer = mark(Point) | line(Point, Point)
+pub type Goal = way(Way) | canal(Canal) | fence(Fence) | division(Division)
+pub type Answer = mark(Point) | line(Point, Point) | fences(List<Line>)
 
 pub type Miss =
   | wrong_kind
@@ -30,9 +32,11 @@ pub type Miss =
   | not_through
   | not_parallel
   | wrong_share(plot: Int, found: Fraction, wanted: Fraction)
+  | flawed(Flaw)
 
 pub fn Goal.wants_mark(self) -> Bool { self is :way(_) }
 pub fn Goal.wants_line(self) -> Bool { self is :canal(_) | :fence(_) }
+pub fn Goal.wants_fences(self) -> Bool { self is :division(_) }
 
 pub spec fn is_correct(goal: Goal, answer: Answer) -> Bool {
   match (goal, answer) {
@@ -43,6 +47,7 @@ pub spec fn is_correct(goal: Goal, answer: Answer) -> Bool {
         and have_same_slope(a, b, canal.from, canal.to)
     }
     (:fence(fence), :line(a, b)) => not coincide(a, b) and is_fair(fence, a, b)
+    (:division(asked), :fences(fences)) => asked.is_done_by(fences)
     else => false
   }
 }
@@ -60,7 +65,8 @@ pub spec fn quotes_truly(miss: Miss, goal: Goal) -> Bool {
     (:wrong_part(_, wanted), :way(way)) => not way.is_center
       and wanted.value() == Ratio { top: way.part, bottom: way.whole }
     (:wrong_share(_, _, wanted), :fence(fence)) => wanted.value() == one_in(fence.whole)
-    (:wrong_part(_, _) | :wrong_share(_, _, _), _) => false
+    (:flawed(flaw), :division(asked)) => asked.is_quoted_by(flaw)
+    (:wrong_part(_, _) | :wrong_share(_, _, _) | :flawed(_), _) => false
     else => true
   }
 }
@@ -83,6 +89,7 @@ pub fn Goal.miss(self, answer: Answer) -> Miss? {
     (:way(way), :mark(spot)) => way.miss(spot)
     (:canal(canal), :line(a, b)) if not a.is_at(b) => canal.miss(a, b)
     (:fence(fence), :line(a, b)) if not a.is_at(b) => fence.miss(a, b)
+    (:division(asked), :fences(fences)) => :flawed(try asked.flaw(fences))
     else => :wrong_kind
   }
 }

@@ -1,8 +1,9 @@
 // Baking a tablet, and keeping it.
 import json { Json }
-import ./choice { last_of }
+import ./choice { as_pressed, last_of }
 import ./exercise { Exercise }
 import ./goal { Answer, Goal, Miss, is_correct, quotes_truly }
+import ./shares { Line }
 import ./tablet { Stroke, Tablet }
 
 // Only a correct answer is ever baked. Nothing outside this file can make one of these.
@@ -16,29 +17,47 @@ pub type Baked {
   claim every line in @chosen { @tablet.lines.has(line) }
 
 pub spec fn is_solved(goal: Goal, tablet: Tablet, mark: Int?, chosen: [Stroke]) -> Bool {
-  handed_in(tablet, mark, chosen) is some(answer) and is_correct(goal, answer)
+  handed_in(goal, tablet, mark, chosen) is some(answer) and is_correct(goal, answer)
 }
 
-// A tablet's answer is a mark or the chosen line, and never anything that isn't on that tablet.
-spec fn handed_in(tablet: Tablet, mark: Int?, chosen: [Stroke]) -> Answer? {
+// A tablet's answer is a mark or the chosen lines, and never anything that isn't on that tablet.
+spec fn handed_in(goal: Goal, tablet: Tablet, mark: Int?, chosen: [Stroke]) -> Answer? {
   marks = tablet.marks
   if not every line in chosen { tablet.lines.has(line) } { return none }
   match mark {
     some(at) if 0 <= at < marks.size and chosen.is_empty() => :mark(marks[at])
+    none if goal.wants_fences() => :fences(fences_on(tablet, chosen))
     none if chosen.size == 1 => :line(marks[chosen[0].from], marks[chosen[0].to])
     else => none
   }
 }
 
-pub fn answer_on(tablet: Tablet, mark: Int?, chosen: [Stroke]) -> Answer? {
-  claim result == handed_in(tablet, mark, chosen)
+pub fn answer_on(goal: Goal, tablet: Tablet, mark: Int?, chosen: [Stroke]) -> Answer? {
+  claim result == handed_in(goal, tablet, mark, chosen)
 
   if not chosen.all(line => tablet.lines.has(line)) { return none }
   match (mark, chosen) {
     (some(at), []) => :mark(try tablet.marks.get(at))
+    (none, _) if goal.wants_fences() => :fences(fences_on(tablet, chosen))
     (none, [line]) => :line(tablet.marks[line.from], tablet.marks[line.to])
     else => none
   }
+}
+
+fn fences_on(tablet: Tablet, chosen: [Stroke]) -> List<Line> {
+  claim result.map(fence => fence.stroke) == as_pressed(tablet.lines, chosen)
+  claim every fence in result {
+    fence.a == tablet.marks[fence.stroke.from] and fence.b == tablet.marks[fence.stroke.to]
+  }
+
+  as_pressed(tablet.lines, chosen)
+    .map(stroke => Line { stroke, a: tablet.marks[stroke.from], b: tablet.marks[stroke.to] })
+}
+
+// The order of choosing never matters, since the judge is given the very same answer.
+pub proof fn order_never_matters(goal: Goal, tablet: Tablet, first: [Stroke], second: [Stroke]) {
+  require goal.wants_fences() and every line: Stroke { first.has(line) == second.has(line) }
+  claim handed_in(goal, tablet, none, first) == handed_in(goal, tablet, none, second)
 }
 
 pub fn bake(exercise: Exercise, tablet: Tablet, mark: Int?, chosen: [Stroke] = []) -> Baked {
@@ -52,7 +71,7 @@ pub fn bake(exercise: Exercise, tablet: Tablet, mark: Int?, chosen: [Stroke] = [
       and result.chosen == chosen
   }
 
-  answer = answer_on(tablet, mark, chosen) else fail Miss.wrong_kind
+  answer = answer_on(exercise.goal, tablet, mark, chosen) else fail Miss.wrong_kind
   if exercise.goal.miss(answer) is some(miss) { fail miss }
   Baked { exercise, tablet, mark, chosen }
 }

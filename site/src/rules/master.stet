@@ -1,6 +1,6 @@
 // The master's own tablet, which is made by the same rules as a player's.
 import ./attempt { Attempt }
-import ./choice { last_of }
+import ./choice { choice_of }
 import ./exercise { Exercise }
 import ./kiln { is_solved }
 import ./tablet
@@ -19,14 +19,15 @@ pub fn masters_attempt(exercise: Exercise, line_count: Int) -> Attempt {
   }
 
   claim if line_count == exercise.target() and exercise.goal is not :way(_) {
-    (result.stage is :baked(_))
-      == is_solved(exercise.goal, result.tablet, none, last_of(result.tablet.lines))
+    result.chosen == choice_of(exercise.goal, result.tablet.lines, exercise.masters_fences()) and (result.stage is :baked(_))
+      == is_solved(exercise.goal, result.tablet, none, result.chosen)
   }
 
   var shown = Attempt(exercise, lines: exercise.masters_lines()[..line_count])
   proof tablet.needs_every_line(exercise.given_marks(), exercise.given_banks(), lines, line_count)
   if line_count == exercise.target() {
     shown.hold(exercise.masters_mark())
+    shown.choose_only(exercise.masters_fences())
     shown.hand_in()
   }
 
