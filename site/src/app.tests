@@ -12,13 +12,13 @@ test "the page opens on the first exercise, with its four corners marked" {
 }
 
 test "an address names an exercise, and an unknown one is ignored" {
-  expect open_tab("/?tablet=pond").is_visible("Tablet 4 of 15")
+  expect open_tab("/?tablet=pond").is_visible("Tablet 4 of 20")
   expect open_tab("/?tablet=ziggurat").is_visible("The Well")
 }
 
 test "a tablet's number is pressed in tens and ones" {
   tab = open_tab("/?tablet=temple")
-  expect tab.is_visible("Tablet 13 of 15")
+  expect tab.is_visible("Tablet 13 of 20")
   expect (tab.count(css(".board .ten")), tab.count(css(".board .one"))) == (1, 3)
 }
 

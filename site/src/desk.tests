@@ -90,7 +90,7 @@ test "a fifth isn't taken for a seventh" {
   touch(tab, "DE CF AG FH AI J")
   tab.click("Hand in mark J")
   expect verdict(tab) == "That mark is 1/5 of the way along. He asked for 1/7 of the way, exactly."
-  expect tab.is_visible("0 of 15 baked")
+  expect tab.is_visible("0 of 20 baked")
 }
 
 test "a construction that isn't the master's passes too" {

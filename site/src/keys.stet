@@ -55,8 +55,9 @@ pub view Instructions() {
           "press a line along one."
         </li>
         <li>
-          <b>"Hand in a mark, or your last line."</b>
-          " If it's exact, it's baked and kept. If it's out by a hair, it gets the thumb."
+          <b>"Hand in a mark, a line or your fences."</b>
+          " Choose a line by its button, or stretch the string along it again. If your answer is "
+          "exact, it's baked and kept. If it's out by a hair, it gets the thumb."
         </li>
         <li><b>"Meet the target"</b> " number of lines, and the master adds his seal."</li>
       </ol>

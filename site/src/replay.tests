@@ -16,7 +16,7 @@ test "every exercise's replay draws its target number of lines, and ends on a co
     expect tab.count(css(".board .judgment:not(.wrong)")) == 1
   }
 
-  expect tab.is_visible("0 of 15 baked")
+  expect tab.is_visible("0 of 20 baked")
 }
 
 test "watching goes both ways, and leaves the player's own tablet alone" {

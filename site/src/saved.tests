@@ -90,7 +90,7 @@ test "a construction that was saved and baked can always be had back" {
 
   tab.set_storage_full(false)
   tab.reload()
-  if tab.is_visible("0 of 15 baked") { hand_in(tab, "E") }
+  if tab.is_visible("0 of 20 baked") { hand_in(tab, "E") }
   expect tab.texts(css(".shelves small"))[0] == "Sealed in 2 lines"
 }
 

@@ -40,7 +40,8 @@ view Shelved(exercise: Exercise, is_current: Bool) {
     <div class="tablet" class.baked={@baked is not none}>
       <svg viewBox={sketch.view_box} aria-hidden="true">
         <Land exercise={exercise}/>
-        if @baked is some(kept) and answer_on(exercise.goal, kept.tablet, kept.mark, kept.chosen) is some(answer) {
+        if @baked is some(kept)
+            and answer_on(exercise.goal, kept.tablet, kept.mark, kept.chosen) is some(answer) {
           <Judgment goal={exercise.goal} answer={answer} is_correct={true}/>
         }
         <Grooves tablet={@tablet}/>

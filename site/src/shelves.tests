@@ -15,7 +15,7 @@ test "a baked tablet is kept, and the page then opens on the next one" {
   bake_well(tab, "AB AC BD")
   expect tab.texts(css(".brief h2")) == ["The Well"]
   tab.reload()
-  expect tab.texts(css(".brief h2")) == ["Two Heirs"] and tab.is_visible("1 of 15 baked")
+  expect tab.texts(css(".brief h2")) == ["Two Heirs"] and tab.is_visible("1 of 20 baked")
   expect statuses(tab)[..2] == ["Baked in 3 lines", "Target 3 lines"]
   expect tab.count(css(".shelves .baked .line")) == 3
   tab.click(css(".shelves span", text: "The Well"))
@@ -70,20 +70,22 @@ test "a forged or damaged shelf bakes nothing" {
   for (text, count) in [(honest, 1), (honest.replace(":4", ":3"), 0), ("clay", 0)] {
     tab.store(:local, "taut-string.shelf", text)
     tab.reload()
-    expect tab.is_visible("{count} of 15 baked")
+    expect tab.is_visible("{count} of 20 baked")
   }
 }
 
 test "copying the master earns every seal, once a wasted line has been mended" {
   set_time_limit(120s)
   tab = open_tab("/")
+  player.mute(tab)
   touch(tab, "AB")
   for exercise in course.exercises {
     expect tab.count(css(".colophon")) == 0
     for step in exercise.steps { touch(tab, step.from + step.to) }
     touch(tab, exercise.answer else "")
+    for step in exercise.steps.filter(it => it.is_fence) { tab.click(step.from + step.to) }
     tab.click(css(".panel > .primary"))
-    if exercise.id != "examination" { tab.click("Next tablet") }
+    if exercise.id != "sluice" { tab.click("Next tablet") }
   }
 
   expect tab.has_text(css(".colophon"), "You could still earn 1 more seal.")
@@ -91,7 +93,7 @@ test "copying the master earns every seal, once a wasted line has been mended" {
   tab.click("Take fresh clay")
   bake_well(tab, "AC BD")
   expect statuses(tab)
-    == [2, 3, 3, 5, 6, 4, 4, 5, 5, 6, 2, 5, 6, 5, 7].map(n => "Sealed in {n} lines")
+    == [2, 3, 3, 5, 6, 4, 4, 5, 5, 6, 2, 5, 6, 5, 7, 3, 5, 6, 6, 8].map(n => "Sealed in {n} lines")
   expect tab.has_text(css(".colophon"), "every tablet bears the master's seal")
 }
 

@@ -1,4 +1,4 @@
-/* Three planks, with a lesson's five tablets standing on each. */
+/* Four planks, with a lesson's five tablets standing on each. */
 .shelves { display: grid; gap: 2.2rem; max-width: 76rem; margin: 2.5rem auto 0; scroll-margin-top: 1.5rem }
 .shelves .eyebrow { margin: 0 0 0.7rem; font-weight: 400 }
 

@@ -3,6 +3,7 @@ import ../rules/exercise { Exercise }
 import ../rules/master { is_replayable }
 import ./centers
 import ./halves
+import ./heirs
 import ./thirds
 
 pub data Lesson { key title: Text, exercises: List<Exercise> }
@@ -11,6 +12,7 @@ pub const lessons: List<Lesson> = [
   Lesson { title: "Centers", exercises: centers.exercises() },
   Lesson { title: "Halves", exercises: halves.exercises() },
   Lesson { title: "Thirds and worse", exercises: thirds.exercises() },
+  Lesson { title: "Many heirs", exercises: heirs.exercises() },
 ]
 
 pub const exercises: List<Exercise> = lessons.flat_map(lesson => lesson.exercises)

@@ -1,4 +1,4 @@
-import ../rules/choice { choice_of, last_of }
+import ../rules/choice { choice_of }
 import ../rules/kiln { answer_on }
 import ../rules/tablet { Stroke, Tablet }
 
@@ -18,6 +18,7 @@ test "no two exercises share an id" {
 }
 
 test "no exercise can be done in three lines or fewer, unless that's its target" {
+  set_time_limit(120s)
   for exercise in exercises {
     lines = min(exercise.target() - 1, 3)
     expect (exercise.id, can_solve(exercise, exercise.fresh_tablet(), lines))
@@ -26,14 +27,14 @@ test "no exercise can be done in three lines or fewer, unless that's its target"
 }
 
 test "that search does find a construction where there is one" {
-  expect exercises[..3].all(it => can_solve(it, it.fresh_tablet(), it.target()))
+  expect (exercises[..3] + [exercises[15]]).all(it => can_solve(it, it.fresh_tablet(), it.target()))
 }
 
 fn can_solve(exercise: Exercise, tablet: Tablet, lines: Int) -> Bool {
   if tablet.marks.any(mark => exercise.goal.miss(:mark(mark)) is none) { return true }
-  if answer_on(exercise.goal, tablet, none, last_of(tablet.lines)) is some(line)
-      and exercise.goal.miss(line) is none {
-    return true
+  for chosen in choices_with_last(tablet.lines) {
+    answer = answer_on(exercise.goal, tablet, none, chosen) else continue
+    if exercise.goal.miss(answer) is none { return true }
   }
 
   if lines == 0 { return false }
@@ -46,4 +47,12 @@ fn can_solve(exercise: Exercise, tablet: Tablet, lines: Int) -> Bool {
   }
 
   false
+}
+
+// Any other choice was tried before the last line was pressed.
+fn choices_with_last(lines: [Stroke]) -> List<List<Stroke>> {
+  last = lines.last() else return []
+  var choices: List<List<Stroke>> = [[last]]
+  for line in lines[..lines.size - 1] { choices += choices.map(chosen => chosen + [line]) }
+  choices
 }

@@ -1,5 +1,6 @@
 // What the stories and tasks tell the player, checked against the marks. The geometry here is in
 // whole numbers, and shares no code with the rules.
+import ../rules/division { Division, Gate }
 import ../rules/exercise { Exercise, Feature, Landmark }
 import ../rules/goal { Answer, Canal, Fence, Goal, Way }
 import ../rules/master { is_replayable }
@@ -19,6 +20,9 @@ type Fact =
   | gate_in(Text, Text)
   | palm_beyond(Text, Text)
   | is_rectangle
+  | gate_halves(Text, Text)
+  | twice_as_long(Text, Text)
+  | palm_within(Text)
 
 // Each phrase of a story or a task, with what has to be so for it to be true. The shape of the
 // field is here too, where the player is left to see it in the drawing.
@@ -105,6 +109,35 @@ fn told_in(id: Str) -> List<(Text, List<Fact>)> {
       ("a field, a palm", [:is_rectangle, :palm_beyond("E", "AB")]),
       ("south bank, going from D to C", south),
     ]
+    "cousins" => [
+      (
+        "The stones D and E are at the middles of the sloping banks",
+        [:stone_halves("D", "AC"), :stone_halves("E", "AB"), :faces("CB", :south)],
+      ),
+    ]
+    "gate" => [
+      ("a parallel-sided field", parallelogram),
+      (
+        "The gate E is at the middle of the north bank",
+        [:gate_halves("E", "AB"), :faces("AB", :north)],
+      ),
+    ]
+    "orchard" => [
+      ("square-cornered orchard", [:is_rectangle]),
+      ("its four palms", ["F", "G", "H", "I"].map(palm => Fact.palm_within(palm))),
+      ("The stone E is at the middle of the north bank", north_stone),
+    ]
+    "sisters" => [
+      (
+        "Its south bank is parallel to the north one",
+        south + [:faces("AB", :north), :parallel("AB", "DC")],
+      ),
+      ("just twice as long", [:twice_as_long("DC", "AB")]),
+    ]
+    "sluice" => [
+      ("square-cornered field", [:is_rectangle]),
+      ("The stone E is at the middle of the north bank", north_stone),
+    ]
     else => panic("write down what the story of {id} tells the player")
   }
 }
@@ -128,6 +161,16 @@ fn asked_in(it: Exercise) -> Goal {
       :fence(Fence { plots: [it.field, it.pond], whole: 2 })
     "Press a line through E that's parallel to the south bank." =>
       :canal(Canal { through: mark(it, 'E'), from: mark(it, 'C'), to: mark(it, 'B') })
+    "Choose fences that make six equal shares." => :division(Division { field: it.field, heirs: 6 })
+    "Choose fences that make three equal shares." =>
+      :division(Division { field: it.field, heirs: 3 })
+    "Choose fences that make four equal shares, each reaching the gate E." => reaching(it, "E", 4)
+    "Choose fences that make three equal shares, each reaching the corner A." =>
+      reaching(it, "A", 3)
+    "Choose fences that make four equal shares, each with a palm." => {
+      palms = it.landmarks.filter(landmark => landmark.feature == :palm).map(palm => palm.at)
+      :division(Division { field: it.field, heirs: 4, palms })
+    }
     else => panic("write down what \"{it.task}\" asks for")
   }
 }
@@ -177,8 +220,9 @@ fn figure_in(task: Str) -> Text? {
   figures.first_where(((phrase, _)) => task.contains(phrase))?.1
 }
 
+// What he says of a division is compared with a model, in heirs.tests.
 test "when the master says what he asked for, it's what the task asked for" {
-  for it in course.exercises {
+  for it in course.exercises.filter(it => not it.goal.wants_fences()) {
     quoted = reasons_given(it).filter_map(reason => reason.cut_text("He asked for ").1.map(Text))
     expect (it.id, quoted.is_empty()) == (it.id, figure_in(it.task) is none)
     figure = figure_in(it.task) else continue
@@ -204,7 +248,13 @@ test "no story has a middle, a parallel, a letter or a landmark that isn't check
     // "A" begins several sentences.
     expect (it.id, letters_in(rest).filter(letter => letter != 'A')) == (it.id, [])
     facts = told_in(it.id).flat_map(told => told.1)
-    placed = facts.count(fact => fact is :stone_halves(_, _) | :gate_in(_, _) | :palm_beyond(_, _))
+    placed = facts.count(
+      fact => fact is :stone_halves(_, _)
+        | :gate_in(_, _)
+        | :gate_halves(_, _)
+        | :palm_beyond(_, _)
+        | :palm_within(_)
+    )
     expect (it.id, placed) == (it.id, it.landmarks.size)
   }
 }
@@ -219,8 +269,10 @@ test "a hint or a remark only names marks that are there by then" {
   }
 }
 
-test "the palms really are at no special place" (east: Nudge, south: Nudge) {
-  for it in course.exercises.filter(it => it.landmarks.any(landmark => landmark.feature == :palm)) {
+test "the lone palms really are at no special place" (east: Nudge, south: Nudge) {
+  for it in course.exercises.filter(
+    it => it.landmarks.map(landmark => landmark.feature) == [:palm]
+  ) {
     (x, y) = place(it, 'E')
     palm = Landmark { feature: :palm, at: Point(100 * x + east, 100 * y + south, over: 100) }
     expect is_replayable(Exercise { ..it, landmarks: [palm] })
@@ -247,11 +299,7 @@ test "every mark starts inside the frame, and no two banks touch except at their
 
 fn holds(it: Exercise, fact: Fact) -> Bool {
   match fact {
-    :stone_halves(stone, bank) => {
-      (a, b) = ends(it, bank)
-      (x, y) = place(it, stone[0])
-      stands(it, :stone, stone) and (2 * x, 2 * y) == (a.0 + b.0, a.1 + b.1)
-    }
+    :stone_halves(stone, bank) => stands(it, :stone, stone) and is_middle(it, stone, bank)
     :parallel(first, second) => lean((0, 0), span(it, first), span(it, second)) == 0
     :longer(first, second) => squared(span(it, first)) > squared(span(it, second))
     :faces(bank, compass) => {
@@ -268,11 +316,23 @@ fn holds(it: Exercise, fact: Fact) -> Bool {
       (a, b) = ends(it, bank)
       stands(it, :palm, palm) and lean(a, b, place(it, palm[0])) * lean(a, b, place(it, 'C')) < 0
     }
+    :gate_halves(gate, bank) => stands(it, :gate, gate) and is_middle(it, gate, bank)
+    :twice_as_long(first, second) => squared(span(it, first)) == 4 * squared(span(it, second))
+    :palm_within(palm) => stands(it, :palm, palm) and ["AB", "BC", "CD", "DA"].all(bank => {
+      (a, b) = ends(it, bank)
+      lean(a, b, place(it, palm[0])) > 0
+    })
     :is_rectangle => {
       (top, side) = (span(it, "AB"), span(it, "AD"))
       it.field.size == 4 and top == span(it, "DC") and top.0 * side.0 + top.1 * side.1 == 0
     }
   }
+}
+
+fn is_middle(it: Exercise, letter: Str, bank: Str) -> Bool {
+  (a, b) = ends(it, bank)
+  (x, y) = place(it, letter[0])
+  (2 * x, 2 * y) == (a.0 + b.0, a.1 + b.1)
 }
 
 fn way(it: Exercise, letters: Str, part: Int, whole: Int) -> Goal {
@@ -281,6 +341,10 @@ fn way(it: Exercise, letters: Str, part: Int, whole: Int) -> Goal {
 
 fn fence(it: Exercise, gate: u8, whole: Int) -> Goal {
   :fence(Fence { plots: [it.field], whole, through: mark(it, gate) })
+}
+
+fn reaching(it: Exercise, name: Str, heirs: Int) -> Goal {
+  :division(Division { field: it.field, heirs, gate: Gate { name, at: mark(it, name[0]) } })
 }
 
 fn stands(it: Exercise, feature: Feature, letter: Str) -> Bool {

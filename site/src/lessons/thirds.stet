@@ -110,7 +110,7 @@ fn examination() -> Exercise {
     id: "examination",
     title: "The Examination",
     story: "The master has pulled up every stone. There's a field, a palm and your string. Do this, "
-      + "and you may call yourself a scribe.",
+      + "and he'll trust you with larger families.",
     task: "Mark a third of the south bank, going from D to C.",
     hint: "Find the middle, as you did with the other palm. Then treat the ox's forehead as if it "
       + "were the shrine's field.",

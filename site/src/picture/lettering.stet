@@ -27,10 +27,11 @@ data Patch { middle: Spot, size: Spot }
 const pit = patch(0.0, 0.0, 2.0 * pit_radius, 2.0 * pit_radius)
 const seal = patch(0.0, 0.0, 2.0 * sketch.seal_radius, 2.0 * sketch.seal_radius)
 
+// A palm's is just its crown, so that in an orchard its letter can stand close beside the trunk.
 table picture(feature: Feature) -> Patch {
   :stone => patch(0.0, -2.0, 32.0, 32.0)
   :gate  => patch(0.0, -6.0, 50.0, 36.0)
-  :palm  => patch(0.0, -44.0, 76.0, 96.0)
+  :palm  => patch(0.0, -56.0, 76.0, 72.0)
 }
 
 fn patch(x: F64, y: F64, width: F64, height: F64) -> Patch {
@@ -48,7 +49,10 @@ data Choice { offset: Spot, trouble: F64 }
 // Each letter takes its best place in turn, and then once more, when it can see all the rest.
 pub fn offsets(tablet: Tablet, landmarks: [Landmark]) -> List<Spot> {
   marks = tablet.marks.map(point => match landmarks.first_where(it => it.at == point) {
-    some(it) => Mark { spot: place(point), body: picture(it.feature), distance: landmark_distance }
+    some(it) => {
+      distance = if it.feature == :palm { usual_distance } else { landmark_distance }
+      Mark { spot: place(point), body: picture(it.feature), distance }
+    }
     none => Mark { spot: place(point), body: pit, distance: usual_distance }
   })
 

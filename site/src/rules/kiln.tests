@@ -71,6 +71,12 @@ test "each tablet is shelved under its own exercise, whatever order they're bake
 }
 
 fn masters(exercise: Exercise) -> Baked {
-  saved = Construction { lines: exercise.masters_lines(), mark: exercise.masters_mark() }
+  chosen: List<Stroke>? = if exercise.goal.wants_fences() {
+    exercise.masters_fences()
+  } else {
+    none
+  }
+
+  saved = Construction { lines: exercise.masters_lines(), mark: exercise.masters_mark(), chosen }
   saved.baked_for(exercise) else panic("the master is right")
 }

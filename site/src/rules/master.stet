@@ -19,8 +19,9 @@ pub fn masters_attempt(exercise: Exercise, line_count: Int) -> Attempt {
   }
 
   claim if line_count == exercise.target() and exercise.goal is not :way(_) {
-    result.chosen == choice_of(exercise.goal, result.tablet.lines, exercise.masters_fences()) and (result.stage is :baked(_))
-      == is_solved(exercise.goal, result.tablet, none, result.chosen)
+    result.chosen == choice_of(exercise.goal, result.tablet.lines, exercise.masters_fences())
+      and (result.stage is :baked(_))
+        == is_solved(exercise.goal, result.tablet, none, result.chosen)
   }
 
   var shown = Attempt(exercise, lines: exercise.masters_lines()[..line_count])
