@@ -49,7 +49,12 @@ fn one_gate() -> Exercise {
       Step { from: "B", to: "D", remark: "So is this. F is the center." },
       Step { from: "E", to: "F", remark: "The first fence halves the field.", is_fence: true },
       Step { from: "E", to: "C", remark: "The second halves the eastern half.", is_fence: true },
-      Step { from: "E", to: "D", remark: "The third halves the western. He hands in EF, EC and ED.", is_fence: true },
+      Step {
+        from: "E",
+        to: "D",
+        remark: "The third halves the western. He hands in EF, EC and ED.",
+        is_fence: true,
+      },
     ],
   }
 }
@@ -73,10 +78,20 @@ fn orchard() -> Exercise {
     steps: [
       Step { from: "A", to: "C", remark: "This runs through the palm F, so it's only a guide." },
       Step { from: "B", to: "D", remark: "J is the center." },
-      Step { from: "E", to: "J", remark: "The first fence halves the orchard, and marks K.", is_fence: true },
+      Step {
+        from: "E",
+        to: "J",
+        remark: "The first fence halves the orchard, and marks K.",
+        is_fence: true,
+      },
       Step { from: "B", to: "K", remark: "Here's a diagonal of the eastern half." },
       Step { from: "C", to: "E", remark: "N is that half's center." },
-      Step { from: "J", to: "N", remark: "This fence joins the centers. He hands in EJ and JN.", is_fence: true },
+      Step {
+        from: "J",
+        to: "N",
+        remark: "This fence joins the centers. He hands in EJ and JN.",
+        is_fence: true,
+      },
     ],
   }
 }
@@ -99,7 +114,12 @@ fn sisters() -> Exercise {
       Step { from: "A", to: "C", remark: "This fence cuts off a third.", is_fence: true },
       Step { from: "B", to: "D", remark: "The other diagonal crosses it at F." },
       Step { from: "E", to: "F", remark: "H is the middle of the south bank." },
-      Step { from: "A", to: "H", remark: "This fence halves the rest. He hands in AC and AH.", is_fence: true },
+      Step {
+        from: "A",
+        to: "H",
+        remark: "This fence halves the rest. He hands in AC and AH.",
+        is_fence: true,
+      },
     ],
   }
 }
@@ -125,9 +145,18 @@ fn sluice() -> Exercise {
       Step { from: "C", to: "E", remark: "G is a third of the way along one, as the shrine was." },
       Step { from: "D", to: "E", remark: "H is a third of the way along the other." },
       Step { from: "G", to: "H", remark: "So J is a third of the way down the west bank." },
-      Step { from: "J", to: "F", remark: "K is 2/3 down the east bank. M is 2/7 across, and 3/7 down." },
+      Step {
+        from: "J",
+        to: "F",
+        remark: "K is 2/3 down the east bank. M is 2/7 across, and 3/7 down.",
+      },
       Step { from: "A", to: "K", remark: "This fence cuts off a third.", is_fence: true },
-      Step { from: "A", to: "M", remark: "This fence ends 2/3 along the south bank. He hands in AK and AM.", is_fence: true },
+      Step {
+        from: "A",
+        to: "M",
+        remark: "This fence ends 2/3 along the south bank. He hands in AK and AM.",
+        is_fence: true,
+      },
     ],
   }
 }
