@@ -143,7 +143,8 @@ pub view Board(
       >
         <Numeral number={course.number(exercise)}/>
         <Land exercise={exercise}/>
-        if not attempt.is_wet() and answer_on(exercise.goal, @tablet, attempt.held, attempt.chosen) is some(answer) {
+        if not attempt.is_wet()
+            and answer_on(exercise.goal, @tablet, attempt.held, attempt.chosen) is some(answer) {
           <Judgment goal={exercise.goal} answer={answer} is_correct={attempt.stage is :baked(_)}/>
         }
         <Grooves tablet={@tablet} chosen={if @is_open { attempt.chosen } else { [] }}/>

@@ -119,7 +119,12 @@ fn save_draft(attempt: Attempt) {
   @drafts.read_again()
   if is_behind(attempt.exercise) { return }
   follow_drafts()
-  @unsaved_drafts[attempt.exercise.id] = if attempt.is_wet() { Draft { lines: attempt.tablet.lines, chosen: attempt.chosen } } else { Draft {} }
+  @unsaved_drafts[attempt.exercise.id] = if attempt.is_wet() {
+    Draft { lines: attempt.tablet.lines, chosen: attempt.chosen }
+  } else {
+    Draft {}
+  }
+
   @drafts_writer.set(@whole_drafts)
   if @drafts_writer.has_failed { return }
   @drafts.read_again()

@@ -80,7 +80,8 @@ fn flaw(flaw: Flaw) -> Text {
     :idle_fence(line) => "The fence {line_name(line)} doesn't cut the field."
     :wrong_count(found, wanted) => "That makes {found} shares. He asked for {wanted}."
     :unequal(smallest, wanted) => {
-      "The smallest share is {smallest.words()} of the field. " + "He asked for {wanted.words()}, exactly."
+      "The smallest share is {smallest.words()} of the field. "
+        + "He asked for {wanted.words()}, exactly."
     }
     :out_of_reach(gate) => "Not every share reaches {gate}."
     :through_palm => "A fence runs through a palm."

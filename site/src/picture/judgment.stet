@@ -25,7 +25,9 @@ pub view Judgment(goal: Goal, answer: Answer, is_correct: Bool) {
   </g>
 }
 
-fn right_across(a: Point, b: Point) -> Text { Segment { from: place(a), to: place(b) }.across().path() }
+fn right_across(a: Point, b: Point) -> Text {
+  Segment { from: place(a), to: place(b) }.across().path()
+}
 
 view EqualParts(way: Way) {
   (from, to) = (place(way.from), place(way.to))

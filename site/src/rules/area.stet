@@ -39,6 +39,11 @@ pub spec fn way_round(plot: [Point]) -> [Point] {
   if plot.size == 0 { plot } else { plot + [plot[0]] }
 }
 
+pub spec fn total_swept(peg: Point, plots: [List<Point>]) -> Ratio {
+  plot = plots.last() else return whole(0)
+  sum(total_swept(peg, plots[..plots.size - 1]), swept(peg, way_round(plot)))
+}
+
 // This much of the plot is on one side of the line, or else on the other.
 pub spec fn cuts_off(share: Ratio, plot: [Point], a: Point, b: Point) -> Bool {
   (all, right) = (swept(a, way_round(plot)), swept_beside(a, b, way_round(plot)))

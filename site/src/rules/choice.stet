@@ -6,7 +6,7 @@ pub spec fn is_choice(goal: Goal, lines: [Stroke], chosen: [Stroke]) -> Bool {
   (every line in chosen { lines.has(line) }) and match goal {
     :way(_) => chosen.is_empty()
     :canal(_) | :fence(_) => chosen.size == min(lines.size, 1)
-    :division(_) => chosen == as_pressed(lines, chosen)
+    :division(_) => true
   }
 }
 
@@ -20,7 +20,8 @@ pub fn as_pressed(lines: [Stroke], wanted: [Stroke]) -> List<Stroke> {
 // What's chosen if these lines are wanted. They may come from a save, and not be on the tablet.
 pub fn choice_of(goal: Goal, lines: [Stroke], wanted: [Stroke]) -> List<Stroke> {
   claim is_choice(goal, lines, result)
-  claim if is_choice(goal, lines, wanted) { result == wanted }
+  claim if goal.wants_fences() { result == as_pressed(lines, wanted) }
+  claim if goal.wants_line() and is_choice(goal, lines, wanted) { result == wanted }
   claim if goal.wants_line() and wanted.is_empty() { result == last_of(lines) }
 
   found = as_pressed(lines, wanted)
@@ -38,7 +39,11 @@ pub fn after_change(goal: Goal, lines: [Stroke], chosen: [Stroke]) -> List<Strok
 
 pub fn after_choosing(goal: Goal, lines: [Stroke], chosen: [Stroke], line: Stroke) -> List<Stroke> {
   if not goal.wants_fences() { return choice_of(goal, lines, [line]) }
-  choice_of(goal, lines, if chosen.has(line) { chosen.filter(it => it != line) } else { chosen + [line] })
+  choice_of(
+    goal,
+    lines,
+    if chosen.has(line) { chosen.filter(it => it != line) } else { chosen + [line] },
+  )
 }
 
 pub fn last_of(lines: [Stroke]) -> List<Stroke> {

@@ -58,6 +58,8 @@ fn fences_on(tablet: Tablet, chosen: [Stroke]) -> List<Line> {
 pub proof fn order_never_matters(goal: Goal, tablet: Tablet, first: [Stroke], second: [Stroke]) {
   require goal.wants_fences() and every line: Stroke { first.has(line) == second.has(line) }
   claim handed_in(goal, tablet, none, first) == handed_in(goal, tablet, none, second)
+
+  filter_same(tablet.lines, line => first.has(line), line => second.has(line))
 }
 
 pub fn bake(exercise: Exercise, tablet: Tablet, mark: Int?, chosen: [Stroke] = []) -> Baked {

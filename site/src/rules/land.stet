@@ -1,21 +1,29 @@
 // How a line shares out a plot of land. A plot is a list of its corners, in order.
-import ./area { cuts_off, is_part, swept, swept_beside, triangle, way_round, wedge }
+import ./area { cuts_off, is_part, swept, swept_beside, total_swept, triangle, way_round, wedge }
 import ./fraction { Fraction }
-import ./point { Point, are_in_line, crossing, side, spread }
+import ./point { Point, are_in_line, coincide, crossing, side, spread }
 import ./ratio { Ratio, are_equal, product, sum, whole }
 
 part proofs/land
+part proofs/pieces
+
+// None of the plot is on the left hand of someone who walks from a to b.
+pub spec fn is_beside(plot: [Point], a: Point, b: Point) -> Bool {
+  every corner in plot { spread(a, b, corner) >= 0 }
+}
 
 // The part of the plot that's on the right hand of someone who walks from a to b. If that's in
 // several pieces, they're joined along the line by strips that have no area.
 pub fn part_beside(plot: [Point], a: Point, b: Point) -> List<Point> {
   claim are_equal(swept(a, way_round(result)), swept_beside(a, b, way_round(plot)))
   claim every corner in result { spread(a, b, corner) >= 0 }
+  claim stays_within(result, plot)
 
   spec path = way_round(plot)
   var part = List<Point>()
   for at, corner in plot {
     invariant if plot.size > 0 { follows(kept(part, path[at], a, b), path[..at + 1], a, b) }
+    invariant stays_within(part, plot)
 
     next = plot[(at + 1) % plot.size]
     spec piece = kept(part, corner, a, b)
@@ -25,6 +33,7 @@ pub fn part_beside(plot: [Point], a: Point, b: Point) -> List<Point> {
     if here * there < 0 {
       cut = crossing(a, b, corner, next) else panic("a bank that changes sides crosses")
       proof follows_cut_bank(piece, path[..at + 1], cut, next, a, b)
+      proof cut_stays_within(part, plot, corner, next, cut, a, b)
       part.push(cut)
     } else {
       proof follows_uncut_bank(piece, path[..at + 1], next, a, b)
@@ -59,9 +68,22 @@ pub fn smaller_share(plot: [Point], a: Point, b: Point) -> Fraction {
 
 // The fraction of the plot's land that the piece has.
 pub fn part_of(piece: [Point], plot: [Point]) -> Fraction {
-  claim every part: Ratio { is_part(part, piece, plot) == are_equal(part, result.value()) }
+  claim is_part(result.value(), piece, plot)
+  claim every part: Ratio {
+    is_part(part, piece, plot) == are_equal(part, result.value())
+  }
 
-  doubled_area(piece).over(doubled_area(plot))
+  (own, all) = (doubled_area(piece), doubled_area(plot))
+  share = own.over(all)
+  prove are_equal(all.value(), swept(Point(0, 0), way_round(plot)))
+  prove plot.size > 0
+  spec (true_own, true_all) = (swept(plot[0], way_round(piece)), swept(plot[0], way_round(plot)))
+  proof is_true_share(share.value(), own.value(), all.value(), true_own, true_all)
+  prove every part: Ratio { is_part(part, piece, plot) == are_equal(part, share.value()) } by {
+    only_one_part(part, share.value(), true_own, true_all)
+  }
+
+  share
 }
 
 // Its sign depends on which way round the corners go.

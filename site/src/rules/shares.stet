@@ -1,7 +1,9 @@
 // The pieces that several fences leave of a field, and where a point is in one. This is all for
 // convex plots, of which a line leaves at most one piece on each side, and that's convex too.
-import ./land { part_beside, sign_of_side }
-import ./point { Point, spread }
+import ./area { swept, total_swept, way_round }
+import ./land { is_beside, part_beside, sign_of_side }
+import ./point { Point, coincide, spread }
+import ./ratio { are_equal, sum }
 import ./tablet { Stroke }
 
 // A line that's been pressed, with the places of its two marks.
@@ -32,27 +34,122 @@ pub spec fn is_cut(plot: [Point], line: Line) -> Bool {
 
 pub fn shares_left(field: [Point], fences: [Line]) -> List<List<Point>> {
   claim if fences.is_empty() { result.size == 1 }
+
+  // No fence runs through a share, and between them the shares have just the field's land.
   claim every share in result {
     every fence in fences { not is_cut(share, fence) }
   }
 
+  claim every peg: Point {
+    are_equal(total_swept(peg, result), swept(peg, way_round(field)))
+  }
+
   var shares: List<List<Point>> = [field]
-  for fence in fences { shares = split(shares, fence) }
+  for at, fence in fences {
+    invariant if at == 0 { shares.size == 1 }
+    invariant every done in fences[..at] {
+      every share in shares { not is_cut(share, done) }
+    }
+
+    invariant every peg: Point {
+      are_equal(total_swept(peg, shares), swept(peg, way_round(field)))
+    }
+
+    spec before = shares
+    shares = split(shares, fence)
+    prove every peg: Point {
+      are_equal(total_swept(peg, shares), swept(peg, way_round(field)))
+    } by {
+      ratio.equal_in_turn(
+        total_swept(peg, shares),
+        total_swept(peg, before),
+        swept(peg, way_round(field)),
+      )
+    }
+  }
+
   shares
 }
 
 fn split(plots: [List<Point>], fence: Line) -> List<List<Point>> {
-  var pieces = List<List<Point>>()
-  for plot in plots {
-    if fence.cuts(plot) {
-      pieces.push(part_beside(plot, fence.a, fence.b))
-      pieces.push(part_beside(plot, fence.b, fence.a))
-    } else {
-      pieces.push(plot)
+  claim every piece in result { not is_cut(piece, fence) }
+  claim every line: Line {
+    if every plot in plots { not is_cut(plot, line) } {
+      every piece in result { not is_cut(piece, line) }
     }
   }
 
+  claim every peg: Point { are_equal(total_swept(peg, result), total_swept(peg, plots)) }
+
+  var pieces = List<List<Point>>()
+  for at, plot in plots {
+    invariant every piece in pieces { not is_cut(piece, fence) }
+    invariant every line: Line {
+      if every whole in plots { not is_cut(whole, line) } {
+        every piece in pieces { not is_cut(piece, line) }
+      }
+    }
+
+    invariant every peg: Point {
+      are_equal(total_swept(peg, pieces), total_swept(peg, plots[..at]))
+    }
+
+    made = pieces_of(plot, fence)
+    prove every peg: Point {
+      are_equal(total_swept(peg, pieces + made), total_swept(peg, plots[..at + 1]))
+    } by {
+      land.totals_on(peg, pieces, made, total_swept(peg, plots[..at]), swept(peg, way_round(plot)))
+    }
+
+    pieces.append(made)
+  }
+
   pieces
+}
+
+fn pieces_of(plot: [Point], fence: Line) -> List<List<Point>> {
+  claim every piece in result { not is_cut(piece, fence) }
+  claim every line: Line {
+    if not is_cut(plot, line) {
+      every piece in result { not is_cut(piece, line) }
+    }
+  }
+
+  claim every peg: Point {
+    are_equal(total_swept(peg, result), swept(peg, way_round(plot)))
+  }
+
+  if not fence.cuts(plot) { return [plot] }
+  (right, left) = (part_beside(plot, fence.a, fence.b), part_beside(plot, fence.b, fence.a))
+  prove every corner in plot {
+    not coincide(fence.a, fence.b) or spread(fence.a, fence.b, corner) == 0
+  } by {
+    point.one_point_has_no_sides(fence.a, fence.b, corner)
+  }
+
+  prove every line: Line {
+    is_cut(plot, line) or not (is_cut(right, line) or is_cut(left, line))
+  } by {
+    uncut_is_beside(plot, line)
+    uncut_is_beside(right, line)
+    uncut_is_beside(left, line)
+  }
+
+  prove every peg: Point {
+    are_equal(total_swept(peg, [right, left]), swept(peg, way_round(plot)))
+  } by {
+    land.two_sides_make_all(peg, plot, right, left, fence.a, fence.b)
+  }
+
+  [right, left]
+}
+
+proof fn uncut_is_beside(plot: [Point], line: Line) {
+  claim is_cut(plot, line) != (is_beside(plot, line.a, line.b) or is_beside(plot, line.b, line.a))
+
+  prove every corner in plot {
+    spread(line.b, line.a, corner) == -spread(line.a, line.b, corner)
+  }
 }
 
 // A corner counts as being on the edge.
@@ -65,7 +162,11 @@ pub fn whereabouts(spot: Point, plot: [Point]) -> Whereabouts {
 
   var found = Whereabouts.inside
   for at, corner in plot {
+    invariant found != :outside and every edge in 0..at { inward(spot, plot, edge) >= 0 }
+    invariant (found == :inside) == every edge in 0..at { inward(spot, plot, edge) > 0 }
+
     side = sign_of_side(corner, plot[(at + 1) % plot.size], spot)
+    prove (side < 0) == (inward(spot, plot, at) < 0) and (side > 0) == (inward(spot, plot, at) > 0)
     if side < 0 { return :outside }
     if side == 0 { found = :on_edge }
   }
