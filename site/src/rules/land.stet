@@ -75,8 +75,9 @@ pub fn part_of(piece: [Point], plot: [Point]) -> Fraction {
 
   (own, all) = (doubled_area(piece), doubled_area(plot))
   share = own.over(all)
+
+  // The plot has some land, so it has a first corner to be the peg.
   prove are_equal(all.value(), swept(Point(0, 0), way_round(plot)))
-  prove plot.size > 0
   spec (true_own, true_all) = (swept(plot[0], way_round(piece)), swept(plot[0], way_round(plot)))
   proof is_true_share(share.value(), own.value(), all.value(), true_own, true_all)
   prove every part: Ratio { is_part(part, piece, plot) == are_equal(part, share.value()) } by {

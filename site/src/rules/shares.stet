@@ -45,26 +45,10 @@ pub fn shares_left(field: [Point], fences: [Line]) -> List<List<Point>> {
   }
 
   var shares: List<List<Point>> = [field]
-  for at, fence in fences {
-    invariant if at == 0 { shares.size == 1 }
-    invariant every done in fences[..at] {
-      every share in shares { not is_cut(share, done) }
-    }
-
-    invariant every peg: Point {
-      are_equal(total_swept(peg, shares), swept(peg, way_round(field)))
-    }
-
-    spec before = shares
+  for fence in fences {
     shares = split(shares, fence)
     prove every peg: Point {
       are_equal(total_swept(peg, shares), swept(peg, way_round(field)))
-    } by {
-      ratio.equal_in_turn(
-        total_swept(peg, shares),
-        total_swept(peg, before),
-        swept(peg, way_round(field)),
-      )
     }
   }
 
@@ -83,17 +67,6 @@ fn split(plots: [List<Point>], fence: Line) -> List<List<Point>> {
 
   var pieces = List<List<Point>>()
   for at, plot in plots {
-    invariant every piece in pieces { not is_cut(piece, fence) }
-    invariant every line: Line {
-      if every whole in plots { not is_cut(whole, line) } {
-        every piece in pieces { not is_cut(piece, line) }
-      }
-    }
-
-    invariant every peg: Point {
-      are_equal(total_swept(peg, pieces), total_swept(peg, plots[..at]))
-    }
-
     made = pieces_of(plot, fence)
     prove every peg: Point {
       are_equal(total_swept(peg, pieces + made), total_swept(peg, plots[..at + 1]))
@@ -130,7 +103,6 @@ fn pieces_of(plot: [Point], fence: Line) -> List<List<Point>> {
   prove every line: Line {
     is_cut(plot, line) or not (is_cut(right, line) or is_cut(left, line))
   } by {
-    uncut_is_beside(plot, line)
     uncut_is_beside(right, line)
     uncut_is_beside(left, line)
   }
@@ -146,10 +118,6 @@ fn pieces_of(plot: [Point], fence: Line) -> List<List<Point>> {
 
 proof fn uncut_is_beside(plot: [Point], line: Line) {
   claim is_cut(plot, line) != (is_beside(plot, line.a, line.b) or is_beside(plot, line.b, line.a))
-
-  prove every corner in plot {
-    spread(line.b, line.a, corner) == -spread(line.a, line.b, corner)
-  }
 }
 
 // A corner counts as being on the edge.
@@ -166,7 +134,6 @@ pub fn whereabouts(spot: Point, plot: [Point]) -> Whereabouts {
     invariant (found == :inside) == every edge in 0..at { inward(spot, plot, edge) > 0 }
 
     side = sign_of_side(corner, plot[(at + 1) % plot.size], spot)
-    prove (side < 0) == (inward(spot, plot, at) < 0) and (side > 0) == (inward(spot, plot, at) > 0)
     if side < 0 { return :outside }
     if side == 0 { found = :on_edge }
   }

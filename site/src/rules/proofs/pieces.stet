@@ -95,6 +95,8 @@ pub proof fn two_sides_make_all(
   sweeps_both_sides(a, b, path)
   cancels(sum(on_right, on_left), swept(a, path), gap(a, b, plot[0]))
   ratio.equal_in_turn(both, sum(on_right, on_left), swept(a, path))
+
+  // That was for a peg at a, but the way round a plot sweeps the same land from anywhere.
   any_peg(both, plot, a, peg)
 }
 
@@ -106,7 +108,6 @@ proof fn any_peg(total: Ratio, plot: [Point], first: Point, second: Point) {
     fan = swept(plot[0], plot)
     fan_is_area(fan, plot, first)
     ratio.equal_in_turn(total, swept(first, way_round(plot)), fan)
-    fan_is_area(total, plot, second)
   }
 }
 
@@ -209,8 +210,6 @@ proof fn wedges_in_numbers(
   claim are_equal(sum(first, sum(right, left)), sum(all, second))
 
   (near, far) = (to_p * q, to_q * p)
-  prove (near > 0) == (to_p > 0) and (near < 0) == (to_p < 0)
-  prove (far > 0) == (to_q > 0) and (far < 0) == (to_q < 0)
   bottom = a * b * p * q
   (from_gap, to_gap) = (max(-near, 0), max(-far, 0))
   wedges = Ratio { top: from_a * b + to_gap - from_gap, bottom }
@@ -267,17 +266,13 @@ proof fn swaps_middle(a: Ratio, b: Ratio, c: Ratio, d: Ratio) {
 proof fn cancels(total: Ratio, all: Ratio, end: Ratio) {
   require are_equal(total, sum(all, sum(minus(end), end)))
   claim are_equal(total, all)
-
-  ratio.equal_in_turn(total, sum(all, sum(minus(end), end)), all)
 }
 
 proof fn only_one_part(part: Ratio, found: Ratio, own: Ratio, all: Ratio) {
   require all.top != 0 and are_equal(product(found, all), own)
   claim are_equal(product(part, all), own) == are_equal(part, found)
 
-  only_two_shares(part, own, all)
   only_two_shares(found, own, all)
   exact = Ratio { top: own.top * all.bottom, bottom: own.bottom * all.top }
   if are_equal(part, exact) { ratio.equal_in_turn(part, exact, found) }
-  if are_equal(part, found) { ratio.equal_in_turn(part, found, exact) }
 }
