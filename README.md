@@ -1,13 +1,14 @@
 # The Scribe's Taut String
 
-A puzzle in fifteen clay tablets. You're a student in Sumer, with a string and nothing to measure
+A puzzle in twenty clay tablets. You're a student in Sumer, with a string and nothing to measure
 with, and your homework is to divide fields exactly: find a center, halve an inheritance, mark a
-seventh of a bank. The exercises are invented.
+seventh of a bank, share a field among six. The exercises are invented.
 
 - **Press a line** through two marks. Drag between them, tap them in turn, or type their names,
   such as A, or B2 on a crowded tablet.
 - **Each crossing is a new mark** to build on. Zoom in if they get crowded.
-- **Hand in** a mark, or your last line. If it's exact, the tablet is baked and goes on your shelf.
+- **Choose a line,** or several fences, by their buttons or by stretching the string along them.
+- **Hand in** a mark, or what you chose. If it's exact, the tablet is baked and goes on your shelf.
   If not, the master says what's wrong with it, and a thumb flattens it.
 - **Meet the target** number of lines to earn his seal. If you're stuck, take a hint, or watch him
   do it a line at a time.
@@ -28,6 +29,9 @@ It's written in Stet, whose pages are experimental. It has been tried only in Ch
 - The tablet zooms to eight times its size, and stray lines can put two marks under a pixel apart
   even then. A tap chooses the nearest mark, and the keyboard can choose any.
 - Your own lines can crowd marks without limit, so letters may overlap there.
+- The version from before "Many heirs" drops the chosen lines when it saves. So going back to it, or
+  playing in a tab that still runs it, can unbake any tablet whose answer isn't a mark or its last
+  line.
 
 ## The rules that it keeps
 
@@ -36,7 +40,7 @@ The brief left these open, so they were decided here:
 - A pressed line runs right across the tablet. A field's bank stops at its corners. A crossing
   counts if it's on or inside the ruled frame.
 - The same line can't be pressed twice, and the clay holds 16. That keeps the fractions, which have
-  no limit, quick to work with. The longest target is 7.
+  no limit, quick to work with. The longest target is 8.
 - Nothing passes until it's handed in, and any exact construction passes, not just the master's.
 - A wrong mark is told how far it is along the way that the task names. The Well names none, so
   there it's told only that it isn't the center.
@@ -83,6 +87,9 @@ rely on those of Stet's libraries for big integers, undo and JSON.
 - **A line goes only through two distinct points that are already marked.** It's accepted whenever
   it does, unless it's there already or the clay is full. A refused line only lets go of the string.
   That's proved of the attempt that the page calls, as well as of the tablet.
+- **Only lines on the tablet are ever chosen,** by the rules above. Stretching the string along a
+  line is the same as choosing it, which changes neither the clay nor its history. A tablet that's
+  loaded, or follows another tab, takes up the saved choice, as far as those lines are on it.
 - **Every crossing gets a mark, and nothing else does.** A new mark is exactly on the new line and
   on an earlier line or bank. No mark moves, and no two are in the same place.
 - **Fresh clay has just the exercise's own marks and banks.** Every later tablet is just what its
@@ -93,20 +100,26 @@ rely on those of Stet's libraries for big integers, undo and JSON.
   asked fraction of each plot on one side. The figure that the master finds for a wrong mark or
   fence is exact too, though he rounds a long one and says "about". Area is defined in area.stet, in
   a different way from how the code finds it.
+- **A division passes if and only if** each fence has some of the field's corners on each side, and
+  the shares that were found are as many as asked, are each exactly that part of the field, reach
+  the mark, and have a palm inside, with no palm on a fence. The order of choosing never matters.
+  Those shares lie within the field, no fence runs through one, and their areas add up to the
+  field's. That they don't overlap, and that a fence parts every two, is only tested.
 - **The asked-for figure in a verdict is the one that the judge looks for,** and a center's verdict
   has none. That it's the figure in the task's words, and is put into words rightly, is only tested.
 - **A tablet is baked if and only if the answer handed in passes.** That's the held mark if a mark
-  is asked for, and otherwise the last line. Once it's judged, only the thumb can change it, and
-  that leaves fresh clay, with nothing to undo or redo.
+  is asked for, and otherwise just what's chosen. Once it's judged, only the thumb can change it,
+  and that leaves fresh clay, with nothing to undo or redo.
 - **Undo brings back the tablet from before a line was pressed,** or before wet clay was flattened,
   and Redo reverses that. This is proved a step at a time, and longer runs are only tested.
-- **A baked tablet that's put on the shelf is found there again,** the very same, unless a shorter
-  correct one is there. It goes under its own exercise, and disturbs no other. Nothing is found but
-  a correct tablet for that exercise, and the shelf reads back from its JSON unchanged.
+- **A baked tablet that's put on the shelf is found there again,** the very same and with the same
+  lines chosen, unless a shorter correct one is there. It goes under its own exercise, and disturbs
+  no other. Nothing is found but a correct tablet for that exercise, and the shelf reads back from
+  its JSON unchanged.
 - **Adding a tab's unsaved tablets to a shelf loses none from either,** except to a correct one for
   that exercise with no more lines. That the page adds them to the newest shelf is only tested.
 - **Each target comes from a construction that can be replayed.** The replay shows the master's
-  first so many lines, pressed and judged by the player's rules. The build runs all fifteen, and the
+  first so many lines, pressed and judged by the player's rules. The build runs all twenty, and the
   claim in site/src/lessons/course.stet is refused unless each is baked in just its target number
   of lines, and has an id of its own. A seal is earned if and only if no more lines were used.
 
@@ -119,6 +132,7 @@ that the page writes to storage only when it saves the work, or turns the sound 
 - Reducing a fraction uses a library's gcd that isn't proved, so that division is checked.
 - A claim can't see into the library's undo history, so Undo and Redo check that the tablet that
   comes back began with this exercise's marks and banks.
+- Finding shares takes a convex field, so that's checked whenever a division is set.
 
 ### Only tested
 
@@ -128,20 +142,24 @@ that the page writes to storage only when it saves the work, or turns the sound 
 - The claims' area is the everyday one. Shares are compared with figures worked out by hand, and
   with counting grains of sand, and no exercise has banks that cross each other.
 - No exercise has a shortcut of three lines or fewer. Beyond that, the tests don't show that a
-  target is the least possible, and the page has a word of praise for anyone who beats one. A search
-  of every shorter construction found none, but it was run just once, in floats, and isn't kept.
+  target is the least possible, and the page has a word of praise for anyone who beats one. For the
+  first fifteen, a search of every shorter construction found none, but it was run just once, in
+  floats, and isn't kept. The last five have the owner's targets.
 - Which reason is given for a refused line or a wrong answer. What the master says he asked for is
   compared with the task for every wrong mark, or line through two, on his finished tablets.
-- Page tests cover dragging, touch, keys, zoom, undo, all fifteen replays, saving, two tabs, forged
-  saves, a full browser, the master's verdicts and what's drawn. After each event, they check that a
-  tablet that's shown as baked is on the shelf, or a shorter one is. That's the shelf in memory,
-  whether or not it could be saved. The drawing uses floats, which no rule reads.
-- On the master's fifteen constructions, after each line, unzoomed, at 390 and 1280 pixels wide, no
+- Which fault of a division he gives, which fence he names, and that the share he calls the smallest
+  is. Every choice of his own lines is compared with a model that counts grains of sand.
+- Page tests cover dragging, touch, keys, zoom, undo, choosing, all twenty replays, saving, two
+  tabs, old and forged saves, a full browser, the master's verdicts, the tints and what's drawn.
+  After each event, they check that a tablet that's shown as baked is on the shelf, or a shorter one
+  is. That's the shelf in memory, whether or not it could be saved. The drawing uses floats, which
+  no rule reads.
+- On the master's twenty constructions, after each line, unzoomed, at 390 and 1280 pixels wide, no
   letter overlaps another or covers a mark, and each is clearly nearest to its own. That's measured
   in Chromium, with whichever serif font it has. The ink has as much contrast on water as on soil.
-- Random sessions check that two tabs show the same wet lines, that a baked construction outlasts a
-  failed save, and that typing a name chooses the mark that has it. Others have three tabs save with
-  and without room, and compare the stored shelf with a plain model's.
+- Random sessions check that two tabs show the same wet lines and choice, that a baked construction
+  outlasts a failed save, and that typing a name chooses the mark that has it. Others have three
+  tabs save with and without room, and compare the stored shelf with a plain model's.
 
 The sounds and the animations aren't tested. Nor are the hints and explanations, except that a hint
 or a remark on one of the master's lines names only marks that are there.
