@@ -88,8 +88,8 @@ rely on those of Stet's libraries for big integers, undo and JSON.
   it does, unless it's there already or the clay is full. A refused line only lets go of the string.
   That's proved of the attempt that the page calls, as well as of the tablet.
 - **Only lines on the tablet are ever chosen,** by the rules above. Stretching the string along a
-  line is the same as choosing it, which changes neither the clay nor its history. A tablet that's
-  loaded, or follows another tab, takes up the saved choice, as far as those lines are on it.
+  line is the same as choosing it, which changes neither the clay nor its history. That wet lines
+  keep their choice through a reload, or in another tab, is only tested.
 - **Every crossing gets a mark, and nothing else does.** A new mark is exactly on the new line and
   on an earlier line or bank. No mark moves, and no two are in the same place.
 - **Fresh clay has just the exercise's own marks and banks.** Every later tablet is just what its

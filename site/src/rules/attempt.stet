@@ -142,6 +142,7 @@ pub fn Attempt.press(edit self, line: Stroke) -> Refusal? {
 // Stretching the string along a line that's there chooses it, unless a mark is asked for. Anywhere
 // else it presses one, and returns why that was refused, if it was.
 pub fn Attempt.stretch(edit self, string: Stroke) -> Refusal? {
+  claim if old @is_wet() { @is_wet() and @held is none }
   claim if old @is_wet() {
     if not @exercise.goal.wants_mark() and old @tablet.line_along(string) is some(line) {
       result is none and has_chosen(old self, line, self)
@@ -149,6 +150,7 @@ pub fn Attempt.stretch(edit self, string: Stroke) -> Refusal? {
       result is none
         and is_pressed(old @tablet, string, @tablet)
         and @behind() == old @tablet
+        and @ahead() is none
         and keeps_fences(old self, self)
     } else {
       result is not none and identical(self, Attempt { ..old self, held: none })

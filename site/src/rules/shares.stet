@@ -1,7 +1,7 @@
 // The pieces that several fences leave of a field, and where a point is in one. This is all for
 // convex plots, of which a line leaves at most one piece on each side, and that's convex too.
 import ./area { swept, total_swept, way_round }
-import ./land { is_beside, part_beside, sign_of_side }
+import ./land { is_beside, part_beside, sign_of_side, stays_within }
 import ./point { Point, coincide, spread }
 import ./ratio { are_equal, sum }
 import ./tablet { Stroke }
@@ -34,6 +34,7 @@ pub spec fn is_cut(plot: [Point], line: Line) -> Bool {
 
 pub fn shares_left(field: [Point], fences: [Line]) -> List<List<Point>> {
   claim if fences.is_empty() { result.size == 1 }
+  claim every share in result { stays_within(share, field) }
 
   // No fence runs through a share, and between them the shares have just the field's land.
   claim every share in result {
@@ -56,6 +57,10 @@ pub fn shares_left(field: [Point], fences: [Line]) -> List<List<Point>> {
 }
 
 fn split(plots: [List<Point>], fence: Line) -> List<List<Point>> {
+  claim every piece in result {
+    any plot in plots { stays_within(piece, plot) }
+  }
+
   claim every piece in result { not is_cut(piece, fence) }
   claim every line: Line {
     if every plot in plots { not is_cut(plot, line) } {
@@ -81,6 +86,7 @@ fn split(plots: [List<Point>], fence: Line) -> List<List<Point>> {
 }
 
 fn pieces_of(plot: [Point], fence: Line) -> List<List<Point>> {
+  claim every piece in result { stays_within(piece, plot) }
   claim every piece in result { not is_cut(piece, fence) }
   claim every line: Line {
     if not is_cut(plot, line) {

@@ -2,7 +2,7 @@
 part of land
 
 // Any line that has the whole plot on one side has the piece there too.
-spec fn stays_within(piece: [Point], plot: [Point]) -> Bool {
+pub spec fn stays_within(piece: [Point], plot: [Point]) -> Bool {
   every c: Point {
     every d: Point {
       if is_beside(plot, c, d) { is_beside(piece, c, d) }
