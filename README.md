@@ -20,9 +20,19 @@ It's written in Stet, whose pages are experimental. It has been tried only in Ch
     stet test           # runs the tests, some of them in Chromium
     stet release        # writes the site to site/dist
 
+## A question for the owner
+
+**May a line be rubbed out if a later one was built on it?** The ticket says that any line may, and
+that no other line goes. The brief says that a line goes only through two points already marked.
+Both can't hold: on Two Heirs, press AC, BD and EF, rub out the diagonals, and a fence that nothing
+constructs would be sealed in one line. So the brief's rule is kept. Such a line is offered, but
+picking it is refused, and the page names the line that needs it. Lines keep the order that they
+were pressed in, so that's so even if a still later line would make the missing mark again.
+
 ## Limits
 
-- Undo can't bring back flattened clay after you leave the exercise, or reload the page.
+- Undo can't bring back flattened clay or a rubbed-out line after you leave the exercise, or reload
+  the page.
 - The shelf is in the browser's ordinary storage, where Stet's guide says that a killed browser can
   lose its last minute of saves. That storage has no lock either, so if two tabs save within a few
   milliseconds of each other, one save may be lost.
@@ -78,6 +88,21 @@ Choosing lines, and dividing a field among many heirs:
   a share with no palm. Running along a bank or touching a corner isn't cutting.
 - Judged shares have two tints, and those on the two sides of a fence always differ. Shares that
   meet only at a point may have the same.
+
+Rubbing out a line:
+
+- **Rubbing out a line takes away no other line,** and never moves a line or a mark that stays. The
+  clay is left as if the other lines had been pressed without it, in the same order.
+- **Undo straight afterward brings back the very lines, marks and letters.** It's one step.
+- It's refused if and only if, without it, some later line wouldn't have had two marks to go through
+  when its turn came. Any two will do. A refusal only lets go of the string, and ends the question.
+- A line's name follows its two marks. If one of them wouldn't have been there yet, the earliest
+  other mark on the line takes its place.
+- A fence that stays on the clay stays chosen or unchosen, whatever it's called, through rubbing
+  out, Undo and Redo.
+- Escape, the same button, or any other move ends the question. That includes touching a mark,
+  watching the master, leaving the exercise, and a move on it in another tab. Zooming, a hint and
+  the instructions aren't moves. Asking leaves the string pinned, and Escape lets go of it as ever.
 
 ### Proved
 
