@@ -13,6 +13,9 @@ pub fn refusal(refusal: Refusal) -> Text {
     :no_such_mark | :same_mark => "A line needs two different marks."
     :already_pressed => "There's already a line through those two marks."
     :clay_is_full => "The clay holds only {max_lines} lines. Undo one, or flatten it."
+    :needed(line, later) => {
+      "{line_name(line)} has to stay, since {line_name(later)} couldn't be pressed without it."
+    }
   }
 }
 

@@ -13,7 +13,13 @@ pub const max_lines = 16
 pub data Stroke { from: Int, to: Int }
 Stroke is Json
 
-pub type Refusal = no_such_mark | same_mark | already_pressed | clay_is_full
+// Why a line can't be pressed, or can't be rubbed out.
+pub type Refusal =
+  | no_such_mark
+  | same_mark
+  | already_pressed
+  | clay_is_full
+  | needed(line: Stroke, later: Stroke)
 
 // A bank is an edge that the exercise gives, and stops at its two marks. A line is pressed by the
 // player, and runs right across the clay.
