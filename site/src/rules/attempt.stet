@@ -1,10 +1,11 @@
 // One try at an exercise, from fresh clay until it's baked or flattened.
 import extra/undo
-import ./choice { after_change, after_choosing, choice_of, is_choice, last_of }
+import ./choice { after_change, after_choosing, after_relettering, choice_of, is_choice, last_of }
 import ./exercise { Exercise }
 import ./goal { Miss, quotes_truly }
 import ./kiln { Baked, is_solved }
-import ./tablet { Refusal, Stroke, Tablet, is_pressed }
+import ./rubbing { rubbed_out }
+import ./tablet { Refusal, Stroke, Tablet, is_pressed, lies_along }
 
 // A tablet can be changed only while it's wet. Once it's been judged, all that's left to do is to
 // start again.
@@ -50,11 +51,22 @@ pub type Attempt {
   }
 
   // A fence is chosen only by choosing it, and stays so for as long as it's on the clay.
-  claim every pub method except [choose, choose_only, stretch] { keeps_fences(old self, self) }
+  claim every pub method except [choose, choose_only, stretch, rub_out, undo, redo] {
+    keeps_fences(old self, self)
+  }
 
 spec fn keeps_fences(before: Attempt, after: Attempt) -> Bool {
   not before.exercise.goal.wants_fences() or every line: Stroke {
     after.chosen.has(line) == (before.chosen.has(line) and after.tablet.lines.has(line))
+  }
+}
+
+// The same, where the marks may have been lettered anew: a line is chosen if and only if it lies
+// just where a chosen one did.
+spec fn follows_fences(before: Attempt, after: Attempt) -> Bool {
+  not before.exercise.goal.wants_fences() or every line in after.tablet.lines {
+    after.chosen.has(line)
+      == any fence in before.chosen { lies_along(before.tablet, fence, after.tablet, line) }
   }
 }
 
@@ -201,35 +213,58 @@ spec fn has_chosen(before: Attempt, line: Stroke, after: Attempt) -> Bool {
     }
 }
 
+// Rubs out the line at this place in the tablet's list, or returns why that was refused. Either
+// way, the string is let go.
+pub fn Attempt.rub_out(edit self, stray: Int) -> Refusal? {
+  require 0 <= stray < @tablet.lines.size
+
+  if not @is_wet() { return none }
+  @held = none
+  after = rubbed_out(@tablet, stray, @fresh) catch refusal { return refusal }
+  @chosen = after_relettering(@exercise.goal, @tablet, @chosen, after)
+  @history.record(replace(edit @tablet, after))
+  none
+}
+
 pub fn Attempt.can_undo(self) -> Bool { @is_wet() and @history.can_undo() }
 pub fn Attempt.can_redo(self) -> Bool { @is_wet() and @history.can_redo() }
 
 pub fn Attempt.undo(edit self) {
   claim if old @is_wet() and old @behind() is some(earlier) {
-    @tablet == earlier and @ahead() == old @tablet and @is_wet() and @held is none
+    @tablet == earlier
+      and @ahead() == old @tablet
+      and @is_wet()
+      and @held is none
+      and follows_fences(old self, self)
   } else {
     identical(self, old self)
   }
 
   if not @can_undo() { return }
   @held = none
+  before = copy @tablet
   @history.undo(edit @tablet)
   check_same_start(@tablet, @fresh)
-  @chosen = after_change(@exercise.goal, @tablet.lines, @chosen)
+  @chosen = after_relettering(@exercise.goal, before, @chosen, @tablet)
 }
 
 pub fn Attempt.redo(edit self) {
   claim if old @is_wet() and old @ahead() is some(later) {
-    @tablet == later and @behind() == old @tablet and @is_wet() and @held is none
+    @tablet == later
+      and @behind() == old @tablet
+      and @is_wet()
+      and @held is none
+      and follows_fences(old self, self)
   } else {
     identical(self, old self)
   }
 
   if not @can_redo() { return }
   @held = none
+  before = copy @tablet
   @history.redo(edit @tablet)
   check_same_start(@tablet, @fresh)
-  @chosen = after_change(@exercise.goal, @tablet.lines, @chosen)
+  @chosen = after_relettering(@exercise.goal, before, @chosen, @tablet)
 }
 
 // A History keeps its steps private, so no claim can say that they're all this exercise's.

@@ -3,7 +3,7 @@ import ../lessons/course
 import ./division { Division }
 
 type Mark = Int where -1 <= it <= 8
-type Deed = hold(Mark) | press(Mark, Mark) | undo | redo | hand_in | flatten
+type Deed = hold(Mark) | press(Mark, Mark) | rub_out(u8) | undo | redo | hand_in | flatten
 
 fn well_with_diagonals() -> Attempt {
   Attempt(course.exercises[0], lines: course.exercises[0].masters_lines())
@@ -72,6 +72,8 @@ test "an attempt agrees with a plain list of the versions of its lines" (
       :press(from, to) => if can_replay(exercise, lines + [Stroke { from, to }]) {
         made = lines + [Stroke { from, to }]
       }
+      // Which lines can go, and what's left, is checked in rubbing.tests.
+      :rub_out(at) => if not lines.is_empty() { made = without(exercise, lines, at % lines.size) }
       :undo => now = max(now - 1, 0)
       :redo => now = min(now + 1, versions.size - 1)
       :hand_in => is_judged = if is_fence { not lines.is_empty() } else { attempt.held is not none }
@@ -96,10 +98,18 @@ fn can_replay(exercise: Exercise, lines: [Stroke]) -> Bool {
   true
 }
 
+fn without(exercise: Exercise, lines: [Stroke], stray: Int) -> List<Stroke>? {
+  left = rubbed_out(exercise.replay(lines), stray, exercise.fresh_tablet()) catch _ { return none }
+  left.lines
+}
+
 fn perform(edit attempt: Attempt, deed: Deed) {
   match deed {
     :hold(mark) => attempt.hold(mark)
     :press(from, to) => _ = attempt.press(Stroke { from, to })
+    :rub_out(at) => if not attempt.tablet.lines.is_empty() {
+      _ = attempt.rub_out(at % attempt.tablet.lines.size)
+    }
     :undo => attempt.undo()
     :redo => attempt.redo()
     :hand_in => attempt.hand_in()
@@ -141,4 +151,64 @@ test "the fences that are judged and shelved agree with a plain set of those tha
   }
 
   expect baked_count > 0
+}
+
+test "a refused rubbing out only lets go of the string" {
+  heirs = course.exercises[1]
+  before = Attempt(heirs, lines: heirs.masters_lines())
+  var attempt = copy before
+  attempt.hold(0)
+  expect attempt.rub_out(0) is some(:needed(_, _)) and attempt == before
+}
+
+test "a fence keeps its choice through rubbing out, Undo and Redo, whatever it's called" {
+  expect List.filled_by(30, seed => renamings_in_session(seed)).sum() > 0
+}
+
+// AC, BD, EF, CE, DE, HI, KF, AM and AO. EF is a stray, whose marks shift the later letters.
+const sluice_ends = [(0, 2), (1, 3), (4, 5), (2, 4), (3, 4), (7, 8), (10, 5), (0, 12), (0, 14)]
+
+// Compares random moves on The Sluice with a model, which numbers each line as it's pressed and
+// never looks at where it lies. Returns how often rubbing out renamed a chosen fence.
+fn renamings_in_session(seed: Int) -> Int {
+  lines = sluice_ends.map(((from, to)) => Stroke { from, to })
+  var rng = random.new(seed), attempt = Attempt(course.exercises[19], lines: lines), renamed = 0
+  var versions = List.filled_by(lines.size + 1, count => List.filled_by(count, at => at))
+  var now = lines.size, ticked = Set<Int>()
+  for new_number in 100..130 {
+    (numbers, before) = (copy versions[now], copy attempt)
+    at = rng.below(max(numbers.size, 1))
+    var made: List<Int>? = none
+    match rng.below(10) {
+      0 => {
+        line = Stroke { from: rng.below(5), to: rng.below(before.tablet.marks.size) }
+        if attempt.press(line) is none { made = numbers + [new_number] }
+      }
+      1 => (attempt, now) = (after(attempt, :undo), max(now - 1, 0))
+      2 => (attempt, now) = (after(attempt, :redo), min(now + 1, versions.size - 1))
+      _ if numbers.is_empty() => {}
+      3..=5 => if attempt.rub_out(at) is none {
+        made = numbers[..at] + numbers[at + 1..]
+        expect after(attempt, :undo).tablet == before.tablet
+        if not attempt.chosen.all(fence => before.chosen.has(fence)) { renamed += 1 }
+      }
+      else => {
+        attempt.choose(before.tablet.lines[at])
+        number = numbers[at]
+        if ticked.has(number) { _ = ticked.swap_remove(number) } else { ticked.add(number) }
+      }
+    }
+
+    if made is some(version) { (versions, now) = (versions[..now + 1] + [version], now + 1) }
+    ticked.retain(number => versions[now].has(number))
+    expect attempt.tablet.lines.map(line => attempt.chosen.has(line))
+      == versions[now].map(number => ticked.has(number))
+  }
+
+  renamed
+}
+
+fn after(take attempt: Attempt, deed: Deed) -> Attempt {
+  perform(edit attempt, deed)
+  attempt
 }

@@ -1,6 +1,6 @@
 // Which of a tablet's lines are chosen to be handed in.
 import ./goal { Goal }
-import ./tablet { Stroke }
+import ./tablet { Stroke, Tablet, is_same_line }
 
 pub spec fn is_choice(goal: Goal, lines: [Stroke], chosen: [Stroke]) -> Bool {
   (every line in chosen { lines.has(line) }) and match goal {
@@ -35,6 +35,19 @@ pub fn choice_of(goal: Goal, lines: [Stroke], wanted: [Stroke]) -> List<Stroke> 
 // What's chosen once the tablet's lines have changed to these. Only fences stay chosen.
 pub fn after_change(goal: Goal, lines: [Stroke], chosen: [Stroke]) -> List<Stroke> {
   choice_of(goal, lines, if goal.wants_fences() { chosen } else { [] })
+}
+
+// What's chosen once one tablet has replaced another. Their marks may be lettered differently, so a
+// fence is known by where it lies, and not by its name.
+pub fn after_relettering(
+  goal: Goal,
+  before: Tablet,
+  chosen: [Stroke],
+  after: Tablet,
+) -> List<Stroke> {
+  still_chosen =
+    after.lines.filter(line => chosen.any(fence => is_same_line(before, fence, after, line)))
+  after_change(goal, after.lines, still_chosen)
 }
 
 pub fn after_choosing(goal: Goal, lines: [Stroke], chosen: [Stroke], line: Stroke) -> List<Stroke> {

@@ -146,6 +146,20 @@ pub fn Tablet.passes(self, line: Stroke, mark: Int) -> Bool {
   side(@marks[line.from], @marks[line.to], @marks[mark]).is_zero()
 }
 
+// The second tablet's line lies just where the first's does, whatever marks they're named by.
+pub fn is_same_line(first: Tablet, line: Stroke, second: Tablet, other: Stroke) -> Bool {
+  require first.lines.has(line) and second.lines.has(other)
+  claim result == lies_along(first, line, second, other)
+
+  (a, b) = (first.marks[line.from], first.marks[line.to])
+  side(a, b, second.marks[other.from]).is_zero() and side(a, b, second.marks[other.to]).is_zero()
+}
+
+pub spec fn lies_along(first: Tablet, line: Stroke, second: Tablet, other: Stroke) -> Bool {
+  is_on(first.marks, line, second.marks[other.from])
+    and is_on(first.marks, line, second.marks[other.to])
+}
+
 pub spec fn is_pressed(before: Tablet, line: Stroke, after: Tablet) -> Bool {
   before.allows(line)
     and after.lines == before.lines + [line]
