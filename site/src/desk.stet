@@ -57,7 +57,7 @@ view Brief(exercise: Exercise) {
 }
 
 view Prompt() {
-  <p class="prompt" class.refused={work.refusal is not none} role="status">
+  <p id="prompt" class="prompt" class.refused={work.refusal is not none} role="status">
     if work.is_watching {
       "This is the master's tablet. Yours is just as you left it."
     } else if work.refusal is some(refusal) {
@@ -84,7 +84,7 @@ view Tools() {
   <button class="primary" disabled={not work.attempt.can_hand_in()} on.click={work.hand_in()}>
     {words.hand_in_label(work.attempt)}
   </button>
-  <div class="tools">
+  <div class="tools changes">
     <button disabled={not work.attempt.can_undo()} on.click={work.undo()}>
       <Icon name={icons.undo_2}/>
       "Undo"
@@ -97,5 +97,25 @@ view Tools() {
       <Icon name={icons.fingerprint_pattern}/>
       "Flatten"
     </button>
+    <button
+      id="rub-out"
+      disabled={work.attempt.tablet.lines.is_empty()}
+      aria-expanded={work.is_asking}
+      on.click={work.toggle_question()}
+    >
+      <Icon name={icons.eraser}/>
+      "Rub out"
+    </button>
+  </div>
+  if work.is_asking { <Question/> }
+}
+
+view Question() {
+  <div id="question" class="question" role="group" aria-labelledby="which-line" tabindex="-1">
+    <p id="which-line">"Which line shall I rub out?"</p>
+    for at, line in work.attempt.tablet.lines key at {
+      name = words.line_name(line)
+      <button aria-label="Rub out {name}" on.click={work.rub_out(at)}>{name}</button>
+    }
   </div>
 }

@@ -32,7 +32,7 @@ fn run(key: Key) {
     :explain => explain()
     :let_go if work.is_watching => work.stop_watching()
     _ if work.is_watching => return
-    :let_go => work.hold(none)
+    :let_go => work.let_go()
     :undo => work.undo()
     :redo => work.redo()
     :hand_in => work.hand_in()
@@ -53,6 +53,11 @@ pub view Instructions() {
           <b>"Every crossing is a new mark,"</b>
           " if it's inside the ruled frame. A field's banks stop at their corners, unless you "
           "press a line along one."
+        </li>
+        <li>
+          <b>"Rub out a stray line,"</b>
+          " and it no longer counts. Its marks go with it, and the rest are lettered again. It has "
+          "to stay if a later line couldn't be pressed without it."
         </li>
         <li>
           <b>"Hand in a mark, a line or your fences."</b>

@@ -16,6 +16,11 @@ pub fn choose(tab: BrowserTab, lines: Str) {
 pub fn chosen(tab: BrowserTab) -> Text { tab.texts(css(".choices [aria-pressed=true]")).join(" ") }
 pub fn choices(tab: BrowserTab) -> Text { tab.texts(css(".choices button")).join(" ") }
 
+pub fn rub_out(tab: BrowserTab, line: Str) {
+  tab.click("Rub out")
+  tab.click("Rub out {line}")
+}
+
 // Sound would move a test to Chromium, which is much slower.
 pub fn mute(tab: BrowserTab) { tab.store(:local, "taut-string.muted", "true") }
 

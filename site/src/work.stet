@@ -18,7 +18,10 @@ pub var attempt = saved.resume(@addressed)
 pub live exercise = @attempt.exercise
 pub var refusal: Refusal? = none
 
-// The tablet that the thumb is rubbing out.
+// Whether the page is asking which line to rub out.
+pub var is_asking = false
+
+// The tablet that the thumb is flattening.
 pub var smeared: Tablet? = none
 
 // How many of the master's lines are showing, while the player watches him.
@@ -57,19 +60,30 @@ task follow_other_tabs {
     @attempt = latest
   }
 
-  @refusal = none
+  move_on()
 }
 
 fn open(next: Exercise) {
   @attempt = saved.catch_up(next)
-  @refusal = none
+  move_on()
   @smeared = none
   @watched = none
 }
 
-pub fn hold(mark: Int?) {
+// A refusal or a question lasts only until the next move.
+fn move_on() {
   @refusal = none
+  @is_asking = false
+}
+
+pub fn hold(mark: Int?) {
+  move_on()
   @attempt.hold(mark)
+}
+
+pub fn let_go() {
+  if @is_asking { Window.focus("rub-out") }
+  hold(none)
 }
 
 // The first touch pins the string, and the second stretches it or lets go.
@@ -88,6 +102,7 @@ pub fn type_letter(letter: Str) {
 pub fn type_digit(digit: Str) {
   last = @typed.take() else return
   if @is_watching or @attempt != last.after { return }
+  move_on()
   @attempt = last.before
   if @attempt.tablet != last.after.tablet or @attempt.chosen != last.after.chosen { settle() }
   @refusal = last.refusal_before
@@ -102,6 +117,7 @@ fn touch_named(name: Str) {
 
 pub fn stretch(line: Stroke) {
   if not @attempt.is_wet() { return }
+  move_on()
   @refusal = @attempt.stretch(line)
   if @refusal is not none { return }
   settle()
@@ -112,6 +128,23 @@ pub fn stretch(line: Stroke) {
 pub fn choose(line: Stroke) {
   @attempt.choose(line)
   settle()
+}
+
+pub fn toggle_question() {
+  @refusal = none
+  @is_asking = not @is_asking
+  if not @is_asking { return }
+
+  // The focus alone would scroll a phone further, and take the tablet off the screen.
+  Window.scroll_into_view("question")
+  Window.focus("question")
+}
+
+pub fn rub_out(stray: Int) {
+  move_on()
+  Window.focus("rub-out")
+  @refusal = @attempt.rub_out(stray)
+  if @refusal is none { settle() } else { Window.scroll_into_view("prompt") }
 }
 
 pub fn undo() {
@@ -150,7 +183,7 @@ pub action flatten() {
 
 // This follows every change to the clay, or to the choice of lines.
 fn settle() {
-  @refusal = none
+  move_on()
   saved.save(@attempt)
 }
 

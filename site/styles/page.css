@@ -72,7 +72,7 @@ body {
   line-height: 1.25;
 }
 
-.prompt.refused { color: #ff9f80 }
+.prompt.refused { color: #ff9f80; scroll-margin-block: 0.9rem }
 
 .brief {
   grid-area: brief;
