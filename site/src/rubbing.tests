@@ -122,3 +122,98 @@ test "rubbing out lets go of the string, and chooses the last line where one is 
   tab.click("Rub out AB")
   expect chosen(tab) == "CD" and prompt(tab).starts_with("Each crossing")
 }
+
+test "the same button, or any other move, ends the question with nothing rubbed out" {
+  (move, lines) = each(
+    ("Rub out", "AC BD"),
+    ("Undo", "AC"),
+    ("Redo", "AC BD AB"),
+    ("Flatten", ""),
+    ("AC", "AC BD"),
+    ("Mark A", "AC BD"),
+  )
+  tab = open_with("heirs", "AC BD AB")
+  for label in ["Undo", "Rub out"] { tab.click(label) }
+  tab.press_in(move, "enter")
+  expect not tab.is_visible(question) and choices(tab) == lines
+}
+
+test "typing the rest of a line or a name ends the question, even if the line is refused" {
+  (key, lines) = each(("b", 2), ("c", 1), ("2", 1))
+  tab = open_with("well", "AC")
+  tab.press("a")
+  tab.click("Rub out")
+  tab.press(key)
+  expect not tab.is_visible(question) and tally(tab).starts_with("{lines} line")
+}
+
+test "the question isn't waiting after a verdict, a replay or another exercise" {
+  (away, back) = each(
+    ("Hand in line AC", "Flatten it and try again"),
+    ("Watch the master", "Back to your tablet"),
+    (css(".shelves span", text: "The Well"), css(".shelves span", text: "Two Heirs")),
+  )
+  tab = open_with("heirs", "AC")
+  for target in ["Rub out", "Hint"] { tab.click(target) }
+  expect tab.is_visible(question)
+  tab.click(away)
+  expect not tab.is_visible(question)
+  tab.click(back)
+  expect not tab.is_visible(question) and has_button(tab)
+}
+
+test "a move in another tab ends the question, whose names may no longer be right" {
+  (first, second) = (open_with("heirs", "ED AC BD EG"), open_muted("heirs"))
+  for tab in [first, second] { tab.click("Rub out") }
+  first.click("Rub out ED")
+  expect (offered(second), choices(second)) == ("", "AC BD EF")
+}
+
+test "a tab that was frozen catches up, and doesn't rub out a line that it never showed" {
+  tab = open_with("heirs", "AC BD")
+  missed = `{"lines":{"heirs":[{"from":0,"to":1},{"from":2,"to":3}]}}`
+  tab.store(:local, "taut-string.drafts", missed, is_heard: false)
+  rub_out(tab, "AC")
+  expect choices(tab) == "AB CD" and tab.stored(:local, "taut-string.drafts") == missed
+}
+
+test "the keys open the question, pick from it and leave it, and the focus comes back" {
+  tab = open_with("heirs", "AC AB BD")
+  tab.resize(340, 700)
+  expect not tab.overflows_horizontally(css("html"))
+  tab.press_in("Rub out", "enter")
+  for key in ["enter", "tab"] { tab.press(key) }
+  expect tab.is_focused("Rub out AC")
+  tab.press("escape")
+  expect tab.is_focused("Rub out") and offered(tab) == ""
+  for key in ["space", "tab", "tab", "enter"] { tab.press(key) }
+  expect tab.is_focused("Rub out") and choices(tab) == "AC BD"
+  for key in ["enter", "tab", "shift+enter"] { tab.press(key) }
+  expect tally(tab) == "2 lines, target 3" and tab.is_visible("The master frowns.")
+}
+
+fn is_on_screen(tab: BrowserTab, target: Str, width: Int) -> Bool {
+  box = tab.bounding_box(target)
+  box.x >= 0.0 and box.y >= 0.0 and box.x + box.width <= F64(width) and box.y + box.height <= 700.0
+}
+
+test "a finger can rub out a line of full clay on a phone, and sees why one has to stay" {
+  set_time_limit(120s)
+  (tab, width) = (test_tabs.open_blank_tab(), each(320, 390))
+  tab.add_touch_screen()
+  tab.resize(width, 700)
+  tab.visit("/?tablet=orchard")
+  touch(tab, "AC BD EJ AB BC CD DA EC ED EF EG EH EI FG FH FI")
+  tab.tap("Rub out")
+  expect is_on_screen(tab, css(".question"), width) and not tab.overflows_horizontally(css("html"))
+  tab.tap("Rub out AC")
+  expect is_on_screen(tab, css(".prompt.refused"), width)
+  for label in ["Rub out", "Rub out EC"] { tab.tap(label) }
+  expect tally(tab) == "15 lines, target 6"
+}
+
+test "How to play tells of it" {
+  tab = open_muted("well")
+  tab.click("How to play")
+  expect tab.has_text(css("dialog"), "Rub out a stray line")
+}
