@@ -4,7 +4,7 @@ import ./choice { after_change, after_choosing, after_relettering, choice_of, is
 import ./exercise { Exercise }
 import ./goal { Miss, quotes_truly }
 import ./kiln { Baked, is_solved }
-import ./rubbing { rubbed_out }
+import ./rubbing { has_no_new_mark, is_needed, is_without, rubbed_out }
 import ./tablet { Refusal, Stroke, Tablet, is_pressed, lies_along }
 
 // A tablet can be changed only while it's wet. Once it's been judged, all that's left to do is to
@@ -217,6 +217,18 @@ spec fn has_chosen(before: Attempt, line: Stroke, after: Attempt) -> Bool {
 // way, the string is let go.
 pub fn Attempt.rub_out(edit self, stray: Int) -> Refusal? {
   require 0 <= stray < @tablet.lines.size
+  claim if old @is_wet() { @is_wet() and @held is none }
+  claim if old @is_wet() and result is none {
+    is_without(old @tablet, stray, old @tablet.lines.size, @tablet)
+      and has_no_new_mark(old @tablet, @tablet)
+      and follows_fences(old self, self)
+      and @behind() == old @tablet
+      and @ahead() is none
+  }
+
+  claim if result is not none {
+    is_needed(@tablet, stray) and identical(self, Attempt { ..old self, held: none })
+  }
 
   if not @is_wet() { return none }
   @held = none

@@ -37,8 +37,11 @@ pub spec fn lies_part_way(spot: Point, from: Point, to: Point, part: Int, whole:
     and rise(from, spot) * to.w.value() * whole == rise(from, to) * spot.w.value() * part
 }
 
-spec fn run(a: Point, b: Point) -> Int { b.x.value() * a.w.value() - a.x.value() * b.w.value() }
-spec fn rise(a: Point, b: Point) -> Int { b.y.value() * a.w.value() - a.y.value() * b.w.value() }
+pub spec fn run(a: Point, b: Point) -> Int { b.x.value() * a.w.value() - a.x.value() * b.w.value() }
+
+pub spec fn rise(a: Point, b: Point) -> Int {
+  b.y.value() * a.w.value() - a.y.value() * b.w.value()
+}
 
 pub fn Point.new(x: Int, y: Int, over: Int = 1) -> Point {
   require over > 0

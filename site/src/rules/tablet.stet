@@ -38,6 +38,43 @@ pub type Tablet {
   claim @given_count <= @marks.size
   claim marks_made(@marks[..@given_count], @banks, @lines) == @marks
 
+  // However many lines came after it, each is unlike the earlier ones and has its crossings marked.
+  claim every at in 0..@lines.size { stays_pressed(@marks, @banks, @lines[..at], @lines[at]) }
+
+spec fn stays_pressed(marks: [Point], banks: [Stroke], earlier: [Stroke], line: Stroke) -> Bool {
+  (every other in earlier {
+    not (is_on(marks, other, marks[line.from]) and is_on(marks, other, marks[line.to]))
+      and has_crossing(marks, line, other)
+  })
+    and every bank in banks {
+      if reaches(marks, bank, line) { has_crossing(marks, line, bank) }
+    }
+}
+
+spec fn has_crossing(marks: [Point], line: Stroke, groove: Stroke) -> Bool {
+  every spot: Point {
+    if meet_at(marks, line, groove, spot) { is_marked(marks, spot) }
+  }
+}
+
+proof fn more_marks_do_no_harm(
+  before: [Point],
+  marks: [Point],
+  banks: [Stroke],
+  earlier: [Stroke],
+  line: Stroke,
+) {
+  require extends(marks, before)
+    and is_sound(before, banks, earlier)
+    and joins_two(line, before.size)
+  require stays_pressed(before, banks, earlier, line)
+  claim stays_pressed(marks, banks, earlier, line)
+
+  prove every spot: Point {
+    if is_marked(before, spot) { is_marked(marks, spot) }
+  }
+}
+
 // The marks that were there before any line.
 pub fn Tablet.givens(self) -> [Point] { @marks[..@given_count] }
 
@@ -69,13 +106,13 @@ pub proof fn needs_every_line(givens: [Point], banks: [Stroke], lines: [Stroke],
   }
 }
 
-spec fn are_distinct(marks: [Point]) -> Bool {
+pub spec fn are_distinct(marks: [Point]) -> Bool {
   every later in 0..marks.size {
     every earlier in 0..later { not coincide(marks[earlier], marks[later]) }
   }
 }
 
-fn joins_two(stroke: Stroke, mark_count: Int) -> Bool {
+pub fn joins_two(stroke: Stroke, mark_count: Int) -> Bool {
   0 <= stroke.from < mark_count and 0 <= stroke.to < mark_count and stroke.from != stroke.to
 }
 
@@ -182,7 +219,13 @@ pub fn Tablet.press(edit self, line: Stroke) {
   claim if fails { identical(self, old self) } else { is_pressed(old self, line, self) }
 
   if @refusal(line) is some(refusal) { fail refusal }
+  spec before = self
   @marks = marks_after(@marks, @banks, @lines, line)
+  prove every at in 0..@lines.size { stays_pressed(@marks, @banks, @lines[..at], @lines[at]) } by {
+    more_marks_do_no_harm(before.marks, @marks, @banks, @lines[..at], @lines[at])
+  }
+
+  prove stays_pressed(@marks, @banks, @lines, line)
   @lines.push(line)
 }
 
@@ -293,31 +336,31 @@ spec fn is_within_edges(spot: Point) -> Bool {
   0 <= spot.x.value() <= width * spot.w.value() and 0 <= spot.y.value() <= height * spot.w.value()
 }
 
-spec fn is_on(marks: [Point], stroke: Stroke, spot: Point) -> Bool {
+pub spec fn is_on(marks: [Point], stroke: Stroke, spot: Point) -> Bool {
   are_in_line(marks[stroke.from], marks[stroke.to], spot)
 }
 
 // The bank's ends aren't both to one side of the line.
-spec fn reaches(marks: [Point], bank: Stroke, line: Stroke) -> Bool {
+pub spec fn reaches(marks: [Point], bank: Stroke, line: Stroke) -> Bool {
   (a, b) = (marks[line.from], marks[line.to])
   spread(a, b, marks[bank.from]) * spread(a, b, marks[bank.to]) <= 0
 }
 
-spec fn meet_at(marks: [Point], line: Stroke, groove: Stroke, spot: Point) -> Bool {
+pub spec fn meet_at(marks: [Point], line: Stroke, groove: Stroke, spot: Point) -> Bool {
   is_on(marks, line, spot)
     and is_on(marks, groove, spot)
     and is_within_edges(spot)
     and not have_same_slope(marks[line.from], marks[line.to], marks[groove.from], marks[groove.to])
 }
 
-spec fn is_crossing(tablet: Tablet, line: Stroke, spot: Point) -> Bool {
+pub spec fn is_crossing(tablet: Tablet, line: Stroke, spot: Point) -> Bool {
   marks = tablet.marks
   (any other in tablet.lines { meet_at(marks, line, other, spot) }) or any bank in tablet.banks {
     reaches(marks, bank, line) and meet_at(marks, line, bank, spot)
   }
 }
 
-spec fn is_marked(marks: [Point], spot: Point) -> Bool {
+pub spec fn is_marked(marks: [Point], spot: Point) -> Bool {
   any mark in marks { coincide(mark, spot) }
 }
 
