@@ -55,10 +55,8 @@ pub fn rubbed_out(tablet: Tablet, stray: Int, fresh: Tablet) -> Tablet {
     invariant is_without(tablet, stray, at, clay) and has_no_new_mark(tablet, clay)
 
     if at == stray { continue }
-    again = stroke_along(clay.marks, tablet.marks[line.from], tablet.marks[line.to]) else {
-      prove is_stuck(tablet, stray, at, clay)
-      fail Refusal.needed(tablet.lines[stray], line)
-    }
+    again = stroke_along(clay.marks, tablet.marks[line.from], tablet.marks[line.to])
+      else fail Refusal.needed(tablet.lines[stray], line)
 
     prove is_pressing_again(tablet, at, clay, again)
     prove every other in clay.lines { not lies_along(clay, other, clay, again) } by {

@@ -42,8 +42,6 @@ proof fn signs_still_differ(p: Int, q: Int, scaled_p: Int, scaled_q: Int, top: I
   require p * q <= 0 and bottom != 0
   require p * top == scaled_p * bottom and q * top == scaled_q * bottom
   claim scaled_p * scaled_q <= 0
-
-  prove (scaled_p * scaled_q) * (bottom * bottom) == (p * q) * (top * top)
 }
 
 proof fn has_same_parallels(a: Point, b: Point, c: Point, d: Point, p: Point, q: Point) {
@@ -87,6 +85,8 @@ pub proof fn is_a_new_line(tablet: Tablet, at: Int, clay: Tablet, string: Stroke
       and tablet.lines[..at].first_where(it => lies_along(tablet, it, clay, other))
         is some(earlier) {
     (g, h) = (tablet.marks[earlier.from], tablet.marks[earlier.to])
+
+    // Both of the string's ends would be on the earlier line, and so would both of this line's.
     has_same_points(g, h, e, f, c)
     has_same_points(g, h, e, f, d)
     has_same_points(a, b, c, d, a)
