@@ -7,6 +7,7 @@ seventh of a bank, share a field among six. The exercises are invented.
 - **Press a line** through two marks. Drag between them, tap them in turn, or type their names,
   such as A, or B2 on a crowded tablet.
 - **Each crossing is a new mark** to build on. Zoom in if they get crowded.
+- **Rub out a stray line,** and it no longer counts. The rest of your work stays.
 - **Choose a line,** or several fences, by their buttons or by stretching the string along them.
 - **Hand in** a mark, or what you chose. If it's exact, the tablet is baked and goes on your shelf.
   If not, the master says what's wrong with it, and a thumb flattens it.
@@ -101,8 +102,9 @@ Rubbing out a line:
 - A fence that stays on the clay stays chosen or unchosen, whatever it's called, through rubbing
   out, Undo and Redo.
 - Escape, the same button, or any other move ends the question. That includes touching a mark,
-  watching the master, leaving the exercise, and a move on it in another tab. Zooming, a hint and
-  the instructions aren't moves. Asking leaves the string pinned, and Escape lets go of it as ever.
+  watching the master, leaving the exercise, and another tab's change to its lines or choice.
+  Zooming, a hint and the instructions aren't moves. Asking leaves the string pinned, and Escape
+  lets go of it as ever.
 
 ### Proved
 
@@ -135,8 +137,15 @@ rely on those of Stet's libraries for big integers, undo and JSON.
 - **A tablet is baked if and only if the answer handed in passes.** That's the held mark if a mark
   is asked for, and otherwise just what's chosen. Once it's judged, only the thumb can change it,
   and that leaves fresh clay, with nothing to undo or redo.
-- **Undo brings back the tablet from before a line was pressed,** or before wet clay was flattened,
-  and Redo reverses that. This is proved a step at a time, and longer runs are only tested.
+- **Rubbing out a line leaves all of the others, in their order and just where they lay.** The marks
+  and their letters are what those lines make from fresh clay, and each is where a mark was before.
+  It's refused only if another line wouldn't have had two marks to go through in its turn. Which two
+  marks then name a line, and which line a refusal blames, are only tested.
+- **After rubbing out, Undo or Redo, a fence is chosen if and only if it lies where a chosen one
+  did.** Where the answer is one line, the last is chosen.
+- **Undo brings back the very tablet from before a line was pressed or rubbed out,** or before wet
+  clay was flattened, and Redo reverses that. This is proved a step at a time, and longer runs are
+  only tested.
 - **A baked tablet that's put on the shelf is found there again,** the very same and with the same
   lines chosen, unless a shorter correct one is there. It goes under its own exercise, and disturbs
   no other. Nothing is found but a correct tablet for that exercise, and the shelf reads back from
@@ -174,11 +183,13 @@ that the page writes to storage only when it saves the work, or turns the sound 
   compared with the task for every wrong mark, or line through two, on his finished tablets.
 - Which fault of a division he gives, which fence he names, and that the share he calls the smallest
   is. Every choice of his own lines is compared with a model that counts grains of sand.
-- Page tests cover dragging, touch, keys, zoom, undo, choosing, all twenty replays, saving, two
-  tabs, old and forged saves, a full browser, the master's verdicts, the tints and what's drawn.
-  After each event, they check that a tablet that's shown as baked is on the shelf, or a shorter one
-  is. That's the shelf in memory, whether or not it could be saved. The drawing uses floats, which
-  no rule reads.
+- Each line of a hundred scribbled tablets is rubbed out, and compared with a model that presses the
+  rest through whatever marks they have. Random sessions follow each fence's choice by a number.
+- Page tests cover dragging, touch, keys, zoom, undo, choosing, rubbing out and what ends its
+  question, all twenty replays, saving, two tabs, old and forged saves, a full browser, the master's
+  verdicts, the tints and what's drawn. After each event, they check that a tablet that's shown as
+  baked is on the shelf, or a shorter one is. That's the shelf in memory, whether or not it could be
+  saved. The drawing uses floats, which no rule reads.
 - On the master's twenty constructions, after each line, unzoomed, at 390 and 1280 pixels wide, no
   letter overlaps another or covers a mark, and each is clearly nearest to its own. That's measured
   in Chromium, with whichever serif font it has. The ink has as much contrast on water as on soil.
@@ -194,7 +205,7 @@ or a remark on one of the master's lines names only marks that are there.
 | In site/ | |
 |-|-|
 | src/rules | Exact geometry, the tablet, the judge and the kiln, with no vars or views |
-| src/rules/area.stet, ratio.stet, proofs | What the claims mean by an area, and why the code finds it |
+| src/rules/area.stet, ratio.stet, proofs | What the claims mean by an area, and the longer proofs |
 | src/lessons | The exercises, each with the master's construction |
 | src/picture | The drawing of a tablet |
 | src/work.stet, src/saved.stet | The work in hand, and what the browser keeps |
@@ -202,4 +213,6 @@ or a remark on one of the master's lines names only marks that are there.
 
 Of Stet's parts, it uses the look, icons, dialog, shortcuts, extra/zoomable and extra/undo. It leaves
 out extra/gestures, since zoomable already pans and pinches, and tooltips, since the buttons either
-have words on them or are the usual icons for sound, help and zoom.
+have words on them or are the usual icons for sound, help and zoom. It leaves out menus too, for the
+question of which line to rub out: a menu or a popover would float over the other controls, and close
+when the player zooms in to look for the stray.
