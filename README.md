@@ -211,8 +211,8 @@ or a remark on one of the master's lines names only marks that are there.
 | src/work.stet, src/saved.stet | The work in hand, and what the browser keeps |
 | the rest of src, and styles | The page |
 
-Of Stet's parts, it uses the look, icons, dialog, shortcuts, extra/zoomable and extra/undo. It leaves
-out extra/gestures, since zoomable already pans and pinches, and tooltips, since the buttons either
-have words on them or are the usual icons for sound, help and zoom. It leaves out menus too, for the
-question of which line to rub out: a menu or a popover would float over the other controls, and close
-when the player zooms in to look for the stray.
+Of Stet's parts, it uses the look, icons, dialog, shortcuts, extra/zoomable and extra/undo. It
+leaves out extra/gestures, since zoomable already pans and pinches, and tooltips, since the buttons
+either have words on them or are the usual icons for sound, help and zoom. It leaves out menus too,
+for the question of which line to rub out: a menu or a popover would float over the other controls,
+and close when the player zooms in to look for the stray.
