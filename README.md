@@ -108,58 +108,77 @@ Rubbing out a line:
 
 ### Proved
 
-These hold for every input, in any call that returns. The claims are in site/src/rules, and they
-rely on those of Stet's libraries for big integers, undo and JSON.
+These hold for every input, whenever the rule finishes. The claims are in site/src/rules, and they
+rely on those of Stet's libraries for big integers, undo and JSON. Two gaps run through them all:
 
-- **A line goes only through two distinct points that are already marked.** It's accepted whenever
-  it does, unless it's there already or the clay is full. A refused line only lets go of the string.
-  That's proved of the attempt that the page calls, as well as of the tablet.
-- **Only lines on the tablet are ever chosen,** by the rules above. Stretching the string along a
-  line is the same as choosing it, which changes neither the clay nor its history. That wet lines
-  keep their choice through a reload, or in another tab, is only tested.
-- **Every crossing gets a mark, and nothing else does.** A new mark is exactly on the new line and
-  on an earlier line or bank. No mark moves, and no two are in the same place.
+- The proofs cover the rules, and not the page. It's only tested that a gesture or a key makes the
+  right move, that the page draws and says what the rules gave, and that saved work, or another
+  tab's, arrives with its lines and its choice. The compiler does check that the page writes to
+  storage only when it saves the work, or turns the sound on or off.
+- "Asked" means what the judge is set to look for. That the task's words ask for the same is only
+  tested.
+
+Pressing and choosing:
+
+- **A line goes only through two distinct points that are already marked.** Wet clay accepts any
+  such line, unless it's there already or the clay is full. A refused line only lets go of the
+  string.
+- **Every crossing on or inside the ruled frame gets a mark, and nothing else does.** A new mark is
+  exactly on the new line and on an earlier line or bank. No mark moves, and no two are in the same
+  place.
 - **Fresh clay has just the exercise's own marks and banks.** Every later tablet is just what its
   lines make from those, whether it was pressed, brought back by Undo or loaded.
+- **Only lines on the tablet are ever chosen.** Choosing a line, by its button or with the string,
+  changes neither the clay nor the steps for Undo. Choosing a fence again unchooses it, and leaves
+  the others alone. Where the answer is one line, any change to the lines chooses the last.
+
+Rubbing out, Undo and Redo:
+
+- **Rubbing out a line leaves all of the others, in their order and just where they lay.** The marks
+  and their order of lettering are what those lines make from fresh clay, and each is where a mark
+  was before. It's refused only if another line wouldn't have had two marks to go through in its
+  turn. Which two marks then name a line, and which line a refusal blames, are only tested.
+- **Undo brings back the very lines and marks** from before a line was pressed or rubbed out, or wet
+  clay was flattened, and Redo reverses that. This is proved a step at a time, and longer runs are
+  only tested.
+- **A fence that stays on the clay keeps its choice** through rubbing out, Undo and Redo, whatever
+  it's then called. A fence that Undo or Redo brings back is unchosen.
+
+Judging:
+
+- **A tablet is baked if and only if the answer handed in passes.** That's the mark where the string
+  is pinned if a mark is asked for, and otherwise just what's chosen. A judged tablet takes no more
+  moves, except starting again on fresh clay, with nothing to undo or redo. The page can still
+  replace it with another tab's work on that exercise.
 - **A near miss never passes.** A mark passes if and only if it's exactly the asked part of the way,
   and only one point is. A canal passes if and only if it's exactly parallel and through its point.
   A fence passes if and only if it goes through its gate, where there is one, and leaves exactly the
-  asked fraction of each plot on one side. The figure that the master finds for a wrong mark or
-  fence is exact too, though he rounds a long one and says "about". Area is defined in area.stet, in
+  asked fraction of the field, and of any pond, on one side. The claims define area in area.stet, in
   a different way from how the code finds it.
-- **A division passes if and only if** each fence has some of the field's corners on each side, and
-  the shares that were found are as many as asked, are each exactly that part of the field, reach
-  the mark, and have a palm inside, with no palm on a fence. The order of choosing never matters.
-  Those shares lie within the field, no fence runs through one, and their areas add up to the
-  field's. That they don't overlap, and that a fence parts every two, is only tested.
-- **The asked-for figure in a verdict is the one that the judge looks for,** and a center's verdict
-  has none. That it's the figure in the task's words, and is put into words rightly, is only tested.
-- **A tablet is baked if and only if the answer handed in passes.** That's the held mark if a mark
-  is asked for, and otherwise just what's chosen. Once it's judged, only the thumb can change it,
-  and that leaves fresh clay, with nothing to undo or redo.
-- **Rubbing out a line leaves all of the others, in their order and just where they lay.** The marks
-  and their letters are what those lines make from fresh clay, and each is where a mark was before.
-  It's refused only if another line wouldn't have had two marks to go through in its turn. Which two
-  marks then name a line, and which line a refusal blames, are only tested.
-- **After rubbing out, Undo or Redo, a fence is chosen if and only if it lies where a chosen one
-  did.** Where the answer is one line, the last is chosen.
-- **Undo brings back the very tablet from before a line was pressed or rubbed out,** or before wet
-  clay was flattened, and Redo reverses that. This is proved a step at a time, and longer runs are
-  only tested.
+- **A division passes if and only if** every fence cuts the field, and the shares that the judge
+  finds are as many as asked and exactly equal. Where the task says so, each must also reach the
+  mark or hold a palm, with no palm on a fence. The order of choosing never matters.
+- **The shares that the judge finds lie within the field,** no fence runs through one, and their
+  areas add up to the field's. The rest of finding them is only tested: that they don't overlap,
+  that a fence stands between any two, and that each is convex. The checks for the mark and the
+  palms rely on that last.
+- **The master's figures are exact,** for how far along a wrong mark is, for what a wrong fence cuts
+  off, and for what he asked. He gives none for a wrong center. Putting them into words is only
+  tested, and there he rounds a long one and says "about".
+
+The shelf and the targets:
+
 - **A baked tablet that's put on the shelf is found there again,** the very same and with the same
-  lines chosen, unless a shorter correct one is there. It goes under its own exercise, and disturbs
-  no other. Nothing is found but a correct tablet for that exercise, and the shelf reads back from
-  its JSON unchanged.
+  lines chosen, unless a shorter correct one was there. A later one replaces it only if it has no
+  more lines. It disturbs no other exercise's, nothing is found but a correct tablet for that
+  exercise, and the shelf reads back from its JSON unchanged.
 - **Adding a tab's unsaved tablets to a shelf loses none from either,** except to a correct one for
   that exercise with no more lines. That the page adds them to the newest shelf is only tested.
-- **Each target comes from a construction that can be replayed.** The replay shows the master's
-  first so many lines, pressed and judged by the player's rules. The build runs all twenty, and the
-  claim in site/src/lessons/course.stet is refused unless each is baked in just its target number
-  of lines, and has an id of its own. A seal is earned if and only if no more lines were used.
-
-The proofs stop at the page. That a gesture calls the right rule, that what's drawn and said is what
-the rules gave, and that the browser keeps what it's given are only tested. The compiler does check
-that the page writes to storage only when it saves the work, or turns the sound on or off.
+- **Each target comes from a construction that can be replayed.** Each step of the replay shows the
+  master's lines so far, pressed by the player's rules. The build runs all twenty, and the claim in
+  site/src/lessons/course.stet is refused unless each is baked in just its target number of lines,
+  and has an id of its own.
+- **A baked tablet earns the seal if and only if** it has no more lines than the target.
 
 ### Checked on every call
 
