@@ -1,5 +1,5 @@
 // What a player does, for the page tests.
-import test_tabs { BrowserTab, css, open_tab }
+import test_tabs { BrowserTab, css, open_blank_tab, open_tab }
 
 // Touches each of these marks in turn, by the keyboard. "AC BD" presses two lines.
 pub fn touch(tab: BrowserTab, marks: Str) {
@@ -27,6 +27,15 @@ pub fn mute(tab: BrowserTab) { tab.store(:local, "taut-string.muted", "true") }
 pub fn open_muted(id: Str) -> BrowserTab {
   tab = open_tab("/?tablet={id}")
   mute(tab)
+  tab
+}
+
+pub fn open_sized(id: Str, size: (Int, Int), is_phone: Bool = false) -> BrowserTab {
+  tab = open_blank_tab()
+  if is_phone { tab.add_touch_screen() }
+  tab.resize(size.0, size.1)
+  mute(tab)
+  tab.visit("/?tablet={id}")
   tab
 }
 

@@ -1,0 +1,39 @@
+// Undo and Redo stay under the pointer, as Chromium lays them out.
+import test_tabs { BrowserTab, css, wait }
+import ./player { choices, open_sized, tally, touch }
+
+with test_tabs
+
+const full_orchard = "AB BC CD DA AC BD EC ED EF EG EH EI FG FH FI GH"
+
+// Points at the middle of the button once, and then clicks whatever is there.
+fn click_in_place(tab: BrowserTab, label: Str, times: Int) {
+  box = tab.bounding_box(label)
+  tab.point_at(label, box.width / 2.0, box.height / 2.0)
+  for _ in 0..times {
+    tab.pointer_down()
+    tab.pointer_up()
+    wait(1s)
+  }
+}
+
+test "a second click on Redo brings back a line, and doesn't hand in the tablet" {
+  set_time_limit(120s)
+  tab = open_sized("temple", each((1280, 800), (390, 800)))
+  touch(tab, "AB BC CD AC BD EF BG CE AJ")
+  for _ in 0..2 { tab.click("Undo") }
+  click_in_place(tab, "Redo", 2)
+  expect (tally(tab), tab.count(css("#verdict"))) == ("9 lines, target 6", 0)
+  tab.click("Hand in line AJ")
+  expect (tab.count(css(".board.baked")), tab.count(css(".board .seal"))) == (1, 0)
+}
+
+test "full clay is undone from one spot, and redone from another" {
+  set_time_limit(120s)
+  tab = open_sized("orchard", each((1280, 800), (360, 740)))
+  touch(tab, full_orchard)
+  click_in_place(tab, "Undo", 16)
+  expect (tally(tab), tab.count(css(".hint"))) == ("0 lines, target 6", 0)
+  click_in_place(tab, "Redo", 16)
+  expect choices(tab) == full_orchard
+}
