@@ -1,4 +1,5 @@
 // Undo and Redo stay under the pointer, as Chromium lays them out.
+import random
 import test_tabs { BrowserTab, css, wait }
 import ./player { choices, open_sized, tally, touch }
 
@@ -36,4 +37,45 @@ test "full clay is undone from one spot, and redone from another" {
   expect (tally(tab), tab.count(css(".hint"))) == ("0 lines, target 6", 0)
   click_in_place(tab, "Redo", 16)
   expect choices(tab) == full_orchard
+}
+
+// In the tall windows, the whole shelf could be on the screen with the buttons.
+const windows: List<(Int, Int)> = [
+  (1280, 800), (1024, 1366), (800, 1900), (390, 800), (320, 568), (280, 650), (800, 360),
+  (568, 320),
+]
+
+fn places(tab: BrowserTab) -> List<test_tabs.BoundingBox> {
+  ["Undo", "Redo"].map(label => tab.bounding_box(label))
+}
+
+// Each of these changes what the page says, until the next Undo or Redo.
+fn distract(tab: BrowserTab, way: Int) {
+  match way {
+    0 => tab.press("a")
+    1 => if tab.is_enabled("Rub out") { tab.click("Rub out") }
+    2 => if tab.is_enabled("Rub out") { player.rub_out(tab, "AC") }
+    else => return
+  }
+}
+
+test "using Undo or Redo never moves either, in any window and however it's scrolled" {
+  set_time_limit(120s)
+  (window, (id, lines)) = (
+    each(windows),
+    each(("orchard", "AC BD EJ AB BC CD DA EC ED EF EG EH EI FG FH FI"), ("well", "AC BD EA AB")),
+  )
+  var rng = random.new(window.0)
+  tab = open_sized(id, window)
+  for key in lines.replace(" ", "").lower_ascii().chars { tab.press("{key}") }
+  for label in ["Undo", "Redo"] {
+    while tab.is_enabled(label) {
+      distract(tab, rng.below(5))
+      tab.hover(label)
+      tab.scroll_by(label, 0.0, rng.float() * tab.bounding_box("Undo").y)
+      before = places(tab)
+      click_in_place(tab, label, 1)
+      expect (label, tally(tab), places(tab)) == (label, tally(tab), before)
+    }
+  }
 }
