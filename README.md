@@ -68,6 +68,11 @@ The brief left these open, so they were decided here:
   two tablets for one exercise, the one with fewer lines stays, and on a tie the one saved last.
   That move saves the tab's wet lines too, unless another tab has since changed that exercise's.
 
+Hands and screens:
+
+- **Using Undo or Redo again in the same spot never does anything else.** Neither moves as it's used,
+  in any window, so the lines' buttons and the question come below them.
+
 Choosing lines, and dividing a field among many heirs:
 
 - **A division is baked if and only if** its fences all cut the field, and leave just the asked

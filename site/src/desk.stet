@@ -79,8 +79,8 @@ view Choices() {
   </div>
 }
 
+// Whatever grows with the lines comes last, so that it can't push a button under a resting pointer.
 view Tools() {
-  if not work.exercise.goal.wants_mark() { <Choices/> }
   <button class="primary" disabled={not work.attempt.can_hand_in()} on.click={work.hand_in()}>
     {words.hand_in_label(work.attempt)}
   </button>
@@ -108,6 +108,7 @@ view Tools() {
     </button>
   </div>
   if work.is_asking { <Question/> }
+  if not work.exercise.goal.wants_mark() { <Choices/> }
 }
 
 view Question() {

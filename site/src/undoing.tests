@@ -49,12 +49,12 @@ fn places(tab: BrowserTab) -> List<test_tabs.BoundingBox> {
   ["Undo", "Redo"].map(label => tab.bounding_box(label))
 }
 
-// Each of these changes what the page says, until the next Undo or Redo.
+// Each of these changes what the page says, until the next Undo or Redo. The third line needs AC.
 fn distract(tab: BrowserTab, way: Int) {
   match way {
     0 => tab.press("a")
     1 => if tab.is_enabled("Rub out") { tab.click("Rub out") }
-    2 => if tab.is_enabled("Rub out") { player.rub_out(tab, "AC") }
+    2 => if tab.count(css(".board > svg .line")) >= 3 { player.rub_out(tab, "AC") }
     else => return
   }
 }
@@ -63,7 +63,7 @@ test "using Undo or Redo never moves either, in any window and however it's scro
   set_time_limit(120s)
   (window, (id, lines)) = (
     each(windows),
-    each(("orchard", "AC BD EJ AB BC CD DA EC ED EF EG EH EI FG FH FI"), ("well", "AC BD EA AB")),
+    each(("orchard", "AC BD EJ AB BC CD DA EC ED EF EG EH EI FG FH FI"), ("shrine", "AC DE BF")),
   )
   var rng = random.new(window.0)
   tab = open_sized(id, window)
@@ -74,8 +74,8 @@ test "using Undo or Redo never moves either, in any window and however it's scro
       tab.hover(label)
       tab.scroll_by(label, 0.0, rng.float() * tab.bounding_box("Undo").y)
       before = places(tab)
-      click_in_place(tab, label, 1)
-      expect (label, tally(tab), places(tab)) == (label, tally(tab), before)
+      tab.click(label)
+      expect places(tab) == before
     }
   }
 }

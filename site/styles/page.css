@@ -118,7 +118,13 @@ body {
   .brief h2 { font-size: 1.6rem }
   .story { font-size: 0.94rem; line-height: 1.35 }
   .task { font-size: 1.08rem }
-  .prompt { min-height: 3.75em; padding-left: 0; align-items: start; font-size: 0.88rem }
+
+  /* The buttons are below the prompt here, so its height mustn't depend on what it says. */
+  .prompt { height: 3.75em; padding-left: 0; align-items: start; font-size: 0.88rem }
+}
+
+@media (max-width: 22rem) {
+  .prompt { height: 5em }
 }
 
 .instructions { width: 34rem; max-width: calc(100vw - 1.5rem) }
