@@ -1,6 +1,7 @@
 // Zooming by a gesture changes only what the player sees.
+import random
 import test_tabs { BrowserTab, css }
-import ./player { choices, clay, open_sized, prompt, tally }
+import ./player { choices, choose, chosen, clay, open_sized, prompt, tally }
 
 with test_tabs
 
@@ -55,4 +56,90 @@ test "a pinch with a finger on a mark zooms and presses nothing, but one finger 
   for label in ["Undo", "Show all"] { tab.tap(label) }
   pinch(tab, [((10.0, 4.0), (12.0, 9.0))])
   expect choices(tab) == "AC BD EF" and scale(tab) == 1.0
+}
+
+fn mark_places(tab: BrowserTab) -> List<Place> {
+  box = tab.bounding_box(css(frame))
+  unit = box.width / 27.0
+  tab.bounding_boxes(css(".mark .pit")).map(
+    pit => (
+      (pit.x + pit.width / 2.0 - box.x) / unit - 1.5,
+      (pit.y + pit.height / 2.0 - box.y) / unit - 1.5,
+    )
+  )
+}
+
+// It's on a mark two times in three.
+fn any_place(edit rng: random.Rng, marks: [Place]) -> Place {
+  if rng.below(3) > 0 {
+    marks[rng.below(marks.size)]
+  } else {
+    (rng.float() * 24.0, rng.float() * 18.0)
+  }
+}
+
+// Where a finger ends up if it goes straight away from the other, by a quarter of their distance.
+fn away(from: Place, other: Place) -> Place {
+  (from.0 + (from.0 - other.0) / 4.0, from.1 + (from.1 - other.1) / 4.0)
+}
+
+fn work_in_hand(tab: BrowserTab) -> (Text, Text, Bool, Bool, Text?) {
+  drafts = tab.stored(:local, "taut-string.drafts")
+  (choices(tab), chosen(tab), tab.is_enabled("Undo"), tab.is_enabled("Redo"), drafts)
+}
+
+fn open_crowded() -> BrowserTab {
+  tab = open_phone("sluice", "AC BD EF CE DE HI KF AM AO AB")
+  tab.tap("Undo")
+  choose(tab, "AM AO")
+  expect (choices(tab), chosen(tab)) == ("AC BD EF CE DE HI KF AM AO", "AM AO")
+  tab
+}
+
+test "any two fingers zoom by as much as they spread, and change none of the work" {
+  set_time_limit(120s)
+  var rng = random.new(each(0..4))
+  tab = open_crowded()
+  (marks, before) = (mark_places(tab), work_in_hand(tab))
+  for _ in 0..8 {
+    first = any_place(edit rng, marks)
+    var second = first
+
+    // That's 60 pixels.
+    while (first.0 - second.0).hypot(first.1 - second.1) < 4.4 {
+      second = any_place(edit rng, marks)
+    }
+
+    // The first finger may have dragged the string from another mark, before the second lands.
+    land(tab, 1, if rng.below(3) == 0 { marks[rng.below(marks.size)] } else { first })
+    slide(tab, 1, first)
+    land(tab, 2, second)
+    slide(tab, 1, away(first, second))
+    slide(tab, 2, away(second, first))
+    expect (scale(tab) - 1.5).abs() < 0.05
+
+    // One finger stays down, and may wander or be joined by another.
+    last = 1 + rng.below(2)
+    tab.finger_up(finger: 3 - last)
+    if rng.below(2) == 0 { slide(tab, last, any_place(edit rng, marks)) }
+    if rng.below(3) == 0 {
+      land(tab, 3, any_place(edit rng, marks))
+      tab.finger_up(finger: 3)
+    }
+
+    if rng.below(4) == 0 { tab.cancel_touch() } else { tab.finger_up(finger: last) }
+    expect work_in_hand(tab) == before
+    tab.tap("Show all")
+  }
+}
+
+test "a pinch with one finger off the tablet changes none of the work either" {
+  tab = open_crowded()
+  (marks, before, is_off_first) = (mark_places(tab), work_in_hand(tab), each(true, false))
+  if is_off_first { tab.finger_down(css(".task"), 100.0, 10.0, finger: 2) }
+  land(tab, 1, marks[0])
+  if not is_off_first { tab.finger_down(css(".task"), 100.0, 10.0, finger: 2) }
+  slide(tab, 1, marks[3])
+  for finger in [2, 1] { tab.finger_up(finger: finger) }
+  expect work_in_hand(tab) == before
 }
