@@ -1,4 +1,6 @@
 // The big tablet, and what a pointer does on it. It only reports those gestures to the desk.
+import browser
+import extra/gestures { Pointers, Taps }
 import extra/zoomable { Zoom, Zoomable }
 import ./lessons/course
 import ./picture/drawing { Dent, Grooves, Land, Landmarks }
@@ -12,6 +14,7 @@ import ./rules/attempt { Attempt }
 import ./rules/exercise { Exercise, mark_name }
 import ./rules/kiln { answer_on }
 import ./rules/tablet { Stroke, Tablet }
+import ./zooming { in_window }
 
 // These are in the screen's pixels. A press that wanders less than `slop` is still a tap.
 const reach = 30.0
@@ -24,6 +27,14 @@ data Pointer { spot: Spot, reach: F64 }
 
 // A press on a mark, which becomes a drag once it has left that mark.
 data Drag { pointer_id: Int, from: Int, start: Spot, has_left: Bool = false }
+
+// What the pointers that are down are doing. Only `string` can make a move, and only `clay` can be
+// a tap. Two fingers make it a `pinch`, which lasts until the last has lifted.
+type Gesture = idle | string(Drag) | clay | pinch
+
+fn is_later_finger(event: PointerEvent) -> Bool {
+  event.touch and browser.event_of(event.handle)?.as<browser.PointerEvent>()?.is_primary == false
+}
 
 fn pointer_of(event: PointerEvent) -> Pointer {
   units_per_pixel = sketch.full_width / max(event.width, 1.0)
@@ -45,7 +56,9 @@ pub view Board(
   on.let_go,
 ) {
   var pointer: Pointer? = none
-  var drag: Drag? = none
+  var gesture = Gesture.idle
+  var pointers = Pointers.new()
+  var taps = Taps.new()
   var zoom = Zoom.new()
 
   live tablet = attempt.tablet
@@ -59,57 +72,94 @@ pub view Board(
     none
   }
 
-  live pinned = if @drag is some(drag) and drag.has_left { drag.from } else { attempt.held }
+  live pinned = if @gesture is :string(drag) and drag.has_left { drag.from } else { attempt.held }
 
   // A key can undo a line in the middle of a drag, and take the dragged mark away with it.
   task drop_stale_drag {
     restart on @spots, @is_open
 
-    @drag = none
+    if @gesture is :string(_) { @gesture = :idle }
+  }
+
+  // A pinch's second finger may miss the tablet.
+  task notice_finger_outside {
+    run while @gesture is :string(_) or @gesture is :clay
+
+    await Window.wait_for_press_outside(".board")
+    begin_pinch()
+  }
+
+  fn begin_pinch() {
+    @gesture = :pinch
+    @pointer = none
   }
 
   fn press(event: PointerEvent) {
-    if not @is_open or event.button != 0 { return }
-    if @drag is some(drag) and drag.pointer_id != event.id { return cancel() }
-    @pointer = pointer_of(event)
-    from = @near else {
-      // While the tablet is zoomed, bare clay is for panning to the string's second mark.
-      if @zoom.scale == 1.0 { on.let_go() }
-      return
-    }
+    if event.button != 0 { return }
 
+    // Zoomable can't take up a gesture partway, and any may become a pinch. So it's given none.
     event.stop_propagation()
-    @drag = Drag { pointer_id: event.id, from, start: on_screen(event) }
+    @pointers.press(in_window(event))
+    if @pointers.count() > 1 or is_later_finger(event) { return begin_pinch() }
+    @pointer = pointer_of(event)
+    if @near is some(from) {
+      @gesture = :string(Drag { pointer_id: event.id, from, start: on_screen(event) })
+    } else {
+      @gesture = :clay
+      @pointer = none
+
+      // While the tablet is zoomed, bare clay is for panning to the string's second mark.
+      if @is_open and @zoom.scale == 1.0 { on.let_go() }
+    }
   }
 
   fn move(event: PointerEvent) {
-    if @drag is some(drag) and drag.pointer_id != event.id { return }
+    motion = @pointers.move(in_window(event))
+    match @gesture {
+      :idle => @pointer = pointer_of(event)
+      :string(drag) => if drag.pointer_id == event.id { pull(event) }
+      :clay | :pinch => if motion is some(step) { zooming.follow(edit @zoom, step) }
+    }
+  }
+
+  fn pull(event: PointerEvent) {
     @pointer = pointer_of(event)
     target = @near
-    if edit @drag is some(drag) and target != drag.from {
+    if edit @gesture is :string(drag) and target != drag.from {
       if drag.start.distance(on_screen(event)) > slop { drag.has_left = true }
     }
   }
 
   fn lift(event: PointerEvent) {
     move(event)
-    ended = copy @drag else return
-    if ended.pointer_id != event.id { return }
-    target = @near
-    @drag = none
-    if event.touch { @pointer = none }
+    is_tap = @pointers.lift(in_window(event))
+    if @pointers.count() > 0 { return }
+    match replace(edit @gesture, :idle) {
+      :string(drag) => release(drag)
+      :clay if is_tap => tap_clay(event)
+      else => {}
+    }
 
-    if not ended.has_left {
-      on.touch(ended.from)
-    } else if target is some(to) and to != ended.from {
-      on.stretch(Stroke { from: ended.from, to })
+    @pointer = if event.touch { none } else { pointer_of(event) }
+  }
+
+  fn release(drag: Drag) {
+    if not drag.has_left {
+      on.touch(drag.from)
+    } else if @near is some(to) and to != drag.from {
+      on.stretch(Stroke { from: drag.from, to })
     } else {
       on.let_go()
     }
   }
 
-  fn cancel() {
-    @drag = none
+  fn tap_clay(event: PointerEvent) {
+    if @taps.is_double(in_window(event)) { zooming.double_tap(edit @zoom, event) }
+  }
+
+  fn cancel(event: PointerEvent) {
+    @pointers.cancel(event)
+    if @pointers.count() == 0 { @gesture = :idle }
     @pointer = none
   }
 
@@ -119,11 +169,11 @@ pub view Board(
       @zoom = Zoom.new(scale: @zoom.scale, x: x, y: y)
 
       // The browser has already scrolled the whole page toward where the mark was hidden.
-      Window.scroll_into_view("zoom")
+      Window.scroll_into_view(zooming.frame_id)
     }
   }
 
-  <Zoomable id="zoom" label="Zoom" zoom={edit @zoom}>
+  <Zoomable id={zooming.frame_id} label="Zoom" zoom={edit @zoom} most={zooming.most_scale}>
     <div
       class="tablet board"
       style.--zoom={@zoom.scale}
@@ -138,8 +188,8 @@ pub view Board(
         on.pointerdown={press(event)}
         on.pointermove={move(event)}
         on.pointerup={lift(event)}
-        on.pointercancel={cancel()}
-        on.pointerleave={if @drag is none { @pointer = none }}
+        on.pointercancel={cancel(event)}
+        on.pointerleave={if @gesture is :idle { @pointer = none }}
       >
         <Numeral number={course.number(exercise)}/>
         <Land exercise={exercise}/>

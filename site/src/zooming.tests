@@ -79,9 +79,12 @@ fn any_place(edit rng: random.Rng, marks: [Place]) -> Place {
 }
 
 // Where a finger ends up if it goes straight away from the other, by a quarter of their distance.
+// It stops at the side of the screen.
 fn away(from: Place, other: Place) -> Place {
-  (from.0 + (from.0 - other.0) / 4.0, from.1 + (from.1 - other.1) / 4.0)
+  ((from.0 + (from.0 - other.0) / 4.0).clamp(-2.0, 26.0), from.1 + (from.1 - other.1) / 4.0)
 }
+
+fn distance(a: Place, b: Place) -> F64 { (a.0 - b.0).hypot(a.1 - b.1) }
 
 fn work_in_hand(tab: BrowserTab) -> (Text, Text, Bool, Bool, Text?) {
   drafts = tab.stored(:local, "taut-string.drafts")
@@ -106,9 +109,7 @@ test "any two fingers zoom by as much as they spread, and change none of the wor
     var second = first
 
     // That's 60 pixels.
-    while (first.0 - second.0).hypot(first.1 - second.1) < 4.4 {
-      second = any_place(edit rng, marks)
-    }
+    while distance(first, second) < 4.4 { second = any_place(edit rng, marks) }
 
     // The first finger may have dragged the string from another mark, before the second lands.
     land(tab, 1, if rng.below(3) == 0 { marks[rng.below(marks.size)] } else { first })
@@ -116,7 +117,8 @@ test "any two fingers zoom by as much as they spread, and change none of the wor
     land(tab, 2, second)
     slide(tab, 1, away(first, second))
     slide(tab, 2, away(second, first))
-    expect (scale(tab) - 1.5).abs() < 0.05
+    spread = distance(away(first, second), away(second, first)) / distance(first, second)
+    expect (scale(tab) - spread).abs() < 0.05
 
     // One finger stays down, and may wander or be joined by another.
     last = 1 + rng.below(2)
