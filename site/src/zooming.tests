@@ -145,3 +145,29 @@ test "a pinch with one finger off the tablet changes none of the work either" {
   for finger in [2, 1] { tab.finger_up(finger: finger) }
   expect work_in_hand(tab) == before
 }
+
+const spread_on_clay: List<(Place, Place)> = [
+  ((17.0, 8.5), (14.0, 5.5)), ((20.0, 11.5), (23.0, 14.5)),
+]
+
+fn offered(tab: BrowserTab) -> Text { tab.texts(css(".question button")).join(" ") }
+
+fn double_click(tab: BrowserTab, place: Place) {
+  (x, y) = pixels(tab, place)
+  tab.point_at(css(frame), x, y)
+  tab.double_click(css(frame))
+}
+
+test "a pinch or a double click zooms, and the question still offers every line" {
+  tab = open_phone("heirs", "ED AC BD EG")
+  tab.tap("Rub out")
+  if each(true, false) { pinch(tab, spread_on_clay) } else { double_click(tab, (17.0, 9.0)) }
+  expect scale(tab) > 1.9 and offered(tab) == "ED AC BD EG"
+}
+
+test "a pinch leaves the string pinned" {
+  tab = open_phone("heirs", "AC BD")
+  pinch(tab, [((12.0, 9.0), (12.0, 9.0))])
+  pinch(tab, spread_on_clay)
+  expect scale(tab) > 1.9 and prompt(tab).starts_with("The string is pinned at F.")
+}
