@@ -1,6 +1,6 @@
 // Zooming by a gesture changes only what the player sees.
 import random
-import test_tabs { BrowserTab, css }
+import test_tabs { BrowserTab, css, wait }
 import ./player { choices, choose, chosen, clay, open_sized, prompt, tally }
 
 with test_tabs
@@ -34,6 +34,11 @@ fn land(tab: BrowserTab, finger: Int, place: Place) {
 fn slide(tab: BrowserTab, finger: Int, place: Place) {
   (x, y) = pixels(tab, place)
   tab.finger_move(css(frame), x, y, finger: finger)
+}
+
+fn tap(tab: BrowserTab, place: Place) {
+  land(tab, 1, place)
+  tab.finger_up()
 }
 
 // Each finger goes from one place to another.
@@ -167,7 +172,88 @@ test "a pinch or a double click zooms, and the question still offers every line"
 
 test "a pinch leaves the string pinned" {
   tab = open_phone("heirs", "AC BD")
-  pinch(tab, [((12.0, 9.0), (12.0, 9.0))])
+  tap(tab, (12.0, 9.0))
   pinch(tab, spread_on_clay)
   expect scale(tab) > 1.9 and prompt(tab).starts_with("The string is pinned at F.")
+}
+
+type Look =
+  | zoom_button
+  | zoom_key
+  | wheel
+  | spread
+  | squeeze
+  | pan
+  | click
+  | tap
+  | double_click
+  | double_tap
+
+// It's 40 pixels from every mark, as they're now shown.
+fn bare_clay(tab: BrowserTab, edit rng: random.Rng) -> Place {
+  marks = mark_places(tab)
+  loop {
+    place = (rng.float() * 24.0, rng.float() * 18.0)
+    if marks.all(mark => distance(mark, place) > 3.0) { return place }
+  }
+}
+
+fn look(tab: BrowserTab, way: Look, edit rng: random.Rng) {
+  place = bare_clay(tab, edit rng)
+  middle = (12.0, 9.0)
+  match way {
+    :zoom_button => tab.tap(if scale(tab) > 3.0 { "Zoom out" } else { "Zoom in" })
+    :zoom_key => tab.press_in("Zoom", ["+", "-", "0"][rng.below(3)])
+    :wheel => {
+      tab.key_down("ctrl")
+      tab.scroll_by(css(frame), 0.0, -50.0)
+      tab.key_up("ctrl")
+    }
+    :spread => pinch(tab, [(place, away(place, middle)), (middle, away(middle, place))])
+    :squeeze => pinch(tab, [(away(middle, place), middle), (away(place, middle), place)])
+    :pan => if scale(tab) > 1.0 { pinch(tab, [(place, (place.0, place.1 + 2.0))]) }
+    :click => {
+      (x, y) = pixels(tab, place)
+      tab.point_at(css(frame), x, y)
+      tab.pointer_down()
+      tab.pointer_up()
+    }
+    :tap => tap(tab, place)
+    :double_click => double_click(tab, place)
+    :double_tap => for _ in 0..2 { tap(tab, place) }
+  }
+}
+
+test "no way of looking ends the question, and only a click or a tap lets go of the string" {
+  set_time_limit(120s)
+  var rng = random.new(each(0..3)), ways: List<Look> = Look.all
+  rng.shuffle(edit ways)
+  tab = open_phone("heirs", "ED AC BD EG")
+  for way in ways {
+    if tab.count(css(".mark.held")) == 0 {
+      tab.press("a")
+      tab.tap("Rub out")
+    }
+
+    before = work_in_hand(tab)
+    look(tab, way, edit rng)
+    expect (way, offered(tab), work_in_hand(tab)) == (way, "ED AC BD EG", before)
+    is_pinned = way is not (:click | :tap | :double_click | :double_tap)
+    expect (way, prompt(tab).starts_with("The string is pinned at A.")) == (way, is_pinned)
+  }
+}
+
+test "a double tap doubles the zoom about its place, until it's as far in as it goes" {
+  tab = open_phone("heirs", "")
+  var scales = List<Text>()
+  for _ in 0..4 {
+    wait(1s)
+    for _ in 0..2 { tap(tab, (8.0, 9.0)) }
+    scales.push(scale(tab).to_fixed(2))
+
+    // A is at (7, 4).
+    expect distance(mark_places(tab)[0], (8.0 - scale(tab), 9.0 - 5.0 * scale(tab))) < 0.5
+  }
+
+  expect scales == ["2.00", "4.00", "8.00", "1.00"]
 }
