@@ -74,7 +74,9 @@ Hands and screens:
   in any window, so the lines' buttons and the question come below them.
 - **A pinch changes only what you see.** Two fingers on the tablet zoom it, wherever they land. Once
   a second finger is on the screen, even off the tablet, nothing is pressed or chosen until the
-  tablet is clear of fingers.
+  tablet is clear of fingers. The question and the string stay as they were.
+- **No way of zooming ends the question.** Nor does a click or a tap on bare clay, which lets go of
+  the string at any zoom. So a double click lets go of it too.
 
 Choosing lines, and dividing a field among many heirs:
 

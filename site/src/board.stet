@@ -28,8 +28,8 @@ data Pointer { spot: Spot, reach: F64 }
 // A press on a mark, which becomes a drag once it has left that mark.
 data Drag { pointer_id: Int, from: Int, start: Spot, has_left: Bool = false }
 
-// What the pointers that are down are doing. Only `string` can make a move, and only `clay` can be
-// a tap. Two fingers make it a `pinch`, which lasts until the last has lifted.
+// What the pointers that are down are doing. A second finger can make anything a `pinch`, so the
+// desk is told nothing until the last pointer lifts.
 type Gesture = idle | string(Drag) | clay | pinch
 
 fn is_later_finger(event: PointerEvent) -> Bool {
@@ -54,6 +54,7 @@ pub view Board(
   on.touch: Int,
   on.stretch: Stroke,
   on.let_go,
+  on.touch_clay,
 ) {
   var pointer: Pointer? = none
   var gesture = Gesture.idle
@@ -107,9 +108,6 @@ pub view Board(
     } else {
       @gesture = :clay
       @pointer = none
-
-      // While the tablet is zoomed, bare clay is for panning to the string's second mark.
-      if @is_open and @zoom.scale == 1.0 { on.let_go() }
     }
   }
 
@@ -136,7 +134,7 @@ pub view Board(
     if @pointers.count() > 0 { return }
     match replace(edit @gesture, :idle) {
       :string(drag) => release(drag)
-      :clay if is_tap => tap_clay(event)
+      :clay => leave_clay(event, is_tap)
       else => {}
     }
 
@@ -153,8 +151,10 @@ pub view Board(
     }
   }
 
-  fn tap_clay(event: PointerEvent) {
-    if @taps.is_double(in_window(event)) { zooming.double_tap(edit @zoom, event) }
+  fn leave_clay(event: PointerEvent, is_tap: Bool) {
+    // While the tablet is zoomed, a drag on bare clay is for panning to the string's second mark.
+    if @is_open and (is_tap or @zoom.scale == 1.0) { on.touch_clay() }
+    if is_tap and @taps.is_double(in_window(event)) { zooming.double_tap(edit @zoom, event) }
   }
 
   fn cancel(event: PointerEvent) {

@@ -21,6 +21,7 @@ pub view Desk() {
         on.touch={work.touch(value)}
         on.stretch={work.stretch(value)}
         on.let_go={work.hold(none)}
+        on.touch_clay={work.touch_clay()}
       />
       <Prompt/>
     </div>

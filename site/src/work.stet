@@ -86,6 +86,12 @@ pub fn let_go() {
   hold(none)
 }
 
+// This may be half of a double click that zooms, so it isn't a move, and the question stays.
+pub fn touch_clay() {
+  @refusal = none
+  @attempt.hold(none)
+}
+
 // The first touch pins the string, and the second stretches it or lets go.
 pub fn touch(mark: Int) {
   if @is_watching { return }

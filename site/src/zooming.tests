@@ -84,9 +84,9 @@ fn any_place(edit rng: random.Rng, marks: [Place]) -> Place {
 }
 
 // Where a finger ends up if it goes straight away from the other, by a quarter of their distance.
-// It stops at the side of the screen.
+// It stops at the side of the tablet.
 fn away(from: Place, other: Place) -> Place {
-  ((from.0 + (from.0 - other.0) / 4.0).clamp(-2.0, 26.0), from.1 + (from.1 - other.1) / 4.0)
+  ((from.0 + (from.0 - other.0) / 4.0).clamp(-1.0, 25.0), from.1 + (from.1 - other.1) / 4.0)
 }
 
 fn distance(a: Place, b: Place) -> F64 { (a.0 - b.0).hypot(a.1 - b.1) }
