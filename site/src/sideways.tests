@@ -1,6 +1,6 @@
 // The tablet fits a short window, and a finger can get from it to the rest of the page.
 import test_tabs { BrowserTab, css }
-import ./player { clay, open_sized }
+import ./player { clay, open_sized, prompt, touch }
 
 with test_tabs
 
@@ -49,4 +49,48 @@ test "on a phone held sideways, a finger alone earns a seal and gets to the shel
   status = css(".shelves [aria-current] small")
   swipe_to(tab, window, status)
   expect tab.texts(status) == ["Sealed in 3 lines"]
+}
+
+// These are on both sides of each width and shape at which the layout changes.
+const widths = [568, 667, 800, 832, 833, 932, 1280, 1920]
+const heights = [320, 360, 378, 380, 450, 554, 561, 800]
+
+fn check_fit(tab: BrowserTab, window: (Int, Int)) {
+  box = tab.bounding_box(clay())
+  (beside, below) = (F64(window.0) - box.x - box.width, F64(window.1) - box.height)
+  expect (window, box.x >= 0.0, beside >= 0.0, below >= 0.0) == (window, true, true, true)
+
+  // A zoomed tablet takes swipes for panning, so there has to be room for a thumb off it.
+  expect (window, max(beside, below) >= 64.0) == (window, true)
+
+  // No room may be made by shrinking it to less than it is on a small upright phone.
+  expect (window, box.width >= 290.0) == (window, true)
+  expect (window, tab.overflows_horizontally(css("html, .panel"))) == (window, false)
+}
+
+test "the whole tablet fits any window from 568 by 320 up, whatever is beside it" {
+  set_time_limit(120s)
+  tab = open_sized("well", (1280, 800), is_phone: true)
+  touch(tab, "AC BD E")
+  tab.click(each("Rub out", "Hand in mark E", "Watch the master"))
+  for width in widths {
+    for height in heights {
+      tab.resize(width, height)
+      check_fit(tab, (width, height))
+    }
+  }
+}
+
+test "a swipe on bare clay scrolls the page either way, and leaves the string pinned" {
+  tab = open_sized("well", each((568, 320), (800, 360), (700, 500), (390, 800)), is_phone: true)
+  touch(tab, "A")
+  for (from, to) in [(400.0, 200.0), (200.0, 300.0)] {
+    (before, box) = (scrolled(tab), tab.bounding_box(clay()))
+    tab.finger_down(clay(), 480.0, from)
+    tab.finger_move(clay(), 480.0, to)
+    tab.finger_up()
+    expect (scrolled(tab) - before - (from - to) * box.width / 1080.0).abs() < 4.0
+  }
+
+  expect prompt(tab).starts_with("The string is pinned at A.")
 }
