@@ -77,6 +77,10 @@ Hands and screens:
   tablet is clear of fingers. The question and the string stay as they were.
 - **No way of zooming ends the question.** Nor does a click or a tap on bare clay, which lets go of
   the string at any zoom. So a double click lets go of it too.
+- In any window from 568 by 320 up, the whole unzoomed tablet fits on the screen. On a phone held
+  sideways, the task and the buttons scroll beside it.
+- A finger's swipe on bare clay scrolls the page, or pans the tablet if that's zoomed. Either leaves
+  the string pinned.
 
 Choosing lines, and dividing a field among many heirs:
 

@@ -116,9 +116,13 @@ pub view Board(
     match @gesture {
       :idle => @pointer = pointer_of(event)
       :string(drag) => if drag.pointer_id == event.id { pull(event) }
+      :clay if is_swipe(event) => if motion is some(step) { window.scroll_by(0.0, -step.dy) }
       :clay | :pinch => if motion is some(step) { zooming.follow(edit @zoom, step) }
     }
   }
+
+  // The browser can't be left to scroll, since it would keep a finger that then began a pinch.
+  fn is_swipe(event: PointerEvent) -> Bool { event.touch and @zoom.scale == 1.0 }
 
   fn pull(event: PointerEvent) {
     @pointer = pointer_of(event)
@@ -152,8 +156,9 @@ pub view Board(
   }
 
   fn leave_clay(event: PointerEvent, is_tap: Bool) {
-    // While the tablet is zoomed, a drag on bare clay is for panning to the string's second mark.
-    if @is_open and (is_tap or @zoom.scale == 1.0) { on.touch_clay() }
+    // A player may pan to the string's second mark, or scroll to hand in its first.
+    is_looking = not is_tap and (@zoom.scale > 1.0 or is_swipe(event))
+    if @is_open and not is_looking { on.touch_clay() }
     if is_tap and @taps.is_double(in_window(event)) { zooming.double_tap(edit @zoom, event) }
   }
 

@@ -85,8 +85,8 @@ test "a swipe on bare clay scrolls the page either way, and leaves the string pi
   tab = open_sized("well", each((568, 320), (800, 360), (700, 500), (390, 800)), is_phone: true)
   touch(tab, "A")
   for (from, to) in [(400.0, 200.0), (200.0, 300.0)] {
-    (before, box) = (scrolled(tab), tab.bounding_box(clay()))
     tab.finger_down(clay(), 480.0, from)
+    (before, box) = (scrolled(tab), tab.bounding_box(clay()))
     tab.finger_move(clay(), 480.0, to)
     tab.finger_up()
     expect (scrolled(tab) - before - (from - to) * box.width / 1080.0).abs() < 4.0

@@ -44,13 +44,15 @@ body {
   letter-spacing: 0.04em;
 }
 
-/* The tablet is as large as it can be while all of it, and the line below it, fit the window. */
+/* The tablet is as large as it can be while it fits the window with the heading and the line below
+   it. In a short window, it leaves room for just one of those. */
 .desk {
+  --tablet-width: clamp(18rem, max(30rem, (100svh - 7.5rem) * 9 / 7), (100svh - 4rem) * 9 / 7);
   display: grid;
   grid-template:
     "work brief" auto
     "work panel" 1fr
-    / minmax(0, max(30rem, (100dvh - 7.5rem) * 9 / 7)) minmax(19rem, 25rem);
+    / minmax(0, var(--tablet-width)) minmax(19rem, 25rem);
   justify-content: center;
   gap: 1rem clamp(1.5rem, 3vw, 3rem);
 }
@@ -111,6 +113,7 @@ body {
     gap: 0.75rem;
   }
 
+  .work { justify-self: center; width: min(100%, var(--tablet-width)) }
   .masthead { gap: 0 }
   .masthead h1 { letter-spacing: 0 }
   .masthead .progress { padding-inline: 0.4rem; font-size: 0.82rem }
@@ -125,6 +128,21 @@ body {
 
 @media (max-width: 22rem) {
   .prompt { height: 5em }
+}
+
+/* On a phone held sideways, the tablet stays in view while the words and buttons scroll beside it. */
+@media (min-width: 34rem) and (max-height: 35rem) and (min-aspect-ratio: 3 / 2) {
+  .desk {
+    grid-template:
+      "work brief" auto
+      "work panel" 1fr
+      / min(var(--tablet-width), 100% - 15rem) minmax(0, 25rem);
+    column-gap: 1rem;
+  }
+
+  .work { position: sticky; top: 0.25rem; align-self: start }
+  .prompt { height: auto; padding-left: 0; font-size: 0.88rem }
+  .panel .tools { flex-wrap: wrap }
 }
 
 .instructions { width: 34rem; max-width: calc(100vw - 1.5rem) }

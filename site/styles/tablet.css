@@ -93,6 +93,6 @@
 .seal .rim { fill: none; stroke: #f3c560; stroke-width: 1.5 }
 
 /* src/picture/lettering.stet leaves room for letters of this bulk. */
-@media (max-width: 34rem) {
+@container (max-width: 32rem) {
   .board { --bulk: 1.6 }
 }
