@@ -280,3 +280,33 @@ test "a frozen tab that waited for room keeps all that was shelved meanwhile" {
   tab.click("Take fresh clay")
   expect tab.stored(:local, "taut-string.shelf") == shelf + ",{well}" + `}}`
 }
+
+fn heading(tab: BrowserTab) -> Text { tab.texts(css(".verdict h3")).join("") }
+
+// Bakes Two Heirs in three lines and then in four, and gives both verdicts.
+fn bake_heirs_twice(tab: BrowserTab, is_full: (Bool, Bool, Bool)) -> (Text, Text) {
+  tab.set_storage_full(is_full.0)
+  touch(tab, "AC BD EF")
+  tab.click("Hand in line EF")
+  first = heading(tab)
+  tab.set_storage_full(is_full.1)
+  tab.click("Take fresh clay")
+  touch(tab, "AC BD EF AB")
+  tab.click("EF")
+  tab.set_storage_full(is_full.2)
+  tab.click("Hand in line EF")
+  (first, heading(tab))
+}
+
+test "a shorter tablet that couldn't be saved isn't said to stay on the shelf" {
+  warning = "Exact, but this browser couldn't save your shelf."
+  expect bake_heirs_twice(player.open_muted("heirs"), (true, true, true)) == (warning, warning)
+}
+
+test "a shorter tablet stays on the shelf if it was saved, whether at first or once there's room" {
+  tab = player.open_muted("heirs")
+  expect bake_heirs_twice(tab, each((true, true, false), (false, true, true))).1
+    == "Exact, but your 3-line tablet stays on the shelf."
+  tab.reload()
+  expect statuses(tab)[1] == "Sealed in 3 lines"
+}
