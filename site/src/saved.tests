@@ -163,3 +163,50 @@ test "a move that has room saves its wet lines, and leaves those of another exer
     }
   }
 }
+
+// What a baked tablet's page should say, from what the browser has and what's waiting for room.
+fn true_words(stored: Text?, waiting: [Text], line_count: Int) -> (Text, Bool) {
+  var best = stored
+  for lines in waiting {
+    if not (best is some(other) and other.size < lines.size) { best = lines }
+  }
+
+  if best != stored {
+    return ("Exact, but this browser couldn't save your shelf.", false)
+  }
+
+  kept_count = (stored else panic("a baked tablet is stored or waiting")).words().list().size
+  if kept_count == line_count { return ("Exact. It's baked and kept.", true) }
+  ("Exact, but your {kept_count}-line tablet stays on the shelf.", true)
+}
+
+test "a tablet is said to be kept, to stay or to last if and only if the browser has saved it" {
+  set_time_limit(120s)
+  var rng = random.new(each(0..10))
+  tabs = [open_well(), open_well()]
+  var waiting = List.filled(tabs.size, List<(Text, Text)>())
+  for _ in 0..12 {
+    (at, is_full) = (rng.below(tabs.size), rng.below(4) > 0)
+    (id, lines, mark) = solutions[rng.below(solutions.size)]
+    tabs[at].set_storage_full(is_full)
+    turn_to(tabs[at], id)
+    perform(tabs[at], :flatten)
+    hand_in(tabs[at], lines + mark)
+    tabs[at].set_storage_full(false)
+    if is_full { waiting[at].push((id, lines)) } else { waiting[at].clear() }
+    expect not is_wet(tabs[at])
+
+    // The other tab's verdict has to be true as well, now that this one may have saved.
+    for place, tab in tabs {
+      if is_wet(tab) { continue }
+      open_id = if tab.is_visible("Tablet 1 of 20") { "well" } else { "shrine" }
+      unsaved = waiting[place].filter(it => it.0 == open_id).map(it => it.1)
+      expect (tab.texts(css(".verdict h3"))[0], player.prompt(tab).contains("will last"))
+        == true_words(
+          shelved_lines(tab, open_id),
+          unsaved,
+          tab.count(css(".board > svg:not(.smear) .line")),
+        )
+    }
+  }
+}
