@@ -62,8 +62,11 @@ The brief left these open, so they were decided here:
   constructions are pressed and judged again when they're loaded.
 - An exercise has one wet tablet, however many tabs it's open in, and each tab follows the others.
   A tab that was frozen catches up at its first move, and that move is dropped, unless it bakes.
-- If the browser can't save the shelf, the page says so, and tries again at each move. Until then it
-  leaves a baked exercise's wet lines as it had saved them, so that they can be handed in again.
+- **The page never says that a tablet is kept, or stays on the shelf, when it couldn't be saved.**
+  A correct verdict says that the shelf couldn't be saved if and only if the browser doesn't have
+  the tablet that the shelf holds for that exercise.
+- If the browser can't save the shelf, the page tries again at each move. Until then it leaves a
+  baked exercise's wet lines as it had saved them, so that they can be handed in again.
 - Once there's room, a tab's next move adds what it baked to whatever other tabs have shelved. Of
   two tablets for one exercise, the one with fewer lines stays, and on a tie the one saved last.
   That move saves the tab's wet lines too, unless another tab has since changed that exercise's.

@@ -33,7 +33,7 @@ var known = @drafts.value
 // The baked tablets by their exercises' ids. Each has just been pressed and judged again.
 pub live baked = Map.of(course.exercises.filter_map(it => kept_for(it)), kept => kept)
 pub live seal_count = course.exercises.count(it => is_sealed(it))
-pub live is_shelf_unsaved = not @unsaved_tablets.is_empty()
+live is_shelf_unsaved = not @unsaved_tablets.is_empty()
 
 // These are what this tab shows, and what it would save.
 live whole_shelf = @shelf.value.keeping(@unsaved_tablets)
@@ -62,6 +62,12 @@ fn kept_for(exercise: Exercise) -> (Text, Baked)? { (exercise.id, try @whole_she
 
 pub fn is_sealed(exercise: Exercise) -> Bool {
   @baked.get(exercise.id) is some(kept) and kept.earns_seal()
+}
+
+// Whether the browser has the very tablet that the shelf holds for the exercise.
+pub fn has_saved(exercise: Exercise) -> Bool {
+  @baked.has(exercise.id)
+    and @shelf.value.constructions.get(exercise.id) == @whole_shelf.constructions.get(exercise.id)
 }
 
 pub fn first_unbaked() -> Exercise? { course.exercises.first_where(it => not @baked.has(it.id)) }

@@ -164,20 +164,35 @@ test "a move that has room saves its wet lines, and leaves those of another exer
   }
 }
 
-// What a baked tablet's page should say, from what the browser has and what's waiting for room.
-fn true_words(stored: Text?, waiting: [Text], line_count: Int) -> (Text, Bool) {
-  var best = stored
-  for lines in waiting {
-    if not (best is some(other) and other.size < lines.size) { best = lines }
+// The shortest of what's stored and what's waiting for room, and the last of equals.
+fn best_lines(tab: BrowserTab, id: Str, waiting: [(Text, Text)]) -> Text? {
+  var best = shelved_lines(tab, id)
+  for (baked_id, lines) in waiting {
+    if baked_id == id and not (best is some(other) and other.size < lines.size) { best = lines }
   }
 
-  if best != stored {
+  best
+}
+
+// A save that would change nothing gets through even while the browser is full.
+fn needs_room(tab: BrowserTab, waiting: [(Text, Text)]) -> Bool {
+  ["well", "shrine"].any(id => best_lines(tab, id, waiting) != shelved_lines(tab, id))
+}
+
+// The verdict that a baked tablet should have, and whether it may be said to last.
+fn true_words(tab: BrowserTab, waiting: [(Text, Text)]) -> (Text, Bool) {
+  id = if tab.is_visible("Tablet 1 of 20") { "well" } else { "shrine" }
+  best = best_lines(tab, id, waiting) else panic("a baked tablet is stored or waiting")
+  if shelved_lines(tab, id) != best {
     return ("Exact, but this browser couldn't save your shelf.", false)
   }
 
-  kept_count = (stored else panic("a baked tablet is stored or waiting")).words().list().size
-  if kept_count == line_count { return ("Exact. It's baked and kept.", true) }
-  ("Exact, but your {kept_count}-line tablet stays on the shelf.", true)
+  count = best.words().list().size
+  if count == tab.count(css(".board > svg:not(.smear) .line")) {
+    ("Exact. It's baked and kept.", true)
+  } else {
+    ("Exact, but your {count}-line tablet stays on the shelf.", true)
+  }
 }
 
 test "a tablet is said to be kept, to stay or to last if and only if the browser has saved it" {
@@ -188,25 +203,23 @@ test "a tablet is said to be kept, to stay or to last if and only if the browser
   for _ in 0..12 {
     (at, is_full) = (rng.below(tabs.size), rng.below(4) > 0)
     (id, lines, mark) = solutions[rng.below(solutions.size)]
-    tabs[at].set_storage_full(is_full)
-    turn_to(tabs[at], id)
-    perform(tabs[at], :flatten)
-    hand_in(tabs[at], lines + mark)
-    tabs[at].set_storage_full(false)
-    if is_full { waiting[at].push((id, lines)) } else { waiting[at].clear() }
-    expect not is_wet(tabs[at])
+    tab = tabs[at]
+    tab.set_storage_full(is_full)
+    turn_to(tab, id)
+    perform(tab, :flatten)
+    touch(tab, lines)
+    if not needs_room(tab, waiting[at]) { waiting[at].clear() }
+    hand_in(tab, mark)
+    waiting[at].push((id, lines))
+    if not is_full or not needs_room(tab, waiting[at]) { waiting[at].clear() }
+    tab.set_storage_full(false)
+    expect not is_wet(tab)
 
     // The other tab's verdict has to be true as well, now that this one may have saved.
-    for place, tab in tabs {
-      if is_wet(tab) { continue }
-      open_id = if tab.is_visible("Tablet 1 of 20") { "well" } else { "shrine" }
-      unsaved = waiting[place].filter(it => it.0 == open_id).map(it => it.1)
-      expect (tab.texts(css(".verdict h3"))[0], player.prompt(tab).contains("will last"))
-        == true_words(
-          shelved_lines(tab, open_id),
-          unsaved,
-          tab.count(css(".board > svg:not(.smear) .line")),
-        )
+    for place, shown in tabs {
+      if is_wet(shown) { continue }
+      said = (shown.texts(css(".verdict h3"))[0], player.prompt(shown).contains("will last"))
+      expect said == true_words(shown, waiting[place])
     }
   }
 }

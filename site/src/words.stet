@@ -20,9 +20,13 @@ pub fn refusal(refusal: Refusal) -> Text {
 }
 
 // What the player could do next.
-pub fn prompt(attempt: Attempt) -> Text {
+pub fn prompt(attempt: Attempt, is_saved: Bool) -> Text {
   if attempt.stage is :failed(_) { return "Near enough is not enough." }
-  if attempt.stage is :baked(_) { return "This tablet will last four thousand years." }
+  if attempt.stage is :baked(_) {
+    if not is_saved { return "This tablet is baked, but it isn't saved." }
+    return "This tablet will last four thousand years."
+  }
+
   if attempt.held is some(mark) {
     other_way = if attempt.exercise.goal.wants_mark() { ", or hand this one in" } else { "" }
     return "The string is pinned at {mark_name(mark)}. Choose a second mark{other_way}."
