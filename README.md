@@ -21,15 +21,6 @@ It's written in Stet, whose pages are experimental. It has been tried only in Ch
     stet test           # runs the tests, some of them in Chromium
     stet release        # writes the site to site/dist
 
-## A question for the owner
-
-**May a line be rubbed out if a later one was built on it?** The ticket says that any line may, and
-that no other line goes. The brief says that a line goes only through two points already marked.
-Both can't hold: on Two Heirs, press AC, BD and EF, rub out the diagonals, and a fence that nothing
-constructs would be sealed in one line. So the brief's rule is kept. Such a line is offered, but
-picking it is refused, and the page names the line that needs it. Lines keep the order that they
-were pressed in, so that's so even if a still later line would make the missing mark again.
-
 ## Limits
 
 - Undo can't bring back flattened clay or a rubbed-out line after you leave the exercise, or reload
@@ -112,6 +103,9 @@ Rubbing out a line:
 - **Rubbing out a line takes away no other line,** and never moves a line or a mark that stays. The
   clay is left as if the other lines had been pressed without it, in the same order.
 - **Undo straight afterward brings back the very lines, marks and letters.** It's one step.
+- **A line that a later one needs has to stay, and lines are never reordered.** Such a line is
+  offered, but picking it is refused, and the page names the line that needs it. That's so even if a
+  still later line would make the missing mark again.
 - It's refused if and only if, without it, some later line wouldn't have had two marks to go through
   when its turn came. Any two will do. A refusal only lets go of the string, and ends the question.
 - A line's name follows its two marks. If one of them wouldn't have been there yet, the earliest
