@@ -159,7 +159,15 @@ pub view Board(
     // A player may pan to the string's second mark, or scroll to hand in its first.
     is_looking = not is_tap and (@zoom.scale > 1.0 or is_swipe(event))
     if @is_open and not is_looking { on.touch_clay() }
-    if is_tap and @taps.is_double(in_window(event)) { zooming.double_tap(edit @zoom, event) }
+    if is_tap and @taps.is_double(in_window(event)) { glide(event) }
+  }
+
+  // The style sheet animates the zoom for as long as this runs.
+  action glide(tap: PointerEvent) {
+    restart if running
+
+    zooming.double_tap(edit @zoom, tap)
+    await sleep(200ms)
   }
 
   fn cancel(event: PointerEvent) {
@@ -184,6 +192,8 @@ pub view Board(
       style.--zoom={@zoom.scale}
       class.shows-last={attempt.is_wet() and is_masters}
       class.baked={@is_baked}
+      class.is-gliding={glide.running}
+      class.is-in-hand={@gesture is :clay or @gesture is :pinch}
       class.is-near={@near is not none}
     >
       <svg

@@ -22,7 +22,8 @@ pub view Success(exercise: Exercise, baked: Baked, on.start_again) {
   <div id="verdict" class="verdict" tabindex="-1">
     if not saved.has_saved(exercise) {
       <h3>"Exact, but this browser couldn't save your shelf."</h3>
-    } else if saved.baked.get(exercise.id) is some(kept) and kept.line_count() < baked.line_count() {
+    } else if saved.baked.get(exercise.id) is some(kept)
+        and kept.line_count() < baked.line_count() {
       <h3>"Exact, but your {kept.line_count()}-line tablet stays on the shelf."</h3>
     } else {
       <h3>"Exact. It's baked and kept."</h3>

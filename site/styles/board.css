@@ -4,6 +4,13 @@
 .board > svg * { pointer-events: none }
 .board.is-near > svg { cursor: pointer }
 
+/* Zoomable sees no gestures. A double tap glides as its buttons do, but a pinch or a pan mustn't lag. */
+@media (prefers-reduced-motion: no-preference) {
+  .work .zoomable-picture:has(.is-gliding) { transition: scale 0.2s ease-out, translate 0.2s ease-out }
+}
+
+.work .zoomable .zoomable-picture:has(.is-in-hand) { transition: none }
+
 .mark { outline: none; opacity: 1 }
 .mark .pit { transition: scale 0.12s }
 .mark.near .pit, .mark.held .pit { scale: 1.35 }
