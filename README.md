@@ -30,6 +30,8 @@ It's written in Stet, whose pages are experimental. It has been tried only in Ch
   milliseconds of each other, one save may be lost.
 - The tablet zooms to eight times its size, and stray lines can put two marks under a pixel apart
   even then. A tap chooses the nearest mark, and the keyboard can choose any.
+- A swipe that starts on the tablet scrolls the page only as far as the finger goes, and doesn't
+  coast. One that starts near a mark drags the string instead.
 - Your own lines can crowd marks without limit, so letters may overlap there.
 - The version from before "Many heirs" drops the chosen lines when it saves. So going back to it, or
   playing in a tab that still runs it, can unbake any tablet whose answer isn't a mark or its last
@@ -225,7 +227,11 @@ The shelf and the targets:
   in Chromium, with whichever serif font it has. The ink has as much contrast on water as on soil.
 - Random sessions check that two tabs show the same wet lines and choice, that a baked construction
   outlasts a failed save, and that typing a name chooses the mark that has it. Others have three
-  tabs save with and without room, and compare the stored shelf with a plain model's.
+  tabs save with and without room, and compare the stored shelf with a plain model's, or have two
+  bake, and compare what each says is kept with what the browser really has.
+- All of "Hands and screens", in Chromium with emulated phones. Whole tablets are undone and redone
+  in eight windows, scrolled at random. The tablet's fit is measured in 64. Random pinches land on a
+  crowded tablet, and every way of zooming is tried with the question open and the string pinned.
 
 The sounds and the animations aren't tested. Nor are the hints and explanations, except that a hint
 or a remark on one of the master's lines names only marks that are there.
