@@ -66,8 +66,8 @@ The brief left these open, so they were decided here:
 
 Hands and screens:
 
-- **Using Undo or Redo again in the same spot never does anything else.** Neither moves as it's used,
-  in any window, so the lines' buttons and the question come below them.
+- **Using Undo or Redo again in the same spot never does anything else.** Neither moves as it's
+  used, in any window, so the lines' buttons and the question come below them.
 - **A pinch changes only what you see.** Two fingers on the tablet zoom it, wherever they land. Once
   a second finger is on the screen, even off the tablet, nothing is pressed or chosen until the
   tablet is clear of fingers. The question and the string stay as they were.
@@ -248,8 +248,9 @@ or a remark on one of the master's lines names only marks that are there.
 | the rest of src, and styles | The page |
 
 Of Stet's parts, it uses the look, icons, dialog, shortcuts, extra/zoomable, extra/gestures and
-extra/undo. Zoomable has the frame, the buttons, the keys and the wheel. The board reads the pointers
-with gestures, since a finger that's dragging the string can become half of a pinch. It leaves out
-tooltips, since the buttons either have words on them or are the usual icons for sound, help and
-zoom. It leaves out menus too, for the question of which line to rub out: a menu or a popover would
-float over the other controls, and close when the player zooms in to look for the stray.
+extra/undo. Zoomable has the frame, the buttons, the keys and the wheel. The board reads the
+pointers with gestures, since a finger that's dragging the string can become half of a pinch. It
+leaves out tooltips, since the buttons either have words on them or are the usual icons for sound,
+help and zoom. It leaves out menus too, for the question of which line to rub out: a menu or a
+popover would float over the other controls, and close when the player zooms in to look for the
+stray.

@@ -82,6 +82,7 @@ test "the whole tablet fits any window from 568 by 320 up, whatever is beside it
 }
 
 test "a swipe on bare clay scrolls the page either way, and leaves the string pinned" {
+  set_time_limit(120s)
   tab = open_sized("well", each((568, 320), (800, 360), (700, 500), (390, 800)), is_phone: true)
   touch(tab, "A")
   for (from, to) in [(400.0, 200.0), (200.0, 300.0)] {

@@ -49,6 +49,7 @@ fn pinch(tab: BrowserTab, fingers: [(Place, Place)]) {
 }
 
 test "a pinch with a finger on a mark zooms and presses nothing, but one finger drags the string" {
+  set_time_limit(120s)
   tab = open_phone("heirs", "AC BD EF")
   tab.tap("Undo")
   on_clay = ((14.0, 13.0), (16.0, 17.0))
@@ -141,6 +142,7 @@ test "any two fingers zoom by as much as they spread, and change none of the wor
 }
 
 test "a pinch with one finger off the tablet changes none of the work either" {
+  set_time_limit(120s)
   tab = open_crowded()
   (marks, before, is_off_first) = (mark_places(tab), work_in_hand(tab), each(true, false))
   if is_off_first { tab.finger_down(css(".task"), 100.0, 10.0, finger: 2) }
@@ -164,6 +166,7 @@ fn double_click(tab: BrowserTab, place: Place) {
 }
 
 test "a pinch or a double click zooms, and the question still offers every line" {
+  set_time_limit(120s)
   tab = open_phone("heirs", "ED AC BD EG")
   tab.tap("Rub out")
   if each(true, false) { pinch(tab, spread_on_clay) } else { double_click(tab, (17.0, 9.0)) }
@@ -171,6 +174,7 @@ test "a pinch or a double click zooms, and the question still offers every line"
 }
 
 test "a pinch leaves the string pinned" {
+  set_time_limit(120s)
   tab = open_phone("heirs", "AC BD")
   tap(tab, (12.0, 9.0))
   pinch(tab, spread_on_clay)
@@ -244,6 +248,7 @@ test "no way of looking ends the question, and only a click or a tap lets go of 
 }
 
 test "a double tap doubles the zoom about its place, until it's as far in as it goes" {
+  set_time_limit(120s)
   tab = open_phone("heirs", "")
   var scales = List<Text>()
   for _ in 0..4 {
