@@ -1,5 +1,5 @@
 import test_tabs { css, open_tab }
-import ./player { prompt, tally, touch }
+import ./player { clay, prompt, tally, touch }
 
 with test_tabs
 
@@ -55,7 +55,7 @@ test "the page fits a small phone" {
   tab = open_tab("/?tablet=examination")
   tab.resize(340, 700)
   expect not tab.overflows_horizontally(css("html"))
-  expect tab.bounding_box(player.clay()).width > 300.0
+  expect tab.bounding_box(clay()).width > 300.0
 }
 
 test "random clicks and reloads break nothing" {

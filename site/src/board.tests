@@ -1,5 +1,5 @@
 import test_tabs { BoundingBox, BrowserTab, css, open_tab, wait }
-import ./player { clay, click, drag, marks, prompt, start_drag, tally, touch }
+import ./player { clay, click, drag, marks, point, prompt, start_drag, tally, touch }
 
 with test_tabs
 
@@ -9,7 +9,7 @@ test "a drag or two clicks press a line from edge to edge, and a crossing gets a
   tab = open_tab("/")
   start_drag(tab, (4.2, 3.9), (12.0, 12.0))
   expect (tab.count(css(".string")), tab.count(css(".string.taut"))) == (1, 0)
-  player.point(tab, 19.7, 14.2)
+  point(tab, 19.7, 14.2)
   expect tab.count(css(".string.taut")) == 1
   tab.pointer_up()
   expect tab.attribute(css(".board .line .cut"), "d") == "M0.00 60.00L960.00 660.00"
@@ -92,7 +92,7 @@ test "a zoomed tablet is panned by its bare clay, and still strung by its marks"
 test "two quick clicks on a mark pin the string and let it go, and don't zoom" {
   tab = open_tab("/")
   before = tab.bounding_box(clay())
-  player.point(tab, 4.0, 4.0)
+  point(tab, 4.0, 4.0)
   tab.double_click(clay())
   wait(1s)
   expect tab.bounding_box(clay()) == before and prompt(tab).starts_with("Drag the string")

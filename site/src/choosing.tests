@@ -1,6 +1,6 @@
 // Choosing the lines to hand in.
 import test_tabs { css }
-import ./player { choices, choose, chosen, open_muted, prompt, tally, touch }
+import ./player { choices, choose, chosen, open_tablet, prompt, touch, type_keys }
 
 with test_tabs
 
@@ -8,10 +8,10 @@ with test_tabs
 const heirs_fence = "M336.00 0.00L624.00 720.00"
 
 test "an earlier line is chosen by any two of its marks, and is the one that's baked and kept" {
-  tab = open_muted("heirs")
+  tab = open_tablet("heirs")
   touch(tab, "AC BD EF AB")
   expect tab.is_visible("Hand in line AB")
-  for key in ["e", "g"] { tab.press(key) }
+  type_keys(tab, "EG")
   expect tab.attribute(css(".board .chosen .posts"), "d") == heirs_fence
   tab.click("Hand in line EF")
   expect choices(tab) == ""
@@ -23,7 +23,7 @@ test "an earlier line is chosen by any two of its marks, and is the one that's b
 }
 
 test "just one line is chosen, and any change to the lines chooses the last again" {
-  tab = open_muted(each("heirs", "canal"))
+  tab = open_tablet(each("heirs", "canal"))
   touch(tab, "AC BD AB")
   expect (choices(tab), chosen(tab)) == ("AC BD AB", "AB")
   choose(tab, "BD AC AC")
@@ -42,14 +42,14 @@ test "just one line is chosen, and any change to the lines chooses the last agai
 }
 
 test "where a mark is asked for, no line can be chosen" {
-  tab = open_muted("well")
+  tab = open_tablet("well")
   touch(tab, "AC AC")
   expect prompt(tab) == "There's already a line through those two marks."
   expect (tab.count(css(".choices")), tab.count(css(".chosen"))) == (0, 0)
 }
 
 test "the chosen line outlasts a reload, and another tab follows it without losing its Redo" {
-  (first, second) = (open_muted("heirs"), open_muted("heirs"))
+  (first, second) = (open_tablet("heirs"), open_tablet("heirs"))
   touch(first, "AC BD EF AB")
   first.click("Undo")
   choose(second, "BD")
@@ -62,7 +62,7 @@ const drafts_key = "taut-string.drafts"
 const heirs_lines = `"lines":{"heirs":[{"from":0,"to":2},{"from":1,"to":3},{"from":4,"to":5}]}`
 
 test "wet lines with no saved choice, or one that isn't among them, open with the last chosen" {
-  tab = open_muted("heirs")
+  tab = open_tablet("heirs")
   choice = each("", `,"chosen":{"heirs":[{"from":0,"to":40}]}`)
   tab.store(:local, drafts_key, `{` + heirs_lines + choice + `}`)
   tab.reload()
@@ -70,7 +70,7 @@ test "wet lines with no saved choice, or one that isn't among them, open with th
 }
 
 test "a tab that was frozen takes up the choice that it missed, and doesn't write over it" {
-  tab = open_muted("heirs")
+  tab = open_tablet("heirs")
   touch(tab, "AC BD EF")
   missed = `{` + heirs_lines + `,"chosen":{"heirs":[{"from":1,"to":3}]}}`
   tab.store(:local, drafts_key, missed, is_heard: false)
@@ -79,9 +79,9 @@ test "a tab that was frozen takes up the choice that it missed, and doesn't writ
 }
 
 test "a letter that turns out to begin a longer name leaves no choice behind" {
-  tab = open_muted("heirs")
+  tab = open_tablet("heirs")
   touch(tab, "AC BD")
-  for key in ["a", "c", "2"] { tab.press(key) }
+  type_keys(tab, "A C2")
   expect chosen(tab) == "BD"
   tab.reload()
   expect chosen(tab) == "BD"

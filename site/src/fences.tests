@@ -3,12 +3,12 @@ import json
 import random
 import test_tabs { BrowserTab, css }
 import ./lessons/course
-import ./player { choices, choose, chosen, open_muted, tally, touch, verdict }
+import ./player { choices, choose, chosen, open_tablet, tally, touch, type_keys, verdict }
 
 with test_tabs
 
 fn hand_in(id: Str, lines: Str, fences: Str) -> BrowserTab {
-  tab = open_muted(id)
+  tab = open_tablet(id)
   touch(tab, lines)
   choose(tab, fences)
   tab.click(css(".panel > .primary"))
@@ -23,7 +23,7 @@ fn tints(tab: BrowserTab, tablet: Str) -> (Int, Int) {
 }
 
 test "six cousins get six tinted shares, on the shelf too" {
-  tab = open_muted("cousins")
+  tab = open_tablet("cousins")
   touch(tab, "BD CE AF")
   tab.press("shift+enter")
   expect tab.is_disabled("Choose your fences") and tab.count(css(".posts")) == 0
@@ -94,7 +94,7 @@ test "the middle one of three shares has the other tint" {
 }
 
 test "a fence that's brought back is unchosen, and the choice is the same in every tab" {
-  first = open_muted("cousins")
+  first = open_tablet("cousins")
   touch(first, "BD CE AF")
   choose(first, "BD CE AF")
   first.click("Undo")
@@ -102,7 +102,7 @@ test "a fence that's brought back is unchosen, and the choice is the same in eve
   first.click("Redo")
   expect chosen(first) == "BD CE"
   first.reload()
-  second = open_muted("cousins")
+  second = open_tablet("cousins")
   for tab in [first, second] {
     expect (tally(tab), chosen(tab)) == ("3 lines, target 3", "BD CE")
   }
@@ -117,7 +117,7 @@ test "whatever two tabs do, they show the choice that a new tab would" {
   set_time_limit(120s)
   id = each("cousins", "heirs")
   var rng = random.new(each(0..3))
-  tabs = [open_muted(id), open_muted(id)]
+  tabs = [open_tablet(id), open_tablet(id)]
   for _ in 0..30 {
     tab = tabs[rng.below(2)]
     match rng.below(8) {
@@ -130,11 +130,11 @@ test "whatever two tabs do, they show the choice that a new tab would" {
     expect (choices(tabs[0]), chosen(tabs[0])) == (choices(tabs[1]), chosen(tabs[1]))
   }
 
-  expect chosen(open_muted(id)) == chosen(tabs[0])
+  expect chosen(open_tablet(id)) == chosen(tabs[0])
 }
 
 test "fences that the browser had no room to shelve can be handed in again" {
-  tab = open_muted("cousins")
+  tab = open_tablet("cousins")
   touch(tab, "BD CE AF AB")
   choose(tab, "BD CE AF")
   tab.set_storage_full(true)
@@ -148,7 +148,7 @@ test "fences that the browser had no room to shelve can be handed in again" {
 const shelf_key = "taut-string.shelf"
 
 test "a saved division isn't baked if a fence is missing, or was never pressed" {
-  tab = open_muted("well")
+  tab = open_tablet("well")
   two = `{"from":1,"to":3},{"from":2,"to":4}`
   three = two + `,{"from":0,"to":5}`
   for (lines, fences, count) in [
@@ -169,7 +169,7 @@ test "a shelf from before this lesson keeps its fifteen seals, and leads on to t
     json.quote(it.id) + `:{"lines":` + json.encode(it.masters_lines()) + mark + `}`
   })
 
-  tab = open_muted("examination")
+  tab = open_tablet("examination")
   tab.store(:local, shelf_key, `{"constructions":{` + saved.join(",") + `}}`)
   tab.reload()
   expect tab.is_visible("15 of 20 baked") and tab.count(css(".shelves .seal")) == 15
@@ -179,12 +179,12 @@ test "a shelf from before this lesson keeps its fifteen seals, and leads on to t
 }
 
 test "the keys choose a fence by its button, and handing in from there doesn't unchoose it" {
-  tab = open_muted("cousins")
+  tab = open_tablet("cousins")
   tab.resize(340, 700)
   touch(tab, "BD CE AF AB")
   expect not tab.overflows_horizontally(css("html"))
   tab.press_in("AB", "ctrl+z")
-  for key in ["d", "b"] { tab.press(key) }
+  type_keys(tab, "DB")
   tab.press_in("CE", "space")
   tab.press_in("AF", "enter")
   tab.press_in("AF", "shift+enter")

@@ -1,12 +1,8 @@
 import random
-import test_tabs { BrowserTab, css, open_tab, role }
-import ./player { marks, prompt, start_drag, tally, touch }
+import test_tabs { css, open_tab, role }
+import ./player { marks, open_tablet, prompt, start_drag, tally, touch, type_keys }
 
 with test_tabs
-
-fn type_keys(tab: BrowserTab, keys: Str) {
-  for key in keys.words() { tab.press(key) }
-}
 
 test "an exercise can be typed, and a letter with no mark does nothing" {
   tab = open_tab("/")
@@ -56,11 +52,13 @@ test "a mark past Z is typed by its letter and its number" {
 test "typing a name does just what choosing the mark of that name does, if there's one" {
   set_time_limit(120s)
   var rng = random.new(each(0..4))
-  (typist, chooser) = (open_crowded("typist"), open_crowded("chooser"))
+  typist = open_tablet("seventh", browser: "typist")
+  chooser = open_tablet("seventh", browser: "chooser")
+  for tab in [typist, chooser] { touch(tab, long_seventh) }
   for _ in 0..30 {
     // A few letters, so that names often share one, and some of the names have no mark.
     name = ["A", "C", "F", "Z"][rng.below(4)] + ["", "2", "2", "3"][rng.below(4)]
-    for key in name.lower_ascii().chars { typist.press("{key}") }
+    type_keys(typist, name)
     if chooser.count(role(:button, "Mark {name}")) == 1 { chooser.press_in("Mark {name}", "enter") }
     if rng.below(6) == 0 {
       for tab in [typist, chooser] { tab.press("ctrl+z") }
@@ -73,10 +71,3 @@ test "typing a name does just what choosing the mark of that name does, if there
 }
 
 const drafts_key = "taut-string.drafts"
-
-fn open_crowded(browser: Str) -> BrowserTab {
-  tab = open_tab("/?tablet=seventh", browser: browser)
-  player.mute(tab)
-  touch(tab, long_seventh)
-  tab
-}

@@ -1,21 +1,13 @@
-// The marks' letters, as Chromium lays them out.
+// The marks' letters, as Chromium lays them out. Motion is reduced, or else a new mark would be
+// measured while it's still growing.
 import colors { Color }
 import palette
-import test_tabs { BoundingBox, BrowserTab, css, open_tab }
+import test_tabs { BoundingBox, BrowserTab, css }
 import ./lessons/course
-import ./player { marks, touch }
+import ./player { marks, open_tablet, touch }
 import ./rules/exercise { mark_name }
 
 with test_tabs
-
-fn open_at(width: Int, id: Str) -> BrowserTab {
-  tab = open_tab("/?tablet={id}")
-  tab.resize(width, 800)
-
-  // Or else a new mark would be measured while it's still growing.
-  tab.set_reduced_motion(true)
-  tab
-}
 
 fn letter_boxes(tab: BrowserTab) -> List<BoundingBox> { tab.bounding_boxes(css(".mark text")) }
 fn mark_boxes(tab: BrowserTab) -> List<BoundingBox> { tab.bounding_boxes(css(".mark .pit")) }
@@ -36,7 +28,8 @@ fn overlaps(tab: BrowserTab) -> List<Text> {
 }
 
 test "all of the pond's letters can be read on a phone" {
-  tab = open_at(390, "pond")
+  tab = open_tablet("pond", screen: :mouse((390, 800)))
+  tab.set_reduced_motion(true)
   touch(tab, "AC BD EG FH KR")
   expect marks(tab) == "ABCDEFGHIJKLMNOPQRSTUV" and letter_boxes(tab).size == 22
   expect overlaps(tab) == []
@@ -72,7 +65,8 @@ test "each of the master's letters is clear of the rest, and plainly its own mar
 
   // No room may be made by shrinking the letters. These are pixels.
   (width, least_height) = each((390, 13.5), (1280, 17.6))
-  tab = open_at(width, "well")
+  tab = open_tablet("well", screen: :mouse((width, 800)))
+  tab.set_reduced_motion(true)
   for exercise in course.exercises {
     tab.click(css(".shelves span", text: exercise.title))
     for count in 0..=exercise.target() {
@@ -91,7 +85,8 @@ test "each of the master's letters is clear of the rest, and plainly its own mar
 }
 
 test "the seal covers no letter" {
-  tab = open_at(390, "seventh")
+  tab = open_tablet("seventh", screen: :mouse((390, 800)))
+  tab.set_reduced_motion(true)
   touch(tab, "DE CF AC EF IG K")
   tab.click("Hand in mark K")
   seal = tab.bounding_box(css(".board .seal"))

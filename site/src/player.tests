@@ -1,7 +1,40 @@
 // What a player does, for the page tests.
-import test_tabs { BrowserTab, css, open_blank_tab, open_tab }
+import test_tabs { BrowserTab, css, open_blank_tab }
 
-// Touches each of these marks in turn, by the keyboard. "AC BD" presses two lines.
+// A window's width and height, and what the player points with.
+pub type Screen = mouse((Int, Int)) | touch((Int, Int))
+
+pub const phone = Screen.touch((390, 800))
+
+// Opens an exercise, and types any lines, as in "AC BD". The sound is off, since it would move the
+// test to Chromium, which is much slower.
+pub fn open_tablet(
+  id: Str,
+  lines: Str = "",
+  screen: Screen? = none,
+  browser: Str = "tab",
+) -> BrowserTab {
+  tab = open_blank_tab(browser: browser)
+  if screen is some(:touch(_)) { tab.add_touch_screen() }
+  if screen is some(:mouse(size) | :touch(size)) { tab.resize(size.0, size.1) }
+  tab.store(:local, "taut-string.muted", "true")
+  tab.visit("/?tablet={id}")
+  type_keys(tab, lines)
+  tab
+}
+
+// A word in capitals is typed a letter at a time, and any other names a key: "AC BD ctrl+z".
+pub fn type_keys(tab: BrowserTab, keys: Str) {
+  for word in keys.words() {
+    if word == word.upper_ascii() {
+      for key in word.lower_ascii().chars { tab.press("{key}") }
+    } else {
+      tab.press(word)
+    }
+  }
+}
+
+// Touches each of these marks in turn, with Enter. "AC BD" presses two lines.
 pub fn touch(tab: BrowserTab, marks: Str) {
   for name in marks.chars {
     if name != ' ' { tab.press_in("Mark {name}", "enter") }
@@ -19,24 +52,6 @@ pub fn choices(tab: BrowserTab) -> Text { tab.texts(css(".choices button")).join
 pub fn rub_out(tab: BrowserTab, line: Str) {
   tab.click("Rub out")
   tab.click("Rub out {line}")
-}
-
-// Sound would move a test to Chromium, which is much slower.
-pub fn mute(tab: BrowserTab) { tab.store(:local, "taut-string.muted", "true") }
-
-pub fn open_muted(id: Str) -> BrowserTab {
-  tab = open_tab("/?tablet={id}")
-  mute(tab)
-  tab
-}
-
-pub fn open_sized(id: Str, size: (Int, Int), is_phone: Bool = false) -> BrowserTab {
-  tab = open_blank_tab()
-  if is_phone { tab.add_touch_screen() }
-  tab.resize(size.0, size.1)
-  mute(tab)
-  tab.visit("/?tablet={id}")
-  tab
 }
 
 pub fn clay() -> Text { css(".board > svg") }

@@ -1,6 +1,8 @@
 // Rubbing out a stray line, on the page.
 import test_tabs { BrowserTab, css, role }
-import ./player { choices, choose, chosen, marks, open_muted, prompt, rub_out, tally, touch }
+import ./player {
+  choices, choose, chosen, marks, open_tablet, prompt, rub_out, tally, touch, type_keys,
+}
 
 with test_tabs
 
@@ -15,14 +17,8 @@ fn is_center(tab: BrowserTab, name: Str) -> Bool {
   tab.attribute("Mark {name}", "transform") == "translate(480.00 360.00)"
 }
 
-fn open_with(id: Str, lines: Str) -> BrowserTab {
-  tab = open_muted(id)
-  touch(tab, lines)
-  tab
-}
-
 test "a line that's rubbed out doesn't cost the seal, and only wet clay has the button" {
-  tab = open_muted("well")
+  tab = open_tablet("well")
   expect tab.is_disabled("Rub out")
   touch(tab, "AB AC BD")
   expect tally(tab) == "3 lines, target 2" and not tab.is_visible(question)
@@ -38,7 +34,7 @@ test "a line that's rubbed out doesn't cost the seal, and only wet clay has the 
 }
 
 test "the stray's marks go, and the rest are lettered again" {
-  tab = open_with("heirs", "ED AC BD EG")
+  tab = open_tablet("heirs", lines: "ED AC BD EG")
   expect marks(tab) == "ABCDEFGH" and is_center(tab, "G")
   rub_out(tab, "ED")
   expect marks(tab) == "ABCDEFG" and is_center(tab, "F") and choices(tab) == "AC BD EF"
@@ -49,7 +45,7 @@ test "the stray's marks go, and the rest are lettered again" {
 }
 
 test "Undo brings back the very lines, marks and letters, and Redo rubs it out again" {
-  tab = open_with("heirs", "ED AC BD EG")
+  tab = open_tablet("heirs", lines: "ED AC BD EG")
   rub_out(tab, "ED")
   tab.click("Undo")
   expect choices(tab) == "ED AC BD EG" and marks(tab) == "ABCDEFGH" and is_center(tab, "G")
@@ -59,7 +55,7 @@ test "Undo brings back the very lines, marks and letters, and Redo rubs it out a
 }
 
 test "fences stay chosen, even where one takes the other's name" {
-  tab = open_with("sluice", "AC BD EF CE DE HI KF AM AO")
+  tab = open_tablet("sluice", lines: "AC BD EF CE DE HI KF AM AO")
   choose(tab, "AM AO")
   rub_out(tab, "EF")
   expect (choices(tab), chosen(tab)) == ("AC BD CE DE GH JF AK AM", "AK AM")
@@ -71,7 +67,7 @@ test "fences stay chosen, even where one takes the other's name" {
 }
 
 test "Escape rubs nothing out, and a fence that Undo brings back is unchosen" {
-  tab = open_with("cousins", "BD CE AF")
+  tab = open_tablet("cousins", lines: "BD CE AF")
   choose(tab, "BD CE AF")
   tab.click("Rub out")
   tab.press("escape")
@@ -84,7 +80,7 @@ test "Escape rubs nothing out, and a fence that Undo brings back is unchosen" {
 
 test "rubbing out makes room on full clay" {
   set_time_limit(120s)
-  tab = open_with("orchard", "AB BC CD DA AC BD EC ED EF EG EH EI FG FH FI GH GI")
+  tab = open_tablet("orchard", lines: "AB BC CD DA AC BD EC ED EF EG EH EI FG FH FI GH GI")
   expect prompt(tab).starts_with("The clay holds only 16 lines.")
   rub_out(tab, "EC")
   touch(tab, "GI")
@@ -92,9 +88,9 @@ test "rubbing out makes room on full clay" {
 }
 
 test "another tab follows, and so does a reload" {
-  first = open_with("cousins", "DE BD CE AF")
+  first = open_tablet("cousins", lines: "DE BD CE AF")
   choose(first, "BD CE AF")
-  second = open_muted("cousins")
+  second = open_tablet("cousins")
   rub_out(first, "DE")
   for _ in 0..2 {
     for tab in [first, second] {
@@ -105,7 +101,7 @@ test "another tab follows, and so does a reload" {
 }
 
 test "a line that a later one needs is refused, so no seal is had for less than a construction" {
-  tab = open_with("heirs", "AC BD EF")
+  tab = open_tablet("heirs", lines: "AC BD EF")
   rub_out(tab, "AC")
   expect prompt(tab) == "AC has to stay, since EF couldn't be pressed without it."
   expect (offered(tab), choices(tab)) == ("", "AC BD EF")
@@ -114,7 +110,7 @@ test "a line that a later one needs is refused, so no seal is had for less than 
 }
 
 test "rubbing out lets go of the string, and chooses the last line where one is asked for" {
-  tab = open_with("heirs", "AB AC BD CD")
+  tab = open_tablet("heirs", lines: "AB AC BD CD")
   choose(tab, "AC")
   touch(tab, "F")
   tab.click("Rub out")
@@ -132,7 +128,7 @@ test "the same button, or any other move, ends the question with nothing rubbed 
     ("AC", "AC BD"),
     ("Mark A", "AC BD"),
   )
-  tab = open_with("heirs", "AC BD AB")
+  tab = open_tablet("heirs", lines: "AC BD AB")
   for label in ["Undo", "Rub out"] { tab.click(label) }
   tab.press_in(move, "enter")
   expect not tab.is_visible(question) and choices(tab) == lines
@@ -140,7 +136,7 @@ test "the same button, or any other move, ends the question with nothing rubbed 
 
 test "typing the rest of a line or a name ends the question, even if the line is refused" {
   (key, lines) = each(("b", 2), ("c", 1), ("2", 1))
-  tab = open_with("well", "AC")
+  tab = open_tablet("well", lines: "AC")
   tab.press("a")
   tab.click("Rub out")
   tab.press(key)
@@ -153,7 +149,7 @@ test "the question isn't waiting after a verdict, a replay or another exercise" 
     ("Watch the master", "Back to your tablet"),
     (css(".shelves span", text: "The Well"), css(".shelves span", text: "Two Heirs")),
   )
-  tab = open_with("heirs", "AC")
+  tab = open_tablet("heirs", lines: "AC")
   for target in ["Rub out", "Hint"] { tab.click(target) }
   expect tab.is_visible(question)
   tab.click(away)
@@ -163,14 +159,14 @@ test "the question isn't waiting after a verdict, a replay or another exercise" 
 }
 
 test "a move in another tab ends the question, whose names may no longer be right" {
-  (first, second) = (open_with("heirs", "ED AC BD EG"), open_muted("heirs"))
+  (first, second) = (open_tablet("heirs", lines: "ED AC BD EG"), open_tablet("heirs"))
   for tab in [first, second] { tab.click("Rub out") }
   first.click("Rub out ED")
   expect (offered(second), choices(second)) == ("", "AC BD EF")
 }
 
 test "a tab that was frozen catches up, and doesn't rub out a line that it never showed" {
-  tab = open_with("heirs", "AC BD")
+  tab = open_tablet("heirs", lines: "AC BD")
   missed = `{"lines":{"heirs":[{"from":0,"to":1},{"from":2,"to":3}]}}`
   tab.store(:local, "taut-string.drafts", missed, is_heard: false)
   rub_out(tab, "AC")
@@ -178,17 +174,17 @@ test "a tab that was frozen catches up, and doesn't rub out a line that it never
 }
 
 test "the keys open the question, pick from it and leave it, and the focus comes back" {
-  tab = open_with("heirs", "AC AB BD")
+  tab = open_tablet("heirs", lines: "AC AB BD")
   tab.resize(340, 700)
   expect not tab.overflows_horizontally(css("html"))
   tab.press_in("Rub out", "enter")
-  for key in ["enter", "tab"] { tab.press(key) }
+  type_keys(tab, "enter tab")
   expect tab.is_focused("Rub out AC")
   tab.press("escape")
   expect tab.is_focused("Rub out") and offered(tab) == ""
-  for key in ["space", "tab", "tab", "enter"] { tab.press(key) }
+  type_keys(tab, "space tab tab enter")
   expect tab.is_focused("Rub out") and choices(tab) == "AC BD"
-  for key in ["enter", "tab", "shift+enter"] { tab.press(key) }
+  type_keys(tab, "enter tab shift+enter")
   expect tally(tab) == "2 lines, target 3" and tab.is_visible("The master frowns.")
 }
 
@@ -199,10 +195,8 @@ fn is_on_screen(tab: BrowserTab, target: Str, width: Int) -> Bool {
 
 test "a finger can rub out a line of full clay on a phone, and sees why one has to stay" {
   set_time_limit(120s)
-  (tab, width) = (test_tabs.open_blank_tab(), each(320, 390))
-  tab.add_touch_screen()
-  tab.resize(width, 700)
-  tab.visit("/?tablet=orchard")
+  width = each(320, 390)
+  tab = open_tablet("orchard", screen: :touch((width, 700)))
   touch(tab, "AC BD EJ AB BC CD DA EC ED EF EG EH EI FG FH FI")
   tab.tap("Rub out")
   expect is_on_screen(tab, css(".question"), width) and not tab.overflows_horizontally(css("html"))
@@ -213,7 +207,7 @@ test "a finger can rub out a line of full clay on a phone, and sees why one has 
 }
 
 test "How to play tells of it" {
-  tab = open_muted("well")
+  tab = open_tablet("well")
   tab.click("How to play")
   expect tab.has_text(css("dialog"), "Rub out a stray line")
 }

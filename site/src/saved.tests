@@ -1,8 +1,8 @@
 // Whatever a player does, in whichever tab, the browser doesn't lose what was made.
 import json
 import random
-import test_tabs { BrowserTab, css, open_tab }
-import ./player { touch }
+import test_tabs { BrowserTab, css }
+import ./player { open_tablet, prompt, touch }
 
 with test_tabs
 
@@ -44,12 +44,6 @@ fn hand_in(tab: BrowserTab, marks: Str) {
   tab.press("shift+enter")
 }
 
-fn open_well() -> BrowserTab {
-  tab = open_tab("/?tablet=well")
-  player.mute(tab)
-  tab
-}
-
 fn is_wet(tab: BrowserTab) -> Bool { tab.count(css("#verdict")) == 0 }
 
 fn wet_lines(tab: BrowserTab) -> List<Text?> {
@@ -63,19 +57,19 @@ fn wet_lines(tab: BrowserTab) -> List<Text?> {
 test "every tab shows the wet lines that a new tab would" {
   set_time_limit(120s)
   var rng = random.new(each(0..10))
-  tabs = [open_well(), open_well()]
+  tabs = [open_tablet("well"), open_tablet("well")]
   for _ in 0..25 {
     perform(tabs[rng.below(2)], Deed.all[rng.below(Deed.all.size)])
     expect wet_lines(tabs[0]) == wet_lines(tabs[1])
   }
 
-  expect wet_lines(open_well()) == wet_lines(tabs[0])
+  expect wet_lines(open_tablet("well")) == wet_lines(tabs[0])
 }
 
 test "a construction that was saved and baked can always be had back" {
   set_time_limit(120s)
   var rng = random.new(each(0..20))
-  tab = open_well()
+  tab = open_tablet("well")
   touch(tab, "AC BD E")
   tab.set_storage_full(true)
   tab.press("shift+enter")
@@ -113,7 +107,7 @@ fn shelved_lines(tab: BrowserTab, id: Str) -> Text? {
 test "a move that has room shelves the shortest that any tab has baked, and the last of equals" {
   set_time_limit(120s)
   var rng = random.new(each(0..10))
-  tabs = [open_well(), open_well(), open_well()]
+  tabs = [open_tablet("well"), open_tablet("well"), open_tablet("well")]
   var waiting = List.filled(tabs.size, List<(Text, Text)>()), shelved = Map<Text, Text>()
   for _ in 0..12 {
     (at, is_full) = (rng.below(tabs.size), rng.below(2) == 0)
@@ -148,7 +142,8 @@ fn saved_line_count(tab: BrowserTab, id: Str) -> Int {
 test "a move that has room saves its wet lines, and leaves those of another exercise" {
   set_time_limit(120s)
   var rng = random.new(each(0..10))
-  (tabs, ids) = ([open_well(), open_well(), open_well()], ["well", "well", "shrine"])
+  (tabs, ids) =
+    ([open_tablet("well"), open_tablet("well"), open_tablet("well")], ["well", "well", "shrine"])
   turn_to(tabs[2], "shrine")
   for _ in 0..15 {
     (at, is_full) = (rng.below(tabs.size), rng.below(2) == 0)
@@ -198,7 +193,7 @@ fn true_words(tab: BrowserTab, waiting: [(Text, Text)]) -> (Text, Bool) {
 test "a tablet is said to be kept, to stay or to last if and only if the browser has saved it" {
   set_time_limit(120s)
   var rng = random.new(each(0..10))
-  tabs = [open_well(), open_well()]
+  tabs = [open_tablet("well"), open_tablet("well")]
   var waiting = List.filled(tabs.size, List<(Text, Text)>())
   for _ in 0..12 {
     (at, is_full) = (rng.below(tabs.size), rng.below(4) > 0)
@@ -218,7 +213,7 @@ test "a tablet is said to be kept, to stay or to last if and only if the browser
     // The other tab's verdict has to be true as well, now that this one may have saved.
     for place, shown in tabs {
       if is_wet(shown) { continue }
-      said = (shown.texts(css(".verdict h3"))[0], player.prompt(shown).contains("will last"))
+      said = (shown.texts(css(".verdict h3"))[0], prompt(shown).contains("will last"))
       expect said == true_words(shown, waiting[place])
     }
   }

@@ -1,5 +1,5 @@
 import test_tabs { BrowserTab, css, open_tab }
-import ./player { marks, tally, touch }
+import ./player { marks, open_tablet, tally, touch }
 
 with test_tabs
 
@@ -76,8 +76,7 @@ test "a forged or damaged shelf bakes nothing" {
 
 test "copying the master earns every seal, once a wasted line has been mended" {
   set_time_limit(120s)
-  tab = open_tab("/")
-  player.mute(tab)
+  tab = open_tablet("well")
   touch(tab, "AB")
   for exercise in course.exercises {
     expect tab.count(css(".colophon")) == 0
@@ -300,11 +299,11 @@ fn bake_heirs_twice(tab: BrowserTab, is_full: (Bool, Bool, Bool)) -> (Text, Text
 
 test "a shorter tablet that couldn't be saved isn't said to stay on the shelf" {
   warning = "Exact, but this browser couldn't save your shelf."
-  expect bake_heirs_twice(player.open_muted("heirs"), (true, true, true)) == (warning, warning)
+  expect bake_heirs_twice(open_tablet("heirs"), (true, true, true)) == (warning, warning)
 }
 
 test "a shorter tablet stays on the shelf if it was saved, whether at first or once there's room" {
-  tab = player.open_muted("heirs")
+  tab = open_tablet("heirs")
   expect bake_heirs_twice(tab, each((true, true, false), (false, true, true))).1
     == "Exact, but your 3-line tablet stays on the shelf."
   tab.reload()

@@ -1,6 +1,6 @@
 // The tablet fits a short window, and a finger can get from it to the rest of the page.
 import test_tabs { BrowserTab, css }
-import ./player { clay, open_sized, prompt, touch }
+import ./player { clay, open_tablet, prompt, touch }
 
 with test_tabs
 
@@ -30,7 +30,7 @@ fn swipe_to(tab: BrowserTab, window: (Int, Int), target: Str) {
 test "on a phone held sideways, a finger alone earns a seal and gets to the shelf" {
   set_time_limit(120s)
   window = each((800, 360), (667, 375), (568, 320))
-  tab = open_sized("cousins", window, is_phone: true)
+  tab = open_tablet("cousins", screen: :touch(window))
   swipe_to(tab, window, clay())
 
   // These are B and D, C and E, and A and F, in the drawing's units.
@@ -70,7 +70,7 @@ fn check_fit(tab: BrowserTab, window: (Int, Int)) {
 
 test "the whole tablet fits any window from 568 by 320 up, whatever is beside it" {
   set_time_limit(120s)
-  tab = open_sized("well", (1280, 800), is_phone: true)
+  tab = open_tablet("well", screen: :touch((1280, 800)))
   touch(tab, "AC BD E")
   tab.click(each("Rub out", "Hand in mark E", "Watch the master"))
   for width in widths {
@@ -83,7 +83,7 @@ test "the whole tablet fits any window from 568 by 320 up, whatever is beside it
 
 test "a swipe on bare clay scrolls the page either way, and leaves the string pinned" {
   set_time_limit(120s)
-  tab = open_sized("well", each((568, 320), (800, 360), (700, 500), (390, 800)), is_phone: true)
+  tab = open_tablet("well", screen: :touch(each((568, 320), (800, 360), (700, 500), (390, 800))))
   touch(tab, "A")
   for (from, to) in [(400.0, 200.0), (200.0, 300.0)] {
     tab.finger_down(clay(), 480.0, from)

@@ -1,7 +1,7 @@
 // Undo and Redo stay under the pointer, as Chromium lays them out.
 import random
 import test_tabs { BrowserTab, css, wait }
-import ./player { choices, open_sized, tally, touch }
+import ./player { choices, open_tablet, rub_out, tally, touch }
 
 with test_tabs
 
@@ -20,7 +20,7 @@ fn click_in_place(tab: BrowserTab, label: Str, times: Int) {
 
 test "a second click on Redo brings back a line, and doesn't hand in the tablet" {
   set_time_limit(120s)
-  tab = open_sized("temple", each((1280, 800), (390, 800)))
+  tab = open_tablet("temple", screen: :mouse(each((1280, 800), (390, 800))))
   touch(tab, "AB BC CD AC BD EF BG CE AJ")
   for _ in 0..2 { tab.click("Undo") }
   click_in_place(tab, "Redo", 2)
@@ -31,7 +31,7 @@ test "a second click on Redo brings back a line, and doesn't hand in the tablet"
 
 test "full clay is undone from one spot, and redone from another" {
   set_time_limit(120s)
-  tab = open_sized("orchard", each((1280, 800), (360, 740)))
+  tab = open_tablet("orchard", screen: :mouse(each((1280, 800), (360, 740))))
   touch(tab, full_orchard)
   click_in_place(tab, "Undo", 16)
   expect (tally(tab), tab.count(css(".hint"))) == ("0 lines, target 6", 0)
@@ -54,7 +54,7 @@ fn distract(tab: BrowserTab, way: Int) {
   match way {
     0 => tab.press("a")
     1 => if tab.is_enabled("Rub out") { tab.click("Rub out") }
-    2 => if tab.count(css(".board > svg .line")) >= 3 { player.rub_out(tab, "AC") }
+    2 => if tab.count(css(".board > svg .line")) >= 3 { rub_out(tab, "AC") }
     else => return
   }
 }
@@ -66,8 +66,7 @@ test "using Undo or Redo never moves either, in any window and however it's scro
     each(("orchard", "AC BD EJ AB BC CD DA EC ED EF EG EH EI FG FH FI"), ("shrine", "AC DE BF")),
   )
   var rng = random.new(window.0)
-  tab = open_sized(id, window)
-  for key in lines.replace(" ", "").lower_ascii().chars { tab.press("{key}") }
+  tab = open_tablet(id, lines: lines, screen: :mouse(window))
   for label in ["Undo", "Redo"] {
     while tab.is_enabled(label) {
       distract(tab, rng.below(5))

@@ -1,7 +1,7 @@
 // Zooming by a gesture changes only what the player sees.
 import random
 import test_tabs { BrowserTab, css, wait }
-import ./player { choices, choose, chosen, clay, open_sized, prompt, tally }
+import ./player { choices, choose, chosen, clay, open_tablet, phone, prompt, tally }
 
 with test_tabs
 
@@ -9,12 +9,6 @@ with test_tabs
 type Place = (F64, F64)
 
 const frame = "#zoom"
-
-fn open_phone(id: Str, lines: Str) -> BrowserTab {
-  tab = open_sized(id, (390, 800), is_phone: true)
-  for key in lines.replace(" ", "").lower_ascii().chars { tab.press("{key}") }
-  tab
-}
 
 fn scale(tab: BrowserTab) -> F64 {
   tab.bounding_box(clay()).width / tab.bounding_box(css(frame)).width
@@ -50,7 +44,7 @@ fn pinch(tab: BrowserTab, fingers: [(Place, Place)]) {
 
 test "a pinch with a finger on a mark zooms and presses nothing, but one finger drags the string" {
   set_time_limit(120s)
-  tab = open_phone("heirs", "AC BD EF")
+  tab = open_tablet("heirs", lines: "AC BD EF", screen: phone)
   tab.tap("Undo")
   on_clay = ((14.0, 13.0), (16.0, 17.0))
   on_f = ((12.0, 9.0), (10.0, 4.0))
@@ -97,8 +91,8 @@ fn work_in_hand(tab: BrowserTab) -> (Text, Text, Bool, Bool, Text?) {
   (choices(tab), chosen(tab), tab.is_enabled("Undo"), tab.is_enabled("Redo"), drafts)
 }
 
-fn open_crowded() -> BrowserTab {
-  tab = open_phone("sluice", "AC BD EF CE DE HI KF AM AO AB")
+fn crowded_sluice() -> BrowserTab {
+  tab = open_tablet("sluice", lines: "AC BD EF CE DE HI KF AM AO AB", screen: phone)
   tab.tap("Undo")
   choose(tab, "AM AO")
   expect (choices(tab), chosen(tab)) == ("AC BD EF CE DE HI KF AM AO", "AM AO")
@@ -108,7 +102,7 @@ fn open_crowded() -> BrowserTab {
 test "any two fingers zoom by as much as they spread, and change none of the work" {
   set_time_limit(120s)
   var rng = random.new(each(0..4))
-  tab = open_crowded()
+  tab = crowded_sluice()
   (marks, before) = (mark_places(tab), work_in_hand(tab))
   for _ in 0..8 {
     first = any_place(edit rng, marks)
@@ -143,7 +137,7 @@ test "any two fingers zoom by as much as they spread, and change none of the wor
 
 test "a pinch with one finger off the tablet changes none of the work either" {
   set_time_limit(120s)
-  tab = open_crowded()
+  tab = crowded_sluice()
   (marks, before, is_off_first) = (mark_places(tab), work_in_hand(tab), each(true, false))
   if is_off_first { tab.finger_down(css(".task"), 100.0, 10.0, finger: 2) }
   land(tab, 1, marks[0])
@@ -167,7 +161,7 @@ fn double_click(tab: BrowserTab, place: Place) {
 
 test "a pinch or a double click zooms, and the question still offers every line" {
   set_time_limit(120s)
-  tab = open_phone("heirs", "ED AC BD EG")
+  tab = open_tablet("heirs", lines: "ED AC BD EG", screen: phone)
   tab.tap("Rub out")
   if each(true, false) { pinch(tab, spread_on_clay) } else { double_click(tab, (17.0, 9.0)) }
   expect scale(tab) > 1.9 and offered(tab) == "ED AC BD EG"
@@ -175,7 +169,7 @@ test "a pinch or a double click zooms, and the question still offers every line"
 
 test "a pinch leaves the string pinned" {
   set_time_limit(120s)
-  tab = open_phone("heirs", "AC BD")
+  tab = open_tablet("heirs", lines: "AC BD", screen: phone)
   tap(tab, (12.0, 9.0))
   pinch(tab, spread_on_clay)
   expect scale(tab) > 1.9 and prompt(tab).starts_with("The string is pinned at F.")
@@ -232,7 +226,7 @@ test "no way of looking ends the question, and only a click or a tap lets go of 
   set_time_limit(120s)
   var rng = random.new(each(0..3)), ways: List<Look> = Look.all
   rng.shuffle(edit ways)
-  tab = open_phone("heirs", "ED AC BD EG")
+  tab = open_tablet("heirs", lines: "ED AC BD EG", screen: phone)
   for way in ways {
     if tab.count(css(".mark.held")) == 0 {
       tab.press("a")
@@ -249,7 +243,7 @@ test "no way of looking ends the question, and only a click or a tap lets go of 
 
 test "a double tap doubles the zoom about its place, until it's as far in as it goes" {
   set_time_limit(120s)
-  tab = open_phone("heirs", "")
+  tab = open_tablet("heirs", screen: phone)
   var scales = List<Text>()
   for _ in 0..4 {
     wait(1s)
