@@ -1,5 +1,5 @@
 import test_tabs { css, open_tab }
-import ./player { clay, prompt, tally, touch }
+import ./player { clay, drafts_key, hand_in, prompt, tally, touch }
 
 with test_tabs
 
@@ -36,7 +36,7 @@ test "a full tablet is drawn, refuses another line, and can still be chosen from
   tos = [1, 2, 4, 7, 8, 10, 14, 18, 21, 27, 32, 38, 48, 54, 67, 78]
   lines = List.filled_by(16, at => `{"from":` + "{froms[at]}" + `,"to":` + "{tos[at]}" + `}`)
   tab = open_tab("/?tablet=widow")
-  tab.store(:local, "taut-string.drafts", `{"lines":{"widow":[` + lines.join(",") + `]}}`)
+  tab.store(:local, drafts_key, `{"lines":{"widow":[` + lines.join(",") + `]}}`)
   tab.reload()
   expect (tab.count(css(".board .mark")), tally(tab)) == (100, "16 lines, target 6")
   expect (tab.count(css(".wedges .used")), tab.count(css(".wedges .extra"))) == (16, 10)
@@ -45,7 +45,7 @@ test "a full tablet is drawn, refuses another line, and can still be chosen from
   touch(tab, "CA")
   expect tab.is_visible("Hand in line AC") and prompt(tab).starts_with("Each crossing")
   tab.click(css(".choices > :last-child"))
-  tab.click(css(".panel > .primary"))
+  hand_in(tab)
   expect tab.is_visible("The master frowns.")
   tab.resize(340, 700)
   expect not tab.overflows_horizontally(css("html"))

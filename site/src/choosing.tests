@@ -1,6 +1,8 @@
 // Choosing the lines to hand in.
 import test_tabs { css }
-import ./player { choices, choose, chosen, open_tablet, prompt, touch, type_keys }
+import ./player {
+  choices, choose, chosen, drafts_key, open_tablet, prompt, statuses, touch, type_keys,
+}
 
 with test_tabs
 
@@ -17,7 +19,7 @@ test "an earlier line is chosen by any two of its marks, and is the one that's b
   expect choices(tab) == ""
   touch(tab, "AB")
   tab.reload()
-  expect tab.texts(css(".shelves small"))[1] == "Baked in 4 lines"
+  expect statuses(tab)[1] == "Baked in 4 lines"
   expect tab.attribute(css(".board.baked .answer"), "d") == heirs_fence
   expect tab.attribute(css(".shelves .answer"), "d") == heirs_fence
 }
@@ -58,7 +60,6 @@ test "the chosen line outlasts a reload, and another tab follows it without losi
   expect (choices(first), chosen(first)) == ("AC BD EF", "BD")
 }
 
-const drafts_key = "taut-string.drafts"
 const heirs_lines = `"lines":{"heirs":[{"from":0,"to":2},{"from":1,"to":3},{"from":4,"to":5}]}`
 
 test "wet lines with no saved choice, or one that isn't among them, open with the last chosen" {

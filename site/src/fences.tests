@@ -3,19 +3,21 @@ import json
 import random
 import test_tabs { BrowserTab, css }
 import ./lessons/course
-import ./player { choices, choose, chosen, open_tablet, tally, touch, type_keys, verdict }
+import ./player {
+  choices, choose, chosen, hand_in, open_tablet, shelf_key, status, tally, touch, type_keys,
+  verdict,
+}
 
 with test_tabs
 
-fn hand_in(id: Str, lines: Str, fences: Str) -> BrowserTab {
+// Opens the exercise, presses the lines, and hands in the fences.
+fn judge(id: Str, lines: Str, fences: Str) -> BrowserTab {
   tab = open_tablet(id)
   touch(tab, lines)
   choose(tab, fences)
-  tab.click(css(".panel > .primary"))
+  hand_in(tab)
   tab
 }
-
-fn status(tab: BrowserTab) -> Text { tab.texts(css(".shelves [aria-current] small")).join("") }
 
 // How many shares have each of the two tints.
 fn tints(tab: BrowserTab, tablet: Str) -> (Int, Int) {
@@ -48,14 +50,14 @@ test "a fair division is baked with just its fences, and all of its lines count"
     ("sisters", "AD BC AC BD EF AH BH", "AH BH", "Baked in 7 lines"),
     ("sluice", sluice, "AK AM", "Sealed in 8 lines"),
   )
-  tab = hand_in(id, lines, fences)
+  tab = judge(id, lines, fences)
   tab.reload()
   expect status(tab) == shelved
   expect (tab.count(css(".board .answer")), tab.count(css(".shelves .answer"))) == (2, 2)
 }
 
 test "a fence is chosen by stretching the string through any two of its marks" {
-  expect status(hand_in("gate", "AC BD EF EC ED GF", "EC ED")) == "Sealed in 5 lines"
+  expect status(judge("gate", "AC BD EF EC ED GF", "EC ED")) == "Sealed in 5 lines"
 }
 
 test "an unfair division is told its first fault, and its shares are still tinted" {
@@ -81,13 +83,13 @@ test "an unfair division is told its first fault, and its shares are still tinte
       "The smallest share is 1/4 of the field. He asked for 1/3, exactly.",
     ),
   )
-  tab = hand_in(id, lines, fences)
+  tab = judge(id, lines, fences)
   expect verdict(tab) == said and tab.is_visible("0 of 20 baked")
   expect tab.count(css(".board .share")) == share_count
 }
 
 test "the middle one of three shares has the other tint" {
-  tab = hand_in("sisters", "AD BC AC BD EF AH", "AC AH")
+  tab = judge("sisters", "AD BC AC BD EF AH", "AC AH")
   expect tints(tab, ".board") == (2, 1)
   expect tab.attribute(css(".board .share.other"), "d")
     == "M320.00 360.00L880.00 640.00L480.00 640.00Z"
@@ -144,8 +146,6 @@ test "fences that the browser had no room to shelve can be handed in again" {
   tab.click("Hand in 3 fences")
   expect status(tab) == "Baked in 4 lines"
 }
-
-const shelf_key = "taut-string.shelf"
 
 test "a saved division isn't baked if a fence is missing, or was never pressed" {
   tab = open_tablet("well")

@@ -1,6 +1,6 @@
 import random
 import test_tabs { css, open_tab, role }
-import ./player { marks, open_tablet, prompt, start_drag, tally, touch, type_keys }
+import ./player { drafts_key, marks, open_tablet, prompt, start_drag, tally, touch, type_keys }
 
 with test_tabs
 
@@ -69,5 +69,3 @@ test "typing a name does just what choosing the mark of that name does, if there
     expect typist.stored(:local, drafts_key) == chooser.stored(:local, drafts_key)
   }
 }
-
-const drafts_key = "taut-string.drafts"

@@ -1,5 +1,9 @@
-// What a player does, for the page tests.
+// What a player does and sees, for all of the page tests.
 import test_tabs { BrowserTab, css, open_blank_tab }
+
+// These are spelled out again here, so that the tests fail if the page's keys ever change.
+pub const shelf_key = "taut-string.shelf"
+pub const drafts_key = "taut-string.drafts"
 
 // A window's width and height, and what the player points with.
 pub type Screen = mouse((Int, Int)) | touch((Int, Int))
@@ -46,19 +50,15 @@ pub fn choose(tab: BrowserTab, lines: Str) {
   for name in lines.words() { tab.click(name) }
 }
 
-pub fn chosen(tab: BrowserTab) -> Text { tab.texts(css(".choices [aria-pressed=true]")).join(" ") }
-pub fn choices(tab: BrowserTab) -> Text { tab.texts(css(".choices button")).join(" ") }
-
 pub fn rub_out(tab: BrowserTab, line: Str) {
   tab.click("Rub out")
   tab.click("Rub out {line}")
 }
 
+// Hands in the held mark or the chosen lines, whatever the button calls them.
+pub fn hand_in(tab: BrowserTab) { tab.click(css(".panel > .primary")) }
+
 pub fn clay() -> Text { css(".board > svg") }
-pub fn marks(tab: BrowserTab) -> Text { tab.texts(css(".board .mark")).join("") }
-pub fn tally(tab: BrowserTab) -> Text { tab.texts(css(".tally p")).join("") }
-pub fn prompt(tab: BrowserTab) -> Text { tab.texts(css(".prompt")).join("") }
-pub fn verdict(tab: BrowserTab) -> Text { tab.texts(css(".verdict p")).join(" ") }
 
 // The drawing has 40 units to each of the tablet's.
 pub fn point(tab: BrowserTab, x: F64, y: F64) { tab.point_at(clay(), x * 40.0, y * 40.0) }
@@ -79,3 +79,18 @@ pub fn drag(tab: BrowserTab, from: (F64, F64), to: (F64, F64)) {
   start_drag(tab, from, to)
   tab.pointer_up()
 }
+
+pub fn marks(tab: BrowserTab) -> Text { tab.texts(css(".board .mark")).join("") }
+pub fn tally(tab: BrowserTab) -> Text { tab.texts(css(".tally p")).join("") }
+pub fn prompt(tab: BrowserTab) -> Text { tab.texts(css(".prompt")).join("") }
+pub fn verdict(tab: BrowserTab) -> Text { tab.texts(css(".verdict p")).join(" ") }
+pub fn heading(tab: BrowserTab) -> Text { tab.texts(css(".verdict h3")).join("") }
+pub fn chosen(tab: BrowserTab) -> Text { tab.texts(css(".choices [aria-pressed=true]")).join(" ") }
+pub fn choices(tab: BrowserTab) -> Text { tab.texts(css(".choices button")).join(" ") }
+
+// The lines that the page offers to rub out.
+pub fn offered(tab: BrowserTab) -> Text { tab.texts(css(".question button")).join(" ") }
+
+// What the shelf says of the open exercise, and of every exercise.
+pub fn status(tab: BrowserTab) -> Text { tab.texts(css(".shelves [aria-current] small")).join("") }
+pub fn statuses(tab: BrowserTab) -> List<Text> { tab.texts(css(".shelves small")) }

@@ -1,16 +1,15 @@
 // Rubbing out a stray line, on the page.
 import test_tabs { BrowserTab, css, role }
 import ./player {
-  choices, choose, chosen, marks, open_tablet, prompt, rub_out, tally, touch, type_keys,
+  choices, choose, chosen, drafts_key, marks, offered, open_tablet, prompt, rub_out, status, tally,
+  touch, type_keys,
 }
 
 with test_tabs
 
 const question = "Which line shall I rub out?"
 
-fn offered(tab: BrowserTab) -> Text { tab.texts(css(".question button")).join(" ") }
 fn has_button(tab: BrowserTab) -> Bool { tab.count(role(:button, "Rub out")) == 1 }
-fn status(tab: BrowserTab) -> Text { tab.texts(css(".shelves [aria-current] small")).join("") }
 
 // The center of Two Heirs is at (12, 9).
 fn is_center(tab: BrowserTab, name: Str) -> Bool {
@@ -168,9 +167,9 @@ test "a move in another tab ends the question, whose names may no longer be righ
 test "a tab that was frozen catches up, and doesn't rub out a line that it never showed" {
   tab = open_tablet("heirs", lines: "AC BD")
   missed = `{"lines":{"heirs":[{"from":0,"to":1},{"from":2,"to":3}]}}`
-  tab.store(:local, "taut-string.drafts", missed, is_heard: false)
+  tab.store(:local, drafts_key, missed, is_heard: false)
   rub_out(tab, "AC")
-  expect choices(tab) == "AB CD" and tab.stored(:local, "taut-string.drafts") == missed
+  expect choices(tab) == "AB CD" and tab.stored(:local, drafts_key) == missed
 }
 
 test "the keys open the question, pick from it and leave it, and the focus comes back" {

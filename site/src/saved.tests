@@ -2,7 +2,7 @@
 import json
 import random
 import test_tabs { BrowserTab, css }
-import ./player { open_tablet, prompt, touch }
+import ./player { drafts_key, heading, open_tablet, prompt, shelf_key, statuses, touch }
 
 with test_tabs
 
@@ -30,8 +30,8 @@ fn perform(tab: BrowserTab, deed: Deed) {
         if tab.count(button) == 1 { return tab.click(button) }
       }
     }
-    :hand_in_wrong => hand_in(tab, "A")
-    :solve => if is_wet(tab) { hand_in(tab, "AC BD E") }
+    :hand_in_wrong => hand_in_mark(tab, "A")
+    :solve => if is_wet(tab) { hand_in_mark(tab, "AC BD E") }
     :look_away => {
       for title in ["Two Heirs", "The Well"] { tab.click(css(".shelves span", text: title)) }
     }
@@ -39,7 +39,8 @@ fn perform(tab: BrowserTab, deed: Deed) {
   }
 }
 
-fn hand_in(tab: BrowserTab, marks: Str) {
+// Touches the marks, and hands in the last by the keyboard.
+fn hand_in_mark(tab: BrowserTab, marks: Str) {
   touch(tab, marks)
   tab.press("shift+enter")
 }
@@ -84,8 +85,8 @@ test "a construction that was saved and baked can always be had back" {
 
   tab.set_storage_full(false)
   tab.reload()
-  if tab.is_visible("0 of 20 baked") { hand_in(tab, "E") }
-  expect tab.texts(css(".shelves small"))[0] == "Sealed in 2 lines"
+  if tab.is_visible("0 of 20 baked") { hand_in_mark(tab, "E") }
+  expect statuses(tab)[0] == "Sealed in 2 lines"
 }
 
 // Ways to mark the answer on The Well and on The Wayside Shrine. Some are as long as each other.
@@ -99,7 +100,7 @@ fn turn_to(tab: BrowserTab, id: Str) { tab.click(css(".shelves a[href='?tablet={
 
 // The lines that the browser has on its shelf for the exercise, as in "AC BD".
 fn shelved_lines(tab: BrowserTab, id: Str) -> Text? {
-  stored = try json.try_decode<Shelf>(try tab.stored(:local, "taut-string.shelf"))
+  stored = try json.try_decode<Shelf>(try tab.stored(:local, shelf_key))
   lines = (try stored.constructions.get(id)).lines
   lines.map(line => "{Char(u8(65 + line.from))}{Char(u8(65 + line.to))}").join(" ")
 }
@@ -118,7 +119,7 @@ test "a move that has room shelves the shortest that any tab has baked, and the 
     perform(tab, :flatten)
     touch(tab, lines)
     if rng.below(3) > 0 {
-      hand_in(tab, mark)
+      hand_in_mark(tab, mark)
       waiting[at].push((id, lines))
     }
 
@@ -135,7 +136,7 @@ test "a move that has room shelves the shortest that any tab has baked, and the 
 }
 
 fn saved_line_count(tab: BrowserTab, id: Str) -> Int {
-  text = tab.stored(:local, "taut-string.drafts") else return 0
+  text = tab.stored(:local, drafts_key) else return 0
   json.decode<Drafts>(text).lines.get(id)?.size else 0
 }
 
@@ -204,7 +205,7 @@ test "a tablet is said to be kept, to stay or to last if and only if the browser
     perform(tab, :flatten)
     touch(tab, lines)
     if not needs_room(tab, waiting[at]) { waiting[at].clear() }
-    hand_in(tab, mark)
+    hand_in_mark(tab, mark)
     waiting[at].push((id, lines))
     if not is_full or not needs_room(tab, waiting[at]) { waiting[at].clear() }
     tab.set_storage_full(false)
@@ -213,7 +214,7 @@ test "a tablet is said to be kept, to stay or to last if and only if the browser
     // The other tab's verdict has to be true as well, now that this one may have saved.
     for place, shown in tabs {
       if is_wet(shown) { continue }
-      said = (shown.texts(css(".verdict h3"))[0], prompt(shown).contains("will last"))
+      said = (heading(shown), prompt(shown).contains("will last"))
       expect said == true_words(shown, waiting[place])
     }
   }

@@ -1,9 +1,9 @@
 import test_tabs { BrowserTab, css, open_tab }
-import ./player { marks, open_tablet, tally, touch }
+import ./player {
+  drafts_key, hand_in, heading, marks, open_tablet, shelf_key, statuses, tally, touch,
+}
 
 with test_tabs
-
-fn statuses(tab: BrowserTab) -> List<Text> { tab.texts(css(".shelves small")) }
 
 fn bake_well(tab: BrowserTab, lines: Str) {
   touch(tab, "{lines} E")
@@ -68,7 +68,7 @@ test "a forged or damaged shelf bakes nothing" {
   tab = open_tab("/")
   honest = `{"constructions":{"well":{"lines":[{"from":0,"to":2},{"from":1,"to":3}],"mark":4}}}`
   for (text, count) in [(honest, 1), (honest.replace(":4", ":3"), 0), ("clay", 0)] {
-    tab.store(:local, "taut-string.shelf", text)
+    tab.store(:local, shelf_key, text)
     tab.reload()
     expect tab.is_visible("{count} of 20 baked")
   }
@@ -83,7 +83,7 @@ test "copying the master earns every seal, once a wasted line has been mended" {
     for step in exercise.steps { touch(tab, step.from + step.to) }
     touch(tab, exercise.answer else "")
     for step in exercise.steps.filter(it => it.is_fence) { tab.click(step.from + step.to) }
-    tab.click(css(".panel > .primary"))
+    hand_in(tab)
     if exercise.id != "sluice" { tab.click("Next tablet") }
   }
 
@@ -100,7 +100,7 @@ test "copying the master earns every seal, once a wasted line has been mended" {
 // `set_storage_full` refuses both, so this fills Chromium's real 5 MB, all but about 100
 // characters.
 fn leave_no_room_for_shelf(tab: BrowserTab) {
-  drafts = tab.stored(:local, "taut-string.drafts") else panic("the wet lines are saved")
+  drafts = tab.stored(:local, drafts_key) else panic("the wet lines are saved")
   tab.store(:local, "clutter", "x".repeat(5 * 1024 * 1024 - drafts.size - 220))
 }
 
@@ -109,7 +109,7 @@ test "a construction isn't lost if the browser has no room to shelve it" {
   touch(tab, "AB BC CD DA AC BD E")
   leave_no_room_for_shelf(tab)
   tab.click("Hand in mark E")
-  expect tab.stored(:local, "taut-string.shelf") is none
+  expect tab.stored(:local, shelf_key) is none
   expect tab.is_visible("Exact, but this browser couldn't save your shelf.")
   tab.store(:local, "clutter", none)
   tab.reload()
@@ -127,7 +127,7 @@ test "fresh clay doesn't cost a construction that the browser still has no room 
   tab.click("Hand in mark E")
   tab.click("Take fresh clay")
   touch(tab, "AB")
-  expect tab.stored(:local, "taut-string.shelf") is none
+  expect tab.stored(:local, shelf_key) is none
   tab.reload()
   expect tally(tab) == "6 lines, target 2"
 }
@@ -145,21 +145,21 @@ test "fresh clay doesn't cost a construction that there's now room to shelve" {
 
 test "a tablet is still kept if what was saved before can't be read" {
   tab = open_tab("/")
-  tab.store(:local, "taut-string.shelf", "clay")
-  tab.store(:local, "taut-string.drafts", "straw")
+  tab.store(:local, shelf_key, "clay")
+  tab.store(:local, drafts_key, "straw")
   tab.reload()
   bake_well(tab, "AC BD")
   tab.reload()
   expect statuses(tab)[0] == "Sealed in 2 lines"
-  expect tab.stored(:local, "taut-string.shelf.unread") == "clay"
+  expect tab.stored(:local, "{shelf_key}.unread") == "clay"
 }
 
 test "a longer construction in an older tab doesn't replace a shorter one" {
   (newer, older) = (open_tab("/", browser: "other"), open_tab("/"))
   touch(older, "AB AC BD E")
   bake_well(newer, "AC BD")
-  shelf = newer.stored(:local, "taut-string.shelf")
-  older.store(:local, "taut-string.shelf", shelf, is_heard: false)
+  shelf = newer.stored(:local, shelf_key)
+  older.store(:local, shelf_key, shelf, is_heard: false)
   older.click("Hand in mark E")
   expect older.is_visible("Exact, but your 2-line tablet stays on the shelf.")
   older.reload()
@@ -179,10 +179,10 @@ test "a tab that was left open doesn't erase the wet lines from another" {
 test "a tab that was frozen takes up the wet lines that it missed, and doesn't write over them" {
   tab = open_tab("/")
   diagonals = `{"lines":{"well":[{"from":0,"to":2},{"from":1,"to":3}]}}`
-  tab.store(:local, "taut-string.drafts", diagonals, is_heard: false)
+  tab.store(:local, drafts_key, diagonals, is_heard: false)
   touch(tab, "AB")
   expect (marks(tab), tally(tab)) == ("ABCDE", "2 lines, target 2")
-  expect tab.stored(:local, "taut-string.drafts") == diagonals
+  expect tab.stored(:local, drafts_key) == diagonals
 }
 
 test "work on another exercise in another tab leaves the string and Redo as they were" {
@@ -275,12 +275,10 @@ test "a frozen tab that waited for room keeps all that was shelved meanwhile" {
   unknown = `"ziggurat":{"lines":[{"from":0,"to":1}],"mark":2}`
   well = `"well":{"lines":[{"from":0,"to":2},{"from":1,"to":3}],"mark":4}`
   shelf = `{"constructions":{` + "{shrine},{unknown}"
-  tab.store(:local, "taut-string.shelf", shelf + `}}`, is_heard: false)
+  tab.store(:local, shelf_key, shelf + `}}`, is_heard: false)
   tab.click("Take fresh clay")
-  expect tab.stored(:local, "taut-string.shelf") == shelf + ",{well}" + `}}`
+  expect tab.stored(:local, shelf_key) == shelf + ",{well}" + `}}`
 }
-
-fn heading(tab: BrowserTab) -> Text { tab.texts(css(".verdict h3")).join("") }
 
 // Bakes Two Heirs in three lines and then in four, and gives both verdicts.
 fn bake_heirs_twice(tab: BrowserTab, is_full: (Bool, Bool, Bool)) -> (Text, Text) {

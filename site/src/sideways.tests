@@ -1,6 +1,6 @@
 // The tablet fits a short window, and a finger can get from it to the rest of the page.
 import test_tabs { BrowserTab, css }
-import ./player { clay, open_tablet, prompt, touch }
+import ./player { clay, open_tablet, prompt, status, touch }
 
 with test_tabs
 
@@ -46,9 +46,8 @@ test "on a phone held sideways, a finger alone earns a seal and gets to the shel
     tab.tap(label)
   }
 
-  status = css(".shelves [aria-current] small")
-  swipe_to(tab, window, status)
-  expect tab.texts(status) == ["Sealed in 3 lines"]
+  swipe_to(tab, window, css(".shelves [aria-current] small"))
+  expect status(tab) == "Sealed in 3 lines"
 }
 
 // These are on both sides of each width and shape at which the layout changes.

@@ -1,7 +1,9 @@
 // Zooming by a gesture changes only what the player sees.
 import random
 import test_tabs { BrowserTab, css, wait }
-import ./player { choices, choose, chosen, clay, open_tablet, phone, prompt, tally }
+import ./player {
+  choices, choose, chosen, clay, drafts_key, offered, open_tablet, phone, prompt, tally,
+}
 
 with test_tabs
 
@@ -87,7 +89,7 @@ fn away(from: Place, other: Place) -> Place {
 fn distance(a: Place, b: Place) -> F64 { (a.0 - b.0).hypot(a.1 - b.1) }
 
 fn work_in_hand(tab: BrowserTab) -> (Text, Text, Bool, Bool, Text?) {
-  drafts = tab.stored(:local, "taut-string.drafts")
+  drafts = tab.stored(:local, drafts_key)
   (choices(tab), chosen(tab), tab.is_enabled("Undo"), tab.is_enabled("Redo"), drafts)
 }
 
@@ -150,8 +152,6 @@ test "a pinch with one finger off the tablet changes none of the work either" {
 const spread_on_clay: List<(Place, Place)> = [
   ((17.0, 8.5), (14.0, 5.5)), ((20.0, 11.5), (23.0, 14.5)),
 ]
-
-fn offered(tab: BrowserTab) -> Text { tab.texts(css(".question button")).join(" ") }
 
 fn double_click(tab: BrowserTab, place: Place) {
   (x, y) = pixels(tab, place)
