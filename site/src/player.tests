@@ -58,6 +58,12 @@ pub fn rub_out(tab: BrowserTab, line: Str) {
 // Hands in the held mark or the chosen lines, whatever the button calls them.
 pub fn hand_in(tab: BrowserTab) { tab.click(css(".panel > .primary")) }
 
+// Presses the lines on The Well, and hands in its center.
+pub fn bake_well(tab: BrowserTab, lines: Str) {
+  touch(tab, "{lines} E")
+  tab.click("Hand in mark E")
+}
+
 pub fn clay() -> Text { css(".board > svg") }
 
 // The drawing has 40 units to each of the tablet's.
