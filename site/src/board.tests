@@ -30,6 +30,15 @@ test "a string that starts or ends on bare clay presses nothing" {
   expect prompt(tab).starts_with("The string is pinned at C.")
 }
 
+test "only the mouse's left button pins the string" {
+  tab = open_tab("/")
+  point(tab, 4.0, 4.0)
+  tab.right_click(clay())
+  expect prompt(tab).starts_with("Drag the string") and tab.count(css(".mark.held")) == 0
+  click(tab, 4.0, 4.0)
+  expect prompt(tab).starts_with("The string is pinned at A.") and tab.count(css(".mark.held")) == 1
+}
+
 test "a finger can drag, and an interrupted touch presses nothing" {
   tab = open_tab("/")
   tab.resize(390, 800)

@@ -67,6 +67,14 @@ test "a wrong mark is told how far along it is, but not where the right one is" 
   expect tab.attribute(ring, "cx") == "800" and tab.attribute(ring, "cy") == "640"
 }
 
+test "the mark where the way begins is none of the way along" {
+  tab = open_tab("/?tablet=third")
+  touch(tab, "D")
+  tab.click("Hand in mark D")
+  expect verdict(tab) == "That mark is none of the way along. He asked for 1/3 of the way, exactly."
+  expect prompt(tab) == "Near enough is not enough."
+}
+
 test "a seventh is drawn as seven equal parts" {
   tab = open_tab("/?tablet=seventh")
   touch(tab, "DE CF AC EF IG K")

@@ -1,6 +1,8 @@
 import random
 import test_tabs { css, open_tab, role }
-import ./player { drafts_key, marks, open_tablet, prompt, start_drag, tally, touch, type_keys }
+import ./player {
+  drafts_key, heading, marks, open_tablet, prompt, start_drag, status, tally, touch, type_keys,
+}
 
 with test_tabs
 
@@ -8,6 +10,12 @@ test "an exercise can be typed, and a letter with no mark does nothing" {
   tab = open_tab("/")
   type_keys(tab, "a e c shift+enter b d e shift+enter")
   expect tab.is_visible("Exact. It's baked and kept.") and tally(tab) == "2 lines, target 2"
+}
+
+test "the README's example earns the seal" {
+  tab = open_tab("/")
+  type_keys(tab, "A C B D E shift+enter")
+  expect heading(tab) == "Exact. It's baked and kept." and status(tab) == "Sealed in 2 lines"
 }
 
 test "Escape lets go, and undo and redo have their usual keys" {

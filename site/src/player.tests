@@ -100,3 +100,6 @@ pub fn offered(tab: BrowserTab) -> Text { tab.texts(css(".question button")).joi
 // What the shelf says of the open exercise, and of every exercise.
 pub fn status(tab: BrowserTab) -> Text { tab.texts(css(".shelves [aria-current] small")).join("") }
 pub fn statuses(tab: BrowserTab) -> List<Text> { tab.texts(css(".shelves small")) }
+
+// How far down the page is scrolled, in pixels.
+pub fn scrolled(tab: BrowserTab) -> F64 { -tab.bounding_box(css("html")).y }

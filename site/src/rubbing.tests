@@ -1,8 +1,8 @@
 // Rubbing out a stray line, on the page.
 import test_tabs { BrowserTab, css, role }
 import ./player {
-  choices, choose, chosen, drafts_key, marks, offered, open_tablet, prompt, rub_out, status, tally,
-  touch, type_keys,
+  choices, choose, chosen, click, drafts_key, drag, marks, offered, open_tablet, prompt, rub_out,
+  scrolled, status, tally, touch, type_keys,
 }
 
 with test_tabs
@@ -108,6 +108,15 @@ test "a line that a later one needs is refused, so no seal is had for less than 
   expect choices(tab) == "BD" and prompt(tab).starts_with("Each crossing")
 }
 
+test "a click on bare clay ends a refusal" {
+  tab = open_tablet("heirs", lines: "AC BD EF")
+  rub_out(tab, "AC")
+  expect prompt(tab).starts_with("AC has to stay")
+  click(tab, 17.0, 9.0)
+  expect prompt(tab).starts_with("Each crossing is a new mark")
+  expect tally(tab) == "3 lines, target 3"
+}
+
 test "rubbing out lets go of the string, and chooses the last line where one is asked for" {
   tab = open_tablet("heirs", lines: "AB AC BD CD")
   choose(tab, "AC")
@@ -131,6 +140,21 @@ test "the same button, or any other move, ends the question with nothing rubbed 
   for label in ["Undo", "Rub out"] { tab.click(label) }
   tab.press_in(move, "enter")
   expect not tab.is_visible(question) and choices(tab) == lines
+}
+
+test "a mouse's drag on bare clay lets go of the string, but only one from a mark is a move" {
+  tab = open_tablet("heirs", lines: "AC BD F")
+  tab.click("Rub out")
+  expect prompt(tab).starts_with("The string is pinned at F.")
+  before = scrolled(tab)
+  drag(tab, (17.0, 9.0), (17.0, 6.5))
+  expect prompt(tab).starts_with("Each crossing") and scrolled(tab) == before
+  expect offered(tab) == "AC BD"
+  drag(tab, (7.0, 4.0), (17.0, 9.0))
+  expect not tab.is_visible(question) and tally(tab) == "2 lines, target 3"
+
+  // Only Escape takes the focus back to the button.
+  expect not tab.is_focused("Rub out")
 }
 
 test "typing the rest of a line or a name ends the question, even if the line is refused" {

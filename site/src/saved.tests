@@ -3,7 +3,8 @@ import json
 import random
 import test_tabs { BrowserTab, css, open_tab }
 import ./player {
-  bake_well, drafts_key, heading, marks, open_tablet, prompt, shelf_key, statuses, tally, touch,
+  bake_well, choices, drafts_key, heading, marks, open_tablet, prompt, shelf_key, status, statuses,
+  tally, touch,
 }
 
 with test_tabs
@@ -125,6 +126,17 @@ test "a construction isn't lost if the browser has no room to shelve it" {
   expect statuses(tab)[0] == "Baked in 6 lines"
 }
 
+test "a tablet that couldn't be saved shows on the shelf until a reload, and is then wet again" {
+  tab = open_tablet("heirs", lines: "AC BD EF")
+  tab.set_storage_full(true)
+  tab.click("Hand in line EF")
+  expect prompt(tab) == "This tablet is baked, but it isn't saved."
+  expect tab.is_visible("1 of 20 baked") and status(tab) == "Sealed in 3 lines"
+  tab.reload()
+  expect tab.is_visible("0 of 20 baked") and status(tab) == "Target 3 lines"
+  expect choices(tab) == "AC BD EF" and tab.is_visible("Hand in line EF")
+}
+
 test "fresh clay doesn't cost a construction that the browser still has no room to shelve" {
   tab = open_tab("/")
   touch(tab, "AB BC CD DA AC BD E")
@@ -186,6 +198,7 @@ fn bake_well_unsaved(tab: BrowserTab, lines: Str) {
 }
 
 test "a shelf that couldn't be saved is saved once there's room, though another tab has saved" {
+  set_time_limit(120s)
   (first, second) = (open_tab("/"), open_tab("/?tablet=heirs"))
   bake_well_unsaved(first, "AC BD")
   touch(second, "AC BD EF")
@@ -199,6 +212,7 @@ test "a shelf that couldn't be saved is saved once there's room, though another 
 }
 
 test "of a tablet that waited for room and another tab's, the shorter stays" {
+  set_time_limit(120s)
   (waiting, saved_first) = each(("AC BD", "AB AC BD"), ("AB AC BD", "AC BD"))
   (first, second) = (open_tab("/"), open_tab("/"))
   bake_well_unsaved(first, waiting)

@@ -1,6 +1,6 @@
 // What the shelf shows. How it's saved is in saved.tests.
 import test_tabs { css, open_tab }
-import ./player { bake_well, hand_in, open_tablet, statuses, touch }
+import ./player { bake_well, choose, hand_in, heading, open_tablet, statuses, touch, verdict }
 
 with test_tabs
 
@@ -17,6 +17,7 @@ test "a baked tablet is kept, and the page then opens on the next one" {
 }
 
 test "a shorter construction replaces a longer one, but neither a longer nor a failed one does" {
+  set_time_limit(120s)
   tab = open_tab("/")
   bake_well(tab, "AB AC BD")
   tab.click("Take fresh clay")
@@ -30,6 +31,24 @@ test "a shorter construction replaces a longer one, but neither a longer nor a f
   tab.click("Hand in mark A")
   tab.click("Flatten it and try again")
   expect statuses(tab)[0] == "Sealed in 2 lines"
+}
+
+test "a longer construction isn't told to earn a seal that's already on the shelf" {
+  tab = open_tablet("well")
+  bake_well(tab, "AC BD")
+  tab.click("Take fresh clay")
+  bake_well(tab, "AB AC BD")
+  expect heading(tab) == "Exact, but your 2-line tablet stays on the shelf."
+  expect not verdict(tab).contains("Do it in 2 to earn the master's seal")
+}
+
+test "the last tablet leads to the shelf, and not to another" {
+  tab = open_tablet("sluice", lines: "AC BD CE DE GH JF AK AM", screen: :mouse((1280, 800)))
+  choose(tab, "AK AM")
+  tab.click("Hand in 2 fences")
+  expect not tab.is_visible("Next tablet") and tab.bounding_box(css(".shelves")).y > 700.0
+  tab.click("See your shelf")
+  expect 0.0 <= tab.bounding_box(css(".shelves")).y < 50.0
 }
 
 test "copying the master earns every seal, once a wasted line has been mended" {

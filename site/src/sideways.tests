@@ -1,6 +1,6 @@
 // The tablet fits a short window, and a finger can get from it to the rest of the page.
 import test_tabs { BrowserTab, css }
-import ./player { clay, open_tablet, prompt, status, touch }
+import ./player { clay, open_tablet, prompt, scrolled, status, touch }
 
 with test_tabs
 
@@ -12,8 +12,6 @@ fn swipe(tab: BrowserTab, window: (Int, Int), upward: F64) {
   tab.finger_move(css("html"), x, y + scrolled(tab) - upward)
   tab.finger_up()
 }
-
-fn scrolled(tab: BrowserTab) -> F64 { -tab.bounding_box(css("html")).y }
 
 // Swipes until the whole of the target is on the screen.
 fn swipe_to(tab: BrowserTab, window: (Int, Int), target: Str) {

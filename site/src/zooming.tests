@@ -2,7 +2,7 @@
 import random
 import test_tabs { BrowserTab, css, wait }
 import ./player {
-  choices, choose, chosen, clay, drafts_key, offered, open_tablet, phone, prompt, tally,
+  choices, choose, chosen, clay, drafts_key, heading, offered, open_tablet, phone, prompt, tally,
 }
 
 with test_tabs
@@ -173,6 +173,19 @@ test "a pinch leaves the string pinned" {
   tap(tab, (12.0, 9.0))
   pinch(tab, spread_on_clay)
   expect scale(tab) > 1.9 and prompt(tab).starts_with("The string is pinned at F.")
+}
+
+test "a pinch zooms a baked tablet, and the master's, and changes neither" {
+  set_time_limit(120s)
+  tab = open_tablet("heirs", lines: "AC BD EF", screen: phone)
+  tab.tap("Hand in line EF")
+  pinch(tab, spread_on_clay)
+  expect scale(tab).to_fixed(1) == "3.0" and tab.count(css(".board.baked")) == 1
+  for label in ["Show all", "Watch the master"] { tab.tap(label) }
+  expect scale(tab) == 1.0
+  pinch(tab, spread_on_clay)
+  expect scale(tab).to_fixed(1) == "3.0" and tally(tab) == "1 line, target 3"
+  expect heading(tab) == "The master joins A and C."
 }
 
 type Look =
