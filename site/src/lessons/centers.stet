@@ -1,6 +1,6 @@
 // The first lesson. What a straight line through a center does.
 import ../rules/exercise { Exercise, Landmark, Step }
-import ../rules/goal { Fence, Way }
+import ../rules/goal { Portion, Way }
 import ../rules/point { Point }
 
 pub fn exercises() -> List<Exercise> { [well(), two_heirs(), third_stone(), fish_pond(), elbow()] }
@@ -38,7 +38,7 @@ fn two_heirs() -> Exercise {
     reason: "A half turn about the center swaps the two shares, so they're equal.",
     field,
     landmarks: [Landmark { feature: :gate, at: gate }],
-    goal: :fence(Fence { plots: [field], whole: 2, through: gate }),
+    goal: :portion(Portion { plots: [field], whole: 2, through: gate }),
     steps: [
       Step { from: "A", to: "C", remark: "Begin as you did for the well." },
       Step { from: "B", to: "D", remark: "The diagonals cross at F, the center." },
@@ -85,7 +85,7 @@ fn fish_pond() -> Exercise {
     reason: "A line through both centers halves both shapes, and so the dry land as well.",
     field,
     pond,
-    goal: :fence(Fence { plots: [field, pond], whole: 2 }),
+    goal: :portion(Portion { plots: [field, pond], whole: 2 }),
     steps: [
       Step { from: "A", to: "C", remark: "Take the field first." },
       Step { from: "B", to: "D", remark: "K is its center." },
@@ -107,7 +107,7 @@ fn elbow() -> Exercise {
     hint: "A bank stops at its corners, but a string laid along it doesn't. Make two plain fields.",
     reason: "The line halves each of the two rectangles, so it halves their sum.",
     field,
-    goal: :fence(Fence { plots: [field], whole: 2 }),
+    goal: :portion(Portion { plots: [field], whole: 2 }),
     steps: [
       Step { from: "C", to: "D", remark: "Carry this bank on to G. Now there are two rectangles." },
       Step { from: "A", to: "C", remark: "Here's a diagonal of the northern one." },

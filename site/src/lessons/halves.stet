@@ -1,6 +1,6 @@
 // The second lesson. Two parallel banks give a middle, and a middle gives a parallel.
 import ../rules/exercise { Exercise, Landmark, Step }
-import ../rules/goal { Canal, Fence, Way }
+import ../rules/goal { Canal, Portion, Way }
 import ../rules/point { Point }
 
 pub fn exercises() -> List<Exercise> { [dowry(), canal(), wedge(), palm(), widows_gate()] }
@@ -129,7 +129,7 @@ fn widows_gate() -> Exercise {
       Landmark { feature: :stone, at: Point(19, 9) },
       Landmark { feature: :gate, at: gate },
     ],
-    goal: :fence(Fence { plots: [field], whole: 2, through: gate }),
+    goal: :portion(Portion { plots: [field], whole: 2, through: gate }),
     steps: [
       Step { from: "E", to: "F", remark: "This is the field's waist, and we want its middle." },
       Step { from: "A", to: "C", remark: "The waist halves this diagonal at H." },

@@ -2,7 +2,7 @@
 // whole numbers, and shares no code with the rules.
 import ../rules/division { Division, Gate }
 import ../rules/exercise { Exercise, Feature, Landmark }
-import ../rules/goal { Answer, Canal, Fence, Goal, Way }
+import ../rules/goal { Answer, Canal, Goal, Portion, Way }
 import ../rules/master { is_replayable }
 import ../rules/point { Point }
 import ../rules/tablet { height, width }
@@ -153,12 +153,12 @@ fn asked_in(it: Exercise) -> Goal {
     "Mark the point a third of the way from A to C." => way(it, "AC", 1, 3)
     "Mark a third of the south bank, going from D to C." => way(it, "DC", 1, 3)
     "Mark a seventh of the south bank, going from D to C." => way(it, "DC", 1, 7)
-    "Press a line through the gate E that halves the field." => fence(it, 'E', 2)
-    "Press a line through the gate G that halves the field." => fence(it, 'G', 2)
-    "Press a line through A that cuts off a third of the field." => fence(it, 'A', 3)
-    "Press one line that halves the field." => :fence(Fence { plots: [it.field], whole: 2 })
+    "Press a line through the gate E that halves the field." => portion(it, 'E', 2)
+    "Press a line through the gate G that halves the field." => portion(it, 'G', 2)
+    "Press a line through A that cuts off a third of the field." => portion(it, 'A', 3)
+    "Press one line that halves the field." => :portion(Portion { plots: [it.field], whole: 2 })
     "Press one line that halves both the field and the pond." =>
-      :fence(Fence { plots: [it.field, it.pond], whole: 2 })
+      :portion(Portion { plots: [it.field, it.pond], whole: 2 })
     "Press a line through E that's parallel to the south bank." =>
       :canal(Canal { through: mark(it, 'E'), from: mark(it, 'C'), to: mark(it, 'B') })
     "Choose fences that make six equal shares." => :division(Division { field: it.field, heirs: 6 })
@@ -339,8 +339,8 @@ fn way(it: Exercise, letters: Str, part: Int, whole: Int) -> Goal {
   :way(Way { from: mark(it, letters[0]), to: mark(it, letters[1]), part, whole })
 }
 
-fn fence(it: Exercise, gate: u8, whole: Int) -> Goal {
-  :fence(Fence { plots: [it.field], whole, through: mark(it, gate) })
+fn portion(it: Exercise, gate: u8, whole: Int) -> Goal {
+  :portion(Portion { plots: [it.field], whole, through: mark(it, gate) })
 }
 
 fn reaching(it: Exercise, name: Str, heirs: Int) -> Goal {

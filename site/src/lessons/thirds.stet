@@ -1,6 +1,6 @@
 // The third lesson. Halves make thirds, and stranger parts than that.
 import ../rules/exercise { Exercise, Landmark, Step }
-import ../rules/goal { Fence, Way }
+import ../rules/goal { Portion, Way }
 import ../rules/point { Point }
 
 pub fn exercises() -> List<Exercise> { [shrine(), third(), temple(), seventh(), examination()] }
@@ -64,7 +64,7 @@ fn temple() -> Exercise {
     reason: "The triangle is half of a strip that's two thirds of the field.",
     field,
     landmarks: [Landmark { feature: :stone, at: Point(12, 3) }],
-    goal: :fence(Fence { plots: [field], whole: 3, through: field[0] }),
+    goal: :portion(Portion { plots: [field], whole: 3, through: field[0] }),
     steps: [
       Step { from: "A", to: "C", remark: "Find the center first." },
       Step { from: "B", to: "D", remark: "It's F." },

@@ -1,8 +1,8 @@
 // What the master draws on a tablet once he's judged it.
-import ../rules/goal { Answer, Fence, Goal, Way }
+import ../rules/goal { Answer, Goal, Portion, Way }
 import ../rules/land { part_beside, sign_of_side }
 import ../rules/point { Point }
-import ../rules/shares { Line, shares_left }
+import ../rules/shares { Fence, shares_left }
 import ./sketch { Segment, outline, place }
 
 // This goes under the grooves. It never shows where the right answer is unless it's been found.
@@ -14,7 +14,7 @@ pub view Judgment(goal: Goal, answer: Answer, is_correct: Bool) {
         <circle class="answer" cx={place(spot).x} cy={place(spot).y} r="16"/>
       }
       :line(a, b) => {
-        if goal is :fence(fence) { <Shares fence={fence} a={a} b={b}/> }
+        if goal is :portion(portion) { <TwoShares portion={portion} a={a} b={b}/> }
         <path class="answer" class.canal={goal is :canal(_)} d={right_across(a, b)}/>
       }
       :fences(fences) => {
@@ -39,15 +39,15 @@ view EqualParts(way: Way) {
   }
 }
 
-view Shares(fence: Fence, a: Point, b: Point) {
-  if fence.plots.first() is some(field) {
+view TwoShares(portion: Portion, a: Point, b: Point) {
+  if portion.plots.first() is some(field) {
     <path class="share" d={outline(part_beside(field, a, b))}/>
     <path class="share other" d={outline(part_beside(field, b, a))}/>
   }
 }
 
 // Neighbors are on different sides of just one fence, so two tints always tell them apart.
-view ManyShares(field: [Point], fences: [Line]) {
+view ManyShares(field: [Point], fences: [Fence]) {
   for at, share in shares_left(field, fences) key at {
     crossed = fences.count(fence => share.any(corner => sign_of_side(fence.a, fence.b, corner) < 0))
     <path class="share" class.other={crossed % 2 == 1} d={outline(share)}/>

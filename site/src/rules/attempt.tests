@@ -50,9 +50,9 @@ type Move = deed(Deed) | lucky
 
 test "an attempt agrees with a plain list of the versions of its lines" (
   moves: List<Move>,
-  is_fence: Bool,
+  wants_line: Bool,
 ) {
-  exercise = course.exercises[if is_fence { 1 } else { 0 }]
+  exercise = course.exercises[if wants_line { 1 } else { 0 }]
   var attempt = Attempt(exercise)
   var versions: List<List<Stroke>> = [[]], now = 0, is_judged = false
   for move in moves {
@@ -61,7 +61,7 @@ test "an attempt agrees with a plain list of the versions of its lines" (
     deed = match (move, next) {
       (:deed(chosen), _) => chosen
       (:lucky, some(line)) => :press(line.from, line.to)
-      (:lucky, none) => if is_fence or attempt.held == 4 { Deed.hand_in } else { :hold(4) }
+      (:lucky, none) => if wants_line or attempt.held == 4 { Deed.hand_in } else { :hold(4) }
     }
 
     var made: List<Stroke>? = none
@@ -76,7 +76,11 @@ test "an attempt agrees with a plain list of the versions of its lines" (
       :rub_out(at) => if not lines.is_empty() { made = without(exercise, lines, at % lines.size) }
       :undo => now = max(now - 1, 0)
       :redo => now = min(now + 1, versions.size - 1)
-      :hand_in => is_judged = if is_fence { not lines.is_empty() } else { attempt.held is not none }
+      :hand_in => is_judged = if wants_line {
+        not lines.is_empty()
+      } else {
+        attempt.held is not none
+      }
       :hold(_) => {}
     }
 

@@ -5,7 +5,7 @@ import ./tablet { Stroke, Tablet, is_same_line }
 pub spec fn is_choice(goal: Goal, lines: [Stroke], chosen: [Stroke]) -> Bool {
   (every line in chosen { lines.has(line) }) and match goal {
     :way(_) => chosen.is_empty()
-    :canal(_) | :fence(_) => chosen.size == min(lines.size, 1)
+    :canal(_) | :portion(_) => chosen.size == min(lines.size, 1)
     :division(_) => true
   }
 }
@@ -27,7 +27,7 @@ pub fn choice_of(goal: Goal, lines: [Stroke], wanted: [Stroke]) -> List<Stroke> 
   found = as_pressed(lines, wanted)
   match goal {
     :way(_) => []
-    :canal(_) | :fence(_) => if found.is_empty() { last_of(lines) } else { last_of(found) }
+    :canal(_) | :portion(_) => if found.is_empty() { last_of(lines) } else { last_of(found) }
     :division(_) => found
   }
 }

@@ -1,18 +1,22 @@
 // Whether several fences divide a field fairly among its heirs.
 import ./area { is_part }
 import ./fraction { Fraction }
-import ./goal { Shares, one_in }
+import ./goal { ShareCount, one_in }
 import ./land { part_of }
 import ./point { Point, are_in_line, side }
-import ./shares { Line, is_convex, is_cut, is_inside, is_on_edge, shares_left, whereabouts }
+import ./shares { Fence, is_convex, is_cut, is_inside, is_on_edge, shares_left, whereabouts }
 import ./tablet { Stroke }
 
 pub data Gate { name: Text, at: Point }
 
 // An equal share for each heir. Each must reach the gate, if there's one, and have a palm, if there
 // are any.
-pub data Division { field: List<Point>, heirs: Shares, gate: Gate? = none, palms: List<Point> = [] }
-  where is_convex(field)
+pub data Division {
+  field: List<Point>,
+  heirs: ShareCount,
+  gate: Gate? = none,
+  palms: List<Point> = [],
+} where is_convex(field)
 
 // The master looks for these in this order.
 pub type Flaw =
@@ -23,7 +27,7 @@ pub type Flaw =
   | through_palm
   | without_palm
 
-pub spec fn Division.is_done_by(self, fences: [Line]) -> Bool {
+pub spec fn Division.is_done_by(self, fences: [Fence]) -> Bool {
   left = shares_left(@field, fences)
   (every fence in fences { is_cut(@field, fence) })
     and left.size == @heirs
@@ -52,7 +56,7 @@ pub spec fn Division.is_quoted_by(self, flaw: Flaw) -> Bool {
 }
 
 // Returns the first thing that's wrong with the fences, or none if nothing is.
-pub fn Division.flaw(self, fences: [Line]) -> Flaw? {
+pub fn Division.flaw(self, fences: [Fence]) -> Flaw? {
   claim (result is none) == @is_done_by(fences)
   claim if result is some(flaw) { @is_quoted_by(flaw) }
   claim match result {

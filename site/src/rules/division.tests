@@ -3,13 +3,13 @@ const trillion = 1_000_000_000_000
 fn square() -> List<Point> { [Point(0, 0), Point(6, 0), Point(6, 6), Point(0, 6)] }
 
 // The number stands in for the marks that would name it.
-fn fence(number: Int, a: Point, b: Point) -> Line {
-  Line { stroke: Stroke { from: number, to: 99 }, a, b }
+fn fence(number: Int, a: Point, b: Point) -> Fence {
+  Fence { stroke: Stroke { from: number, to: 99 }, a, b }
 }
 
-fn down(x: Int) -> Line { fence(x, Point(x, 0), Point(x, 1)) }
-fn across(y: Int) -> Line { fence(10 + y, Point(0, y), Point(1, y)) }
-fn from_corner(to: Point) -> Line { fence(20, Point(0, 0), to) }
+fn down(x: Int) -> Fence { fence(x, Point(x, 0), Point(x, 1)) }
+fn across(y: Int) -> Fence { fence(10 + y, Point(0, y), Point(1, y)) }
+fn from_corner(to: Point) -> Fence { fence(20, Point(0, 0), to) }
 
 test "equal shares pass in either order, and not if a fence is out by a trillionth" {
   thirds = Division { field: square(), heirs: 3 }

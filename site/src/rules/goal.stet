@@ -6,10 +6,10 @@ import ./fraction { Fraction }
 import ./land { smaller_share }
 import ./point { Point, are_in_line, are_parallel, coincide, have_same_slope, lies_part_way, side }
 import ./ratio { Ratio }
-import ./shares { Line }
+import ./shares { Fence }
 
 pub type Parts = Int where it >= 1
-pub type Shares = Int where it >= 2
+pub type ShareCount = Int where it >= 2
 
 // A mark that's part/whole of the way from one point to another. A field's center is judged like
 // that too, but the player isn't told of any way, so a wrong mark isn't measured along it.
@@ -18,11 +18,12 @@ pub data Way { from: Point, to: Point, part: Parts, whole: Parts, is_center: Boo
 // A line through a point, which runs beside the bank from `from` to `to`.
 pub data Canal { through: Point, from: Point, to: Point }
 
-// A line that cuts one part in `whole` off each of the plots.
-pub data Fence { plots: List<List<Point>>, whole: Shares, through: Point? = none }
+// One part in `whole`, which a single line has to cut off each of the plots.
+pub data Portion { plots: List<List<Point>>, whole: ShareCount, through: Point? = none }
 
-pub type Goal = way(Way) | canal(Canal) | fence(Fence) | division(Division)
-pub type Answer = mark(Point) | line(Point, Point) | fences(List<Line>)
+// A way is answered by a mark, a canal or a portion by one line, and a division by its fences.
+pub type Goal = way(Way) | canal(Canal) | portion(Portion) | division(Division)
+pub type Answer = mark(Point) | line(Point, Point) | fences(List<Fence>)
 
 pub type Miss =
   | wrong_kind
@@ -35,7 +36,7 @@ pub type Miss =
   | flawed(Flaw)
 
 pub fn Goal.wants_mark(self) -> Bool { self is :way(_) }
-pub fn Goal.wants_line(self) -> Bool { self is :canal(_) | :fence(_) }
+pub fn Goal.wants_line(self) -> Bool { self is :canal(_) | :portion(_) }
 pub fn Goal.wants_fences(self) -> Bool { self is :division(_) }
 
 pub spec fn is_correct(goal: Goal, answer: Answer) -> Bool {
@@ -46,25 +47,25 @@ pub spec fn is_correct(goal: Goal, answer: Answer) -> Bool {
         and are_in_line(a, b, canal.through)
         and have_same_slope(a, b, canal.from, canal.to)
     }
-    (:fence(fence), :line(a, b)) => not coincide(a, b) and is_fair(fence, a, b)
+    (:portion(portion), :line(a, b)) => not coincide(a, b) and is_fair(portion, a, b)
     (:division(asked), :fences(fences)) => asked.is_done_by(fences)
     else => false
   }
 }
 
-spec fn is_fair(fence: Fence, a: Point, b: Point) -> Bool {
-  (if fence.through is some(gate) { are_in_line(a, b, gate) } else { true })
-    and every plot in fence.plots { cuts_off(one_in(fence.whole), plot, a, b) }
+spec fn is_fair(portion: Portion, a: Point, b: Point) -> Bool {
+  (if portion.through is some(gate) { are_in_line(a, b, gate) } else { true })
+    and every plot in portion.plots { cuts_off(one_in(portion.whole), plot, a, b) }
 }
 
-pub spec fn one_in(whole: Shares) -> Ratio { Ratio { top: 1, bottom: whole } }
+pub spec fn one_in(whole: ShareCount) -> Ratio { Ratio { top: 1, bottom: whole } }
 
 // Any figure that the miss gives as the one that was asked for is the goal's own.
 pub spec fn quotes_truly(miss: Miss, goal: Goal) -> Bool {
   match (miss, goal) {
     (:wrong_part(_, wanted), :way(way)) => not way.is_center
       and wanted.value() == Ratio { top: way.part, bottom: way.whole }
-    (:wrong_share(_, _, wanted), :fence(fence)) => wanted.value() == one_in(fence.whole)
+    (:wrong_share(_, _, wanted), :portion(portion)) => wanted.value() == one_in(portion.whole)
     (:flawed(flaw), :division(asked)) => asked.is_quoted_by(flaw)
     (:wrong_part(_, _) | :wrong_share(_, _, _) | :flawed(_), _) => false
     else => true
@@ -76,19 +77,19 @@ pub fn Goal.miss(self, answer: Answer) -> Miss? {
   claim (result is none) == is_correct(self, answer)
   claim if result is some(miss) { quotes_truly(miss, self) }
 
-  // The master never gives a false figure for how far along a mark is, or for a fence's share.
+  // The master never gives a false figure for how far along a mark is, or for what a line cuts off.
   claim match (self, answer, result) {
     (:way(way), :mark(spot), some(:wrong_part(found, _))) =>
       lies_part_way(spot, way.from, way.to, found.top.value(), found.bottom.value())
-    (:fence(fence), :line(a, b), some(:wrong_share(at, found, _))) =>
-      0 <= at < fence.plots.size and cuts_off(found.value(), fence.plots[at], a, b)
+    (:portion(portion), :line(a, b), some(:wrong_share(at, found, _))) =>
+      0 <= at < portion.plots.size and cuts_off(found.value(), portion.plots[at], a, b)
     else => true
   }
 
   match (self, answer) {
     (:way(way), :mark(spot)) => way.miss(spot)
     (:canal(canal), :line(a, b)) if not a.is_at(b) => canal.miss(a, b)
-    (:fence(fence), :line(a, b)) if not a.is_at(b) => fence.miss(a, b)
+    (:portion(portion), :line(a, b)) if not a.is_at(b) => portion.miss(a, b)
     (:division(asked), :fences(fences)) => :flawed(try asked.flaw(fences))
     else => :wrong_kind
   }
@@ -107,9 +108,9 @@ fn Canal.miss(self, a: Point, b: Point) -> Miss? {
   none
 }
 
-fn Fence.miss(self, a: Point, b: Point) -> Miss? {
+fn Portion.miss(self, a: Point, b: Point) -> Miss? {
   claim (result is none) == is_fair(self, a, b)
-  claim if result is some(miss) { quotes_truly(miss, :fence(self)) }
+  claim if result is some(miss) { quotes_truly(miss, :portion(self)) }
   claim if result is some(:wrong_share(at, found, _)) {
     0 <= at < @plots.size and cuts_off(found.value(), @plots[at], a, b)
   }

@@ -29,8 +29,8 @@ test "a canal has to go through its point, and never meet the bank" {
   expect goal.miss(:line(Point(0, 2), Point(0, 2))) == :wrong_kind
 }
 
-test "a fence can cut its third from either side, but only through the gate" {
-  goal = Goal.fence(Fence { plots: [square()], whole: 3, through: Point(0, 0) })
+test "a line can cut its third from either side, but only through the gate" {
+  goal = Goal.portion(Portion { plots: [square()], whole: 3, through: Point(0, 0) })
   expect goal.miss(:line(Point(0, 0), Point(6, 4))) is none
   expect goal.miss(:line(Point(0, 0), Point(4, 6))) is none
   expect goal.miss(:line(Point(2, 0), Point(2, 6))) == :not_through
@@ -39,16 +39,16 @@ test "a fence can cut its third from either side, but only through the gate" {
   expect goal.miss(:mark(Point(0, 0))) == :wrong_kind
 }
 
-test "a fence has to share every plot" {
+test "a line has to share every plot" {
   pond = [Point(1, 1), Point(3, 1), Point(3, 2), Point(1, 2)]
-  goal = Goal.fence(Fence { plots: [square(), pond], whole: 2 })
+  goal = Goal.portion(Portion { plots: [square(), pond], whole: 2 })
   expect goal.miss(:line(Point(3, 3), Point(1, 0))) is none
   expect goal.miss(:line(Point(3, 3), Point(0, 0)))
     == :wrong_share(1, Fraction(1, 4), Fraction(1, 2))
 }
 
-test "a fence that's out by a trillionth doesn't pass" {
-  goal = Goal.fence(Fence { plots: [square()], whole: 3, through: Point(0, 0) })
+test "a line that's out by a trillionth doesn't pass" {
+  goal = Goal.portion(Portion { plots: [square()], whole: 3, through: Point(0, 0) })
   for nudge in [-1, 1] {
     end = Point(6 * trillion, 4 * trillion + nudge, over: trillion)
     expect goal.miss(:line(Point(0, 0), end)) == :wrong_share(

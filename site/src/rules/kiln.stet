@@ -3,7 +3,7 @@ import json { Json }
 import ./choice { as_pressed, last_of }
 import ./exercise { Exercise }
 import ./goal { Answer, Goal, Miss, is_correct, quotes_truly }
-import ./shares { Line }
+import ./shares { Fence }
 import ./tablet { Stroke, Tablet }
 
 // Only a correct answer is ever baked. Nothing outside this file can make one of these.
@@ -44,14 +44,14 @@ pub fn answer_on(goal: Goal, tablet: Tablet, mark: Int?, chosen: [Stroke]) -> An
   }
 }
 
-fn fences_on(tablet: Tablet, chosen: [Stroke]) -> List<Line> {
+fn fences_on(tablet: Tablet, chosen: [Stroke]) -> List<Fence> {
   claim result.map(fence => fence.stroke) == as_pressed(tablet.lines, chosen)
   claim every fence in result {
     fence.a == tablet.marks[fence.stroke.from] and fence.b == tablet.marks[fence.stroke.to]
   }
 
   as_pressed(tablet.lines, chosen)
-    .map(stroke => Line { stroke, a: tablet.marks[stroke.from], b: tablet.marks[stroke.to] })
+    .map(stroke => Fence { stroke, a: tablet.marks[stroke.from], b: tablet.marks[stroke.to] })
 }
 
 // The order of choosing never matters, since the judge is given the very same answer.

@@ -6,8 +6,8 @@ import ./point { Point, coincide, spread }
 import ./ratio { are_equal, sum }
 import ./tablet { Stroke }
 
-// A line that's been pressed, with the places of its two marks.
-pub data Line { stroke: Stroke, a: Point, b: Point }
+// One of the lines that are handed in to divide a field, with the places of its two marks.
+pub data Fence { stroke: Stroke, a: Point, b: Point }
 
 // No corner is on the left of any bank, and each bank has one on its right.
 pub fn is_convex(plot: [Point]) -> Bool {
@@ -20,19 +20,19 @@ pub fn is_convex(plot: [Point]) -> Bool {
 }
 
 // A line that runs along a bank, or only touches a corner, has no land on one of its sides.
-pub fn Line.cuts(self, plot: [Point]) -> Bool {
+pub fn Fence.cuts(self, plot: [Point]) -> Bool {
   claim result == is_cut(plot, self)
 
   plot.any(corner => sign_of_side(@a, @b, corner) > 0)
     and plot.any(corner => sign_of_side(@a, @b, corner) < 0)
 }
 
-pub spec fn is_cut(plot: [Point], line: Line) -> Bool {
+pub spec fn is_cut(plot: [Point], line: Fence) -> Bool {
   (any corner in plot { spread(line.a, line.b, corner) > 0 })
     and any corner in plot { spread(line.a, line.b, corner) < 0 }
 }
 
-pub fn shares_left(field: [Point], fences: [Line]) -> List<List<Point>> {
+pub fn shares_left(field: [Point], fences: [Fence]) -> List<List<Point>> {
   claim if fences.is_empty() { result.size == 1 }
   claim every share in result { stays_within(share, field) }
 
@@ -56,13 +56,13 @@ pub fn shares_left(field: [Point], fences: [Line]) -> List<List<Point>> {
   shares
 }
 
-fn split(plots: [List<Point>], fence: Line) -> List<List<Point>> {
+fn split(plots: [List<Point>], fence: Fence) -> List<List<Point>> {
   claim every piece in result {
     any plot in plots { stays_within(piece, plot) }
   }
 
   claim every piece in result { not is_cut(piece, fence) }
-  claim every line: Line {
+  claim every line: Fence {
     if every plot in plots { not is_cut(plot, line) } {
       every piece in result { not is_cut(piece, line) }
     }
@@ -85,10 +85,10 @@ fn split(plots: [List<Point>], fence: Line) -> List<List<Point>> {
   pieces
 }
 
-fn pieces_of(plot: [Point], fence: Line) -> List<List<Point>> {
+fn pieces_of(plot: [Point], fence: Fence) -> List<List<Point>> {
   claim every piece in result { stays_within(piece, plot) }
   claim every piece in result { not is_cut(piece, fence) }
-  claim every line: Line {
+  claim every line: Fence {
     if not is_cut(plot, line) {
       every piece in result { not is_cut(piece, line) }
     }
@@ -106,7 +106,7 @@ fn pieces_of(plot: [Point], fence: Line) -> List<List<Point>> {
     point.one_point_has_no_sides(fence.a, fence.b, corner)
   }
 
-  prove every line: Line {
+  prove every line: Fence {
     is_cut(plot, line) or not (is_cut(right, line) or is_cut(left, line))
   } by {
     uncut_is_beside(right, line)
@@ -122,7 +122,7 @@ fn pieces_of(plot: [Point], fence: Line) -> List<List<Point>> {
   [right, left]
 }
 
-proof fn uncut_is_beside(plot: [Point], line: Line) {
+proof fn uncut_is_beside(plot: [Point], line: Fence) {
   claim is_cut(plot, line) != (is_beside(plot, line.a, line.b) or is_beside(plot, line.b, line.a))
 }
 

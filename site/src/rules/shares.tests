@@ -6,11 +6,11 @@ data Ends { ax: Place, ay: Place, bx: Place, by: Place }
 
 fn square() -> List<Point> { [Point(1, 1), Point(7, 1), Point(7, 7), Point(1, 7)] }
 
-fn line(ax: Int, ay: Int, bx: Int, by: Int) -> Line {
-  Line { stroke: Stroke { from: 0, to: 1 }, a: Point(ax, ay), b: Point(bx, by) }
+fn line(ax: Int, ay: Int, bx: Int, by: Int) -> Fence {
+  Fence { stroke: Stroke { from: 0, to: 1 }, a: Point(ax, ay), b: Point(bx, by) }
 }
 
-fn parts(fences: [Line]) -> List<Text> {
+fn parts(fences: [Fence]) -> List<Text> {
   shares_left(square(), fences).map(share => part_of(share, square()).words()).sorted()
 }
 
