@@ -1,6 +1,6 @@
 // One try at an exercise, from fresh clay until it's baked or flattened.
 import extra/undo
-import ./choice { after_change, after_choosing, after_relettering, choice_of, is_choice, last_of }
+import ./choice { after_change, after_choosing, choice_of, is_choice, last_of, renamed }
 import ./exercise { Exercise }
 import ./goal { Miss, quotes_truly }
 import ./kiln { Baked, is_solved }
@@ -233,7 +233,7 @@ pub fn Attempt.rub_out(edit self, stray: Int) -> Refusal? {
   if not @is_wet() { return none }
   @held = none
   after = rubbed_out(@tablet, stray, @fresh) catch refusal { return refusal }
-  @chosen = after_relettering(@exercise.goal, @tablet, @chosen, after)
+  @chosen = after_change(@exercise.goal, after.lines, renamed(@chosen, @tablet, after))
   @history.record(replace(edit @tablet, after))
   none
 }
@@ -252,12 +252,7 @@ pub fn Attempt.undo(edit self) {
     identical(self, old self)
   }
 
-  if not @can_undo() { return }
-  @held = none
-  before = copy @tablet
-  @history.undo(edit @tablet)
-  check_same_start(@tablet, @fresh)
-  @chosen = after_relettering(@exercise.goal, before, @chosen, @tablet)
+  if @can_undo() { @step(:back) }
 }
 
 pub fn Attempt.redo(edit self) {
@@ -271,12 +266,24 @@ pub fn Attempt.redo(edit self) {
     identical(self, old self)
   }
 
-  if not @can_redo() { return }
+  if @can_redo() { @step(:forward) }
+}
+
+type Direction = back | forward
+
+// Swaps the tablet for its neighbor in the history.
+fn Attempt.step(edit self, direction: Direction) {
+  proved require @is_wet()
+
   @held = none
   before = copy @tablet
-  @history.redo(edit @tablet)
+  match direction {
+    :back => @history.undo(edit @tablet)
+    :forward => @history.redo(edit @tablet)
+  }
+
   check_same_start(@tablet, @fresh)
-  @chosen = after_relettering(@exercise.goal, before, @chosen, @tablet)
+  @chosen = after_change(@exercise.goal, @tablet.lines, renamed(@chosen, before, @tablet))
 }
 
 // A History keeps its steps private, so no claim can say that they're all this exercise's.

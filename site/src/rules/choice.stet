@@ -32,22 +32,17 @@ pub fn choice_of(goal: Goal, lines: [Stroke], wanted: [Stroke]) -> List<Stroke> 
   }
 }
 
-// What's chosen once the tablet's lines have changed to these. Only fences stay chosen.
+// What's chosen once the tablet's lines have changed to these. Only fences stay chosen, and they're
+// given by the names that they have now.
 pub fn after_change(goal: Goal, lines: [Stroke], chosen: [Stroke]) -> List<Stroke> {
   choice_of(goal, lines, if goal.wants_fences() { chosen } else { [] })
 }
 
-// What's chosen once one tablet has replaced another. Their marks may be lettered differently, so a
-// fence is known by where it lies, and not by its name.
-pub fn after_relettering(
-  goal: Goal,
-  before: Tablet,
-  chosen: [Stroke],
-  after: Tablet,
-) -> List<Stroke> {
-  still_chosen =
-    after.lines.filter(line => chosen.any(fence => is_same_line(before, fence, after, line)))
-  after_change(goal, after.lines, still_chosen)
+// What one tablet's chosen lines are called on another, if they're on it. Pressing only adds marks,
+// so it renames nothing. But rubbing out letters them anew, and Undo and Redo may step over that,
+// so those three have to find each line by where it lies.
+pub fn renamed(chosen: [Stroke], before: Tablet, after: Tablet) -> List<Stroke> {
+  after.lines.filter(line => chosen.any(earlier => is_same_line(before, earlier, after, line)))
 }
 
 pub fn after_choosing(goal: Goal, lines: [Stroke], chosen: [Stroke], line: Stroke) -> List<Stroke> {
