@@ -21,7 +21,7 @@ pub view Desk() {
         smeared={work.smeared}
         on.touch={work.touch(value)}
         on.stretch={work.stretch(value)}
-        on.let_go={work.hold(none)}
+        on.let_go={work.let_go()}
         on.touch_clay={work.touch_clay()}
       />
       <Prompt/>

@@ -4,10 +4,10 @@ import widgets/shortcuts { Command }
 import ./rules/tablet { max_lines }
 import ./work
 
-type Key = let_go | undo | redo | hand_in | explain
+type Key = escape | undo | redo | hand_in | explain
 
 const commands: List<Command<Key>> = [
-  Command { id: Key.let_go, label: "Let go of the string", keys: "escape" },
+  Command { id: Key.escape, label: "Let go of the string", keys: "escape" },
   Command { id: Key.undo, label: "Undo", keys: "mod+z" },
   Command { id: Key.redo, label: "Redo", keys: "mod+shift+z" },
   Command { id: Key.hand_in, label: "Hand it in", keys: "shift+enter" },
@@ -30,9 +30,9 @@ pub fn press(event: KeyEvent) {
 fn run(key: Key) {
   match key {
     :explain => explain()
-    :let_go if work.is_watching => work.stop_watching()
+    :escape if work.is_watching => work.stop_watching()
     _ if work.is_watching => return
-    :let_go => work.let_go()
+    :escape => work.escape()
     :undo => work.undo()
     :redo => work.redo()
     :hand_in => work.hand_in()

@@ -16,6 +16,8 @@ live addressed = course.find(router.query("tablet") else "") else @opening
 
 pub var attempt = saved.resume(@addressed)
 pub live exercise = @attempt.exercise
+
+// Why the last move was refused, if it was.
 pub var refusal: Refusal? = none
 
 // Whether the page is asking which line to rub out.
@@ -42,61 +44,36 @@ tested claim if @attempt.stage is :baked(made) {
   saved.baked.get(@exercise.id) is some(kept) and kept.line_count() <= made.line_count()
 }
 
-task follow_address {
-  restart on @addressed.id
+// ## Moves
+// A move is whatever calls `begin_move`. One that changes the clay or the choice then saves it.
 
-  if @addressed.id != @exercise.id { open(@addressed) }
-}
-
-// An exercise has one wet tablet, however many tabs it's open in.
-task follow_other_tabs {
-  run while saved.is_behind(@exercise)
-
-  // Choosing isn't a step for Undo, so another tab's choice doesn't cost this one its steps.
-  latest = saved.catch_up(@exercise)
-  if latest.is_wet() and @attempt.is_wet() and latest.tablet == @attempt.tablet {
-    @attempt.choose_only(latest.chosen)
-  } else {
-    @attempt = latest
-  }
-
-  move_on()
-}
-
-fn open(next: Exercise) {
-  @attempt = saved.catch_up(next)
-  move_on()
-  @smeared = none
-  @watched = none
-}
-
-// A refusal or a question lasts only until the next move.
-fn move_on() {
+// A refusal or the question lasts only until the next move.
+fn begin_move() {
   @refusal = none
   @is_asking = false
-}
-
-pub fn hold(mark: Int?) {
-  move_on()
-  @attempt.hold(mark)
-}
-
-pub fn let_go() {
-  if @is_asking { Window.focus("rub-out") }
-  hold(none)
-}
-
-// This may be half of a double click that zooms, so it isn't a move, and the question stays.
-pub fn touch_clay() {
-  @refusal = none
-  @attempt.hold(none)
 }
 
 // The first touch pins the string, and the second stretches it or lets go.
 pub fn touch(mark: Int) {
   if @is_watching { return }
-  from = @attempt.held else return hold(mark)
-  if from == mark { hold(none) } else { stretch(Stroke { from, to: mark }) }
+  from = @attempt.held else return pin(mark)
+  if from == mark { let_go() } else { stretch(Stroke { from, to: mark }) }
+}
+
+fn pin(mark: Int) {
+  begin_move()
+  @attempt.hold(mark)
+}
+
+pub fn let_go() {
+  begin_move()
+  @attempt.hold(none)
+}
+
+// The focus may be in the question, which is about to go.
+pub fn escape() {
+  if @is_asking { Window.focus("rub-out") }
+  let_go()
 }
 
 pub fn type_letter(letter: Str) {
@@ -105,13 +82,17 @@ pub fn type_letter(letter: Str) {
   @typed = TypedLetter { letter, before, refusal_before, after: @attempt }
 }
 
+// Takes back all that the letter did, and touches the mark that has the longer name.
 pub fn type_digit(digit: Str) {
   last = @typed.take() else return
   if @is_watching or @attempt != last.after { return }
-  move_on()
+  begin_move()
   @attempt = last.before
-  if @attempt.tablet != last.after.tablet or @attempt.chosen != last.after.chosen { settle() }
   @refusal = last.refusal_before
+  if @attempt.tablet != last.after.tablet or @attempt.chosen != last.after.chosen {
+    saved.save(@attempt)
+  }
+
   touch_named(last.letter + digit)
 }
 
@@ -123,59 +104,54 @@ fn touch_named(name: Str) {
 
 pub fn stretch(line: Stroke) {
   if not @attempt.is_wet() { return }
-  move_on()
+  begin_move()
   @refusal = @attempt.stretch(line)
   if @refusal is not none { return }
-  settle()
+  saved.save(@attempt)
   string = sketch.between(@attempt.tablet, line)
   sound.twang(string.from.distance(string.to))
 }
 
 pub fn choose(line: Stroke) {
+  begin_move()
   @attempt.choose(line)
-  settle()
-}
-
-pub fn toggle_question() {
-  @refusal = none
-  @is_asking = not @is_asking
-  if not @is_asking { return }
-
-  // The focus alone would scroll a phone further, and take the tablet off the screen.
-  Window.scroll_into_view("question")
-  Window.focus("question")
+  saved.save(@attempt)
 }
 
 pub fn rub_out(stray: Int) {
-  move_on()
+  begin_move()
   Window.focus("rub-out")
   @refusal = @attempt.rub_out(stray)
-  if @refusal is none { settle() } else { Window.scroll_into_view("prompt") }
+  if @refusal is none { saved.save(@attempt) } else { Window.scroll_into_view("prompt") }
 }
 
 pub fn undo() {
   if not @attempt.can_undo() { return }
+  begin_move()
   @attempt.undo()
-  settle()
+  saved.save(@attempt)
 }
 
 pub fn redo() {
   if not @attempt.can_redo() { return }
+  begin_move()
   @attempt.redo()
-  settle()
+  saved.save(@attempt)
 }
 
 pub fn hand_in() {
   if not @attempt.can_hand_in() { return }
+  begin_move()
   @attempt.hand_in()
-  settle()
+  saved.save(@attempt)
   Window.focus("verdict")
   if @attempt.stage is :baked(_) { sound.praise() } else { sound.frown() }
 }
 
 pub fn start_again() {
+  begin_move()
   @attempt.flatten()
-  settle()
+  saved.save(@attempt)
 }
 
 pub action flatten() {
@@ -187,16 +163,57 @@ pub action flatten() {
   @smeared = none
 }
 
-// This follows every change to the clay, or to the choice of lines.
-fn settle() {
-  move_on()
-  saved.save(@attempt)
-}
-
 pub fn watch(line_count: Int) {
   if not @is_watching { Window.focus("replay") }
-  hold(none)
+  let_go()
   @watched = line_count.clamp(1, @exercise.target())
+}
+
+// Turning to another exercise changes the address.
+task follow_address {
+  restart on @addressed.id
+
+  if @addressed.id == @exercise.id { return }
+  begin_move()
+  @attempt = saved.catch_up(@addressed)
+  @smeared = none
+  @watched = none
+}
+
+// An exercise has one wet tablet, however many tabs it's open in, so another tab's move counts here.
+task follow_other_tabs {
+  run while saved.is_behind(@exercise)
+
+  begin_move()
+
+  // Choosing isn't a step for Undo, so another tab's choice doesn't cost this one its steps.
+  latest = saved.catch_up(@exercise)
+  if latest.is_wet() and @attempt.is_wet() and latest.tablet == @attempt.tablet {
+    @attempt.choose_only(latest.chosen)
+  } else {
+    @attempt = latest
+  }
+}
+
+// ## Not moves
+// None of these saves, and only the question's own button ends the question.
+
+// This may be half of a double click that zooms. So it lets go of the string as `let_go` does, and
+// ends a refusal, but the question stays.
+pub fn touch_clay() {
+  @refusal = none
+  @attempt.hold(none)
+}
+
+// Asking ends a refusal, and leaves the string pinned.
+pub fn toggle_question() {
+  @refusal = none
+  @is_asking = not @is_asking
+  if not @is_asking { return }
+
+  // The focus alone would scroll a phone further, and take the tablet off the screen.
+  Window.scroll_into_view("question")
+  Window.focus("question")
 }
 
 pub fn stop_watching() {
