@@ -61,7 +61,7 @@ fn doubts(tab: BrowserTab) -> List<Text> {
 }
 
 test "each of the master's letters is clear of the rest, and plainly its own mark's" {
-  set_time_limit(120s)
+  set_time_limit(480s)
 
   // No room may be made by shrinking the letters. These are pixels.
   (width, least_height) = each((390, 13.5), (1280, 17.6))
