@@ -4,6 +4,7 @@ import ./keys { Instructions }
 import ./lessons/course
 import ./picture/drawing { Patterns }
 import ./saved
+import ./saved/shelf
 import ./shelves { Shelves }
 import ./sound { MuteButton }
 import ./work
@@ -16,7 +17,7 @@ view Page() {
     <header class="masthead">
       <h1>"The Scribe's Taut String"</h1>
       <button class="ghost progress" on.click={Window.scroll_to("shelf")}>
-        "{saved.baked.size} of {course.exercises.size} baked"
+        "{shelf.baked.size} of {course.exercises.size} baked"
       </button>
       <MuteButton/>
       <button class="ghost icon" aria-label="How to play" on.click={keys.explain()}>

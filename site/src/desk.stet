@@ -4,7 +4,7 @@ import ./board { Board }
 import ./lessons/course
 import ./replay { Help, Replay }
 import ./rules/exercise { Exercise }
-import ./saved
+import ./saved/shelf
 import ./tally { Tally }
 import ./verdict { Failure, Success }
 import ./words
@@ -65,7 +65,7 @@ view Prompt() {
     } else if work.refusal is some(refusal) {
       {words.refusal(refusal)}
     } else {
-      {words.prompt(work.attempt, saved.has_saved(work.exercise))}
+      {words.prompt(work.attempt, shelf.is_kept(work.exercise))}
     }
   </p>
 }

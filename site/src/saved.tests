@@ -1,11 +1,13 @@
 // Whatever a player does, in whichever tab, the browser doesn't lose what was made.
-import json
+import json { Json }
 import random
 import test_tabs { BrowserTab, css, open_tab }
 import ./player {
   bake_well, choices, drafts_key, heading, marks, open_tablet, prompt, shelf_key, status, statuses,
   tally, touch,
 }
+import ./rules/kiln { Shelf }
+import ./rules/tablet { Stroke }
 
 with test_tabs
 
@@ -407,9 +409,12 @@ test "a move that has room shelves the shortest that any tab has baked, and the 
   }
 }
 
+data StoredDrafts { lines: Map<Text, List<Stroke>> = Map() }
+StoredDrafts is Json
+
 fn saved_line_count(tab: BrowserTab, id: Str) -> Int {
   text = tab.stored(:local, drafts_key) else return 0
-  json.decode<Drafts>(text).lines.get(id)?.size else 0
+  json.decode<StoredDrafts>(text).lines.get(id)?.size else 0
 }
 
 test "a move that has room saves its wet lines, and leaves those of another exercise" {

@@ -5,11 +5,11 @@ import ./picture/judgment { Judgment, Seal }
 import ./picture/sketch
 import ./rules/exercise { Exercise }
 import ./rules/kiln { answer_on }
-import ./saved
+import ./saved/shelf
 
 pub view Shelves(current: Str) {
   <nav id="shelf" class="shelves" aria-label="The shelf">
-    if saved.first_unbaked() is none { <Colophon/> }
+    if shelf.first_unbaked() is none { <Colophon/> }
     for lesson in course.lessons {
       <section>
         <h2 class="eyebrow">{lesson.title}</h2>
@@ -24,10 +24,10 @@ pub view Shelves(current: Str) {
 }
 
 view Shelved(exercise: Exercise, is_current: Bool) {
-  live baked = saved.baked.get(exercise.id)
+  live baked = shelf.baked.get(exercise.id)
   live tablet = @baked?.tablet else exercise.fresh_tablet()
-  live status = if @baked is some(kept) {
-    "{if saved.is_sealed(exercise) { "Sealed" } else { "Baked" }} in {kept.line_count()} lines"
+  live status = if @baked is some(shelved) {
+    "{if shelf.is_sealed(exercise) { "Sealed" } else { "Baked" }} in {shelved.line_count()} lines"
   } else {
     "Target {exercise.target()} lines"
   }
@@ -40,13 +40,14 @@ view Shelved(exercise: Exercise, is_current: Bool) {
     <div class="tablet" class.baked={@baked is not none}>
       <svg viewBox={sketch.view_box} aria-hidden="true">
         <Land exercise={exercise}/>
-        if @baked is some(kept)
-            and answer_on(exercise.goal, kept.tablet, kept.mark, kept.chosen) is some(answer) {
+        if @baked is some(shelved)
+            and answer_on(exercise.goal, shelved.tablet, shelved.mark, shelved.chosen)
+              is some(answer) {
           <Judgment goal={exercise.goal} answer={answer} is_correct={true}/>
         }
         <Grooves tablet={@tablet}/>
         <Landmarks landmarks={exercise.landmarks}/>
-        if saved.is_sealed(exercise) { <Seal/> }
+        if shelf.is_sealed(exercise) { <Seal/> }
       </svg>
     </div>
     <span>{exercise.title}</span>
@@ -56,7 +57,7 @@ view Shelved(exercise: Exercise, is_current: Bool) {
 
 // Sumerian students ended a tablet by praising the goddess of writing and of surveying.
 view Colophon() {
-  unsealed = course.exercises.size - saved.seal_count
+  unsealed = course.exercises.size - shelf.seal_count
 
   <div class="colophon">
     <h2>"You may call yourself a scribe."</h2>

@@ -4,7 +4,7 @@ import ./lessons/course
 import ./rules/exercise { Exercise }
 import ./rules/goal { Miss }
 import ./rules/kiln { Baked }
-import ./saved
+import ./saved/shelf
 import ./words
 
 pub view Failure(miss: Miss, on.flatten) {
@@ -20,16 +20,16 @@ pub view Failure(miss: Miss, on.flatten) {
 
 pub view Success(exercise: Exercise, baked: Baked, on.start_again) {
   <div id="verdict" class="verdict" tabindex="-1">
-    if not saved.has_saved(exercise) {
+    if not shelf.is_kept(exercise) {
       <h3>"Exact, but this browser couldn't save your shelf."</h3>
-    } else if saved.baked.get(exercise.id) is some(kept)
-        and kept.line_count() < baked.line_count() {
-      <h3>"Exact, but your {kept.line_count()}-line tablet stays on the shelf."</h3>
+    } else if shelf.baked.get(exercise.id) is some(shelved)
+        and shelved.line_count() < baked.line_count() {
+      <h3>"Exact, but your {shelved.line_count()}-line tablet stays on the shelf."</h3>
     } else {
       <h3>"Exact. It's baked and kept."</h3>
     }
     <p>{exercise.reason}</p>
-    if baked.earns_seal() or not saved.is_sealed(exercise) {
+    if baked.earns_seal() or not shelf.is_sealed(exercise) {
       <p class="praise">{words.praise(baked.line_count(), exercise.target())}</p>
     }
     <div class="tools">

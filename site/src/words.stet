@@ -20,10 +20,10 @@ pub fn refusal(refusal: Refusal) -> Text {
 }
 
 // What the player could do next.
-pub fn prompt(attempt: Attempt, is_saved: Bool) -> Text {
+pub fn prompt(attempt: Attempt, is_kept: Bool) -> Text {
   if attempt.stage is :failed(_) { return "Near enough is not enough." }
   if attempt.stage is :baked(_) {
-    if not is_saved { return "This tablet is baked, but it isn't saved." }
+    if not is_kept { return "This tablet is baked, but it isn't saved." }
     return "This tablet will last four thousand years."
   }
 

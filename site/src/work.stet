@@ -8,10 +8,12 @@ import ./rules/exercise { Exercise, mark_name }
 import ./rules/master { masters_attempt }
 import ./rules/tablet { Refusal, Stroke, Tablet }
 import ./saved
+import ./saved/drafts
+import ./saved/shelf
 import ./sound
 
 // This is chosen once, so that baking a tablet doesn't whisk it away.
-var opening = saved.first_unbaked() else course.exercises[0]
+var opening = shelf.first_unbaked() else course.exercises[0]
 live addressed = course.find(router.query("tablet") else "") else @opening
 
 pub var attempt = saved.resume(@addressed)
@@ -41,7 +43,7 @@ pub live shown = if @watched is some(count) { masters_attempt(@exercise, count) 
 // A tablet that the page shows as baked is on the shelf, or a shorter one is. That takes it that
 // nobody clears the browser's storage while the page is open.
 tested claim if @attempt.stage is :baked(made) {
-  saved.baked.get(@exercise.id) is some(kept) and kept.line_count() <= made.line_count()
+  shelf.baked.get(@exercise.id) is some(shelved) and shelved.line_count() <= made.line_count()
 }
 
 // ## Moves
@@ -180,9 +182,9 @@ task follow_address {
   @watched = none
 }
 
-// An exercise has one wet tablet, however many tabs it's open in, so another tab's move counts here.
+// An exercise has one wet tablet, however many tabs it's open in, so this follows their moves.
 task follow_other_tabs {
-  run while saved.is_behind(@exercise)
+  run while drafts.is_behind(@exercise)
 
   begin_move()
 
