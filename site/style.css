@@ -1,5 +1,6 @@
 @import "stet/look";
 @import "./styles/page.css";
+@import "./styles/layout.css";
 @import "./styles/panel.css";
 @import "./styles/tablet.css";
 @import "./styles/board.css";

@@ -82,6 +82,7 @@ view Choices() {
 }
 
 // Whatever grows with the lines comes last, so that it can't push a button under a resting pointer.
+// That's one of three things that keep Undo and Redo still, which ../styles/layout.css lists.
 view Tools() {
   <button class="primary" disabled={not work.attempt.can_hand_in()} on.click={work.hand_in()}>
     {words.hand_in_label(work.attempt)}

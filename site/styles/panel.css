@@ -1,6 +1,5 @@
 /* The tally and the buttons beside the tablet. */
 .panel {
-  grid-area: panel;
   display: grid;
   grid-template-columns: minmax(0, 1fr);
   gap: 0.9rem;

@@ -1,9 +1,6 @@
 /* Four planks, with a lesson's five tablets standing on each. */
 .shelves { display: grid; gap: 2.2rem; max-width: 76rem; margin: 2.5rem auto 0; scroll-margin-top: 1.5rem }
 
-/* With a screenful below them, the buttons stay put when the desk gets shorter, even at the page's end. */
-.shelves { min-height: 100lvh; align-content: start }
-
 .shelves .eyebrow { margin: 0 0 0.7rem; font-weight: 400 }
 
 .shelves ol {

@@ -4,8 +4,8 @@ import ../rules/exercise { Feature, Landmark }
 import ../rules/tablet { Tablet }
 import ./sketch { Segment, Spot, between, place }
 
-// The style sheet's --bulk for the big tablet, in a wide window and on a phone. A letter is given
-// one place that suits both.
+// The big tablet's --bulk in styles/tablet.css, when it's drawn wider than 32rem and when it isn't.
+// A letter is given one place that suits both.
 const bulks = [1.0, 1.6]
 
 // These are at a bulk of 1. A letter's box has room for an M, with a little to spare.
